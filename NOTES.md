@@ -1,0 +1,23 @@
+# Notes
+
+## Open questions about the spec
+- **May a pair be listed twice?** The spec sets a bound for graphs "without repeated pairs", so
+  repeats are taken to be allowed. Each listing is a meeting of its own, and none is merged or
+  refused.
+- **How many rounds may a graph take that has repeats and isn't two-sided?** The spec doesn't say,
+  and one extra round isn't always enough. It gets Vizing's bound: the busiest node's count, plus the
+  most times that one pair is listed.
+- **Are the rounds evened out again after a late pair?** Taken as yes, so that every rule holds at all
+  times. The price is that a late pair that opens a new round moves enough pairs to fill it.
+
+## Rules that must always hold
+1. Nobody has two meetings in the same round.
+2. Every pair that I list is scheduled exactly once, and nothing else is.
+3. If my pairs are two-sided, they take exactly as many rounds as the busiest node has pairs.
+4. Any other list without repeated pairs takes at most one round more than that.
+5. No round has two pairs more than another, and none is empty.
+6. When I add a late pair, I'm told of every pair that moved, and of none that didn't.
+7. Only a node that's paired with itself is refused, and a refusal changes nothing.
+
+## Other rules
+- (a, b) and (b, a) count as repeats of one pair. Each is handed back the way round that it was given.
