@@ -1,0 +1,51 @@
+// The pairs and the rounds that they're in, with everything known by its number.
+//
+// `place` and `lift` are the only ways to change a pair's round, so the methods that choose rounds
+// can't book a node twice.
+
+pub type NodeId = Size
+pub type PairId = Size
+pub type Round = Size
+
+pub data Pair { first: NodeId, second: NodeId } where first != second
+
+pub fn Pair.has(self, node: NodeId) -> Bool { node == @first or node == @second }
+
+pub type Board {
+  pub readonly pairs: List<Pair> = [],
+  // A pair has no round while it waits to be placed.
+  pub readonly round_of: List<Round?> = [],
+  // For each round, the pair that each busy node is in. A table of nodes by rounds would take
+  // quadratic memory when one node meets all the others.
+  pub readonly rounds: List<Map<NodeId, PairId>> = [],
+}
+
+pub fn Board.new() -> Board { Board {} }
+
+pub fn Board.is_free(self, node: NodeId, round: Round) -> Bool { not @rounds[round].has(node) }
+
+// Whether both of a pair's nodes are free in a round.
+pub fn Board.fits(self, id: PairId, round: Round) -> Bool {
+  @is_free(@pairs[id].first, round) and @is_free(@pairs[id].second, round)
+}
+
+// Adds a pair, which waits to be placed.
+pub fn Board.add_pair(edit self, pair: Pair) -> PairId {
+  @pairs.push(pair)
+  @round_of.push(none)
+  @pairs.size - 1
+}
+
+// Adds an empty round after the others.
+pub fn Board.open_round(edit self) -> Round {
+  @rounds.push(Map())
+  @rounds.size - 1
+}
+
+pub fn Board.place(edit self, id: PairId, round: Round) {
+  require @round_of[id] is none and @fits(id, round)
+
+  @rounds[round][@pairs[id].first] = id
+  @rounds[round][@pairs[id].second] = id
+  @round_of[id] = round
+}

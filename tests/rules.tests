@@ -1,0 +1,43 @@
+// The rules in NOTES.md, worked out from the list of pairs alone, as a user could.
+import rounds { Schedule }
+
+// There are few nodes, so that generated pairs often share one.
+pub type SmallNode = Int where 0 <= it < 9
+
+// Leaves out the generated pairs that name one node twice. Their refusal has its own tests.
+pub fn without_self_pairs(pairs: [(SmallNode, SmallNode)]) -> List<(Int, Int)> {
+  pairs.filter(((a, b)) => a != b).map(((a, b)) => (Int(a), Int(b)))
+}
+
+fn busiest_load(pairs: [(Int, Int)]) -> Int {
+  var loads = Map<Int, Int>()
+  for (a, b) in pairs {
+    loads.increment(a)
+    loads.increment(b)
+  }
+
+  loads.values().max() else 0
+}
+
+// Checks that no node is in a round twice, and that the rounds hold each pair once.
+fn expect_valid(schedule: Schedule<Int>, pairs: [(Int, Int)]) {
+  var times_seen = List.filled(pairs.size, 0)
+  rounds = schedule.rounds()
+  for round, meetings in rounds {
+    var busy = Set<Int>()
+    for meeting in meetings {
+      expect busy.add(meeting.first) and busy.add(meeting.second)
+      expect (meeting.first, meeting.second) == pairs[meeting.pair]
+      expect schedule.round_of(meeting.pair) == round
+      times_seen[meeting.pair] += 1
+    }
+  }
+
+  expect times_seen.all(times => times == 1)
+  expect schedule.pair_count() == pairs.size and schedule.round_count() == rounds.size
+}
+
+pub fn expect_rules(schedule: Schedule<Int>, pairs: [(Int, Int)]) {
+  expect_valid(schedule, pairs)
+  expect schedule.busiest_load == busiest_load(pairs)
+}
