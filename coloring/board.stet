@@ -11,6 +11,10 @@ pub data Pair { first: NodeId, second: NodeId } where first != second
 
 pub fn Pair.has(self, node: NodeId) -> Bool { node == @first or node == @second }
 
+pub fn Pair.other(self, node: NodeId) -> NodeId {
+  if node == @first { @second } else { @first }
+}
+
 pub type Board {
   pub readonly pairs: List<Pair> = [],
   // A pair has no round while it waits to be placed.
@@ -23,6 +27,27 @@ pub type Board {
 pub fn Board.new() -> Board { Board {} }
 
 pub fn Board.is_free(self, node: NodeId, round: Round) -> Bool { not @rounds[round].has(node) }
+
+pub fn Board.pair_at(self, node: NodeId, round: Round) -> PairId? { @rounds[round].get(node) }
+
+// Returns the node that this one meets in a round.
+pub fn Board.partner(self, node: NodeId, round: Round) -> NodeId? {
+  @pairs[try @pair_at(node, round)].other(node)
+}
+
+// Returns the first round, from `start` on, in which a node is free.
+pub fn Board.free_round(self, node: NodeId, start: Round = 0) -> Round? {
+  for round in start..@rounds.size {
+    if @is_free(node, round) { return round }
+  }
+
+  none
+}
+
+// Returns a round in which one of a waiting pair's nodes is free.
+pub fn Board.spare_round(self, node: NodeId) -> Round {
+  @free_round(node) else panic("there's a round for each of a node's pairs")
+}
 
 // Whether both of a pair's nodes are free in a round.
 pub fn Board.fits(self, id: PairId, round: Round) -> Bool {
@@ -48,4 +73,13 @@ pub fn Board.place(edit self, id: PairId, round: Round) {
   @rounds[round][@pairs[id].first] = id
   @rounds[round][@pairs[id].second] = id
   @round_of[id] = round
+}
+
+// Takes a pair out of its round, and returns that round.
+pub fn Board.lift(edit self, id: PairId) -> Round {
+  round = @round_of[id] else panic("only a placed pair is lifted")
+  @rounds[round].swap_remove(@pairs[id].first)
+  @rounds[round].swap_remove(@pairs[id].second)
+  @round_of[id] = none
+  round
 }

@@ -19,6 +19,25 @@ fn busiest_load(pairs: [(Int, Int)]) -> Int {
   loads.values().max() else 0
 }
 
+// Gives one node a side, puts its partners on the other, and so on until nothing changes.
+fn is_two_sided(pairs: [(Int, Int)]) -> Bool {
+  var sides = Map<Int, Bool>()
+  while pairs.first_where(((a, _)) => not sides.has(a)) is some((start, _)) {
+    sides[start] = true
+    loop {
+      known = sides.size
+      for (a, b) in pairs {
+        if sides.get(a) is some(side) and not sides.has(b) { sides[b] = not side }
+        if sides.get(b) is some(side) and not sides.has(a) { sides[a] = not side }
+      }
+
+      if sides.size == known { break }
+    }
+  }
+
+  pairs.all(((a, b)) => sides[a] != sides[b])
+}
+
 // Checks that no node is in a round twice, and that the rounds hold each pair once.
 fn expect_valid(schedule: Schedule<Int>, pairs: [(Int, Int)]) {
   var times_seen = List.filled(pairs.size, 0)
@@ -39,5 +58,7 @@ fn expect_valid(schedule: Schedule<Int>, pairs: [(Int, Int)]) {
 
 pub fn expect_rules(schedule: Schedule<Int>, pairs: [(Int, Int)]) {
   expect_valid(schedule, pairs)
-  expect schedule.busiest_load == busiest_load(pairs)
+  busiest = busiest_load(pairs)
+  expect schedule.busiest_load == busiest
+  if is_two_sided(pairs) { expect schedule.round_count() == busiest }
 }

@@ -1,4 +1,5 @@
 import rounds { Meeting, Schedule, SelfPair }
+import ./graphs { all_across, shuffled }
 import ./rules { SmallNode, expect_rules, without_self_pairs }
 
 test "meetings come back with their names, the way round that they were given" {
@@ -22,4 +23,21 @@ test "the first pair of a node with itself is refused" {
 test "any list of pairs keeps the rules" (drawn: List<(SmallNode, SmallNode)>) {
   pairs = without_self_pairs(drawn)
   expect_rules(Schedule<Int>.of(pairs), pairs)
+}
+
+test "two sides take as many rounds as the busiest node has pairs, repeats or not" (
+  drawn: List<(SmallNode, SmallNode)>,
+) {
+  pairs = drawn.map(((left, right)) => (Int(left), 100 + right))
+  schedule = Schedule<Int>.of(pairs)
+  expect schedule.round_count() == schedule.busiest_load
+  expect_rules(schedule, pairs)
+}
+
+test "every candidate meets every panel with no idle round, in any order" {
+  size = each(1..=12)
+  pairs = shuffled(all_across(size, size), each(0..5))
+  schedule = Schedule<Int>.of(pairs)
+  expect schedule.round_count() == size
+  expect_rules(schedule, pairs)
 }

@@ -1,0 +1,15 @@
+import ./board { Board, NodeId, Pair }
+
+// Makes a board with these pairs in these rounds. The pairs are numbered as they're written.
+pub fn board_of(rounds: [List<(NodeId, NodeId)>]) -> Board {
+  var board = Board.new()
+  for pairs in rounds {
+    round = board.open_round()
+    for (first, second) in pairs {
+      id = board.add_pair(Pair { first, second })
+      board.place(id, round)
+    }
+  }
+
+  board
+}
