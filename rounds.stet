@@ -31,11 +31,7 @@ SelfPair is Shown {
 pub fn Schedule.of(pairs: [(Node, Node)]) -> Schedule<Node> fails SelfPair {
   var schedule = Schedule<Node> { loads: Map(), busiest_load: 0, board: Board.new() }
   for (first, second) in pairs { _ = schedule.enter(first, second) }
-
-  // Each search starts where the last one ended. That fills the rounds evenly, and doesn't go back
-  // over those that a busy node has used up.
-  var start: Size = 0
-  for id in 0..pairs.size { start = fitting.fit(edit schedule.board, id, start) + 1 }
+  fitting.fit_all(edit schedule.board)
   schedule
 }
 
@@ -55,7 +51,7 @@ pub fn Schedule.meeting(self, pair: Size) -> Meeting<Node> {
 pub fn Schedule.round_of(self, pair: Size) -> Size {
   require pair < @pair_count()
 
-  @board.round_of[pair] else panic("every pair is placed before a call returns")
+  @board.placed_round(pair)
 }
 
 // Returns each round's meetings, in the order that their pairs were given.

@@ -26,6 +26,10 @@ pub type Board {
 
 pub fn Board.new() -> Board { Board {} }
 
+pub fn Board.placed_round(self, id: PairId) -> Round {
+  @round_of[id] else panic("the pair isn't waiting")
+}
+
 pub fn Board.is_free(self, node: NodeId, round: Round) -> Bool { not @rounds[round].has(node) }
 
 pub fn Board.pair_at(self, node: NodeId, round: Round) -> PairId? { @rounds[round].get(node) }
@@ -77,7 +81,7 @@ pub fn Board.place(edit self, id: PairId, round: Round) {
 
 // Takes a pair out of its round, and returns that round.
 pub fn Board.lift(edit self, id: PairId) -> Round {
-  round = @round_of[id] else panic("only a placed pair is lifted")
+  round = @placed_round(id)
   @rounds[round].swap_remove(@pairs[id].first)
   @rounds[round].swap_remove(@pairs[id].second)
   @round_of[id] = none

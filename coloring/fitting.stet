@@ -1,15 +1,28 @@
 // Finds a round for one waiting pair.
 import ./board { Board, PairId, Round }
 import ./chains
+import ./fans
 
-// Places a waiting pair and returns its round. The search for a round that already has room begins
-// at `start`.
-pub fn fit(edit board: Board, id: PairId, start: Round) -> Round {
-  round =
-    round_with_room(board, id, start) else chains.make_room(edit board, id) else board.open_round()
+// Places a waiting pair, and opens a new round only if nothing else works. The search for a round
+// that already has room begins at `start`.
+pub fn fit(edit board: Board, id: PairId, start: Round) {
+  if (round_with_room(board, id, start) else chains.make_room(edit board, id)) is some(round) {
+    board.place(id, round)
+  } else if not fans.place_by_fan(edit board, id) {
+    round = board.open_round()
+    board.place(id, round)
+  }
+}
 
-  board.place(id, round)
-  round
+// Places all the pairs of a board on which none has a round yet.
+pub fn fit_all(edit board: Board) {
+  // Each search starts where the last one ended. That fills the rounds evenly, and doesn't go back
+  // over those that a busy node has used up.
+  var start: Round = 0
+  for id in 0..board.pairs.size {
+    fit(edit board, id, start)
+    start = board.placed_round(id) + 1
+  }
 }
 
 fn round_with_room(board: Board, id: PairId, start: Round) -> Round? {

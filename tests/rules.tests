@@ -19,6 +19,13 @@ fn busiest_load(pairs: [(Int, Int)]) -> Int {
   loads.values().max() else 0
 }
 
+// The most times that one pair is listed, either way round.
+fn most_listings(pairs: [(Int, Int)]) -> Int {
+  var listings = Map<(Int, Int), Int>()
+  for (a, b) in pairs { listings.increment((min(a, b), max(a, b))) }
+  listings.values().max() else 0
+}
+
 // Gives one node a side, puts its partners on the other, and so on until nothing changes.
 fn is_two_sided(pairs: [(Int, Int)]) -> Bool {
   var sides = Map<Int, Bool>()
@@ -60,5 +67,6 @@ pub fn expect_rules(schedule: Schedule<Int>, pairs: [(Int, Int)]) {
   expect_valid(schedule, pairs)
   busiest = busiest_load(pairs)
   expect schedule.busiest_load == busiest
+  expect busiest <= schedule.round_count() <= busiest + most_listings(pairs)
   if is_two_sided(pairs) { expect schedule.round_count() == busiest }
 }

@@ -1,5 +1,5 @@
 import rounds { Meeting, Schedule, SelfPair }
-import ./graphs { all_across, shuffled }
+import ./graphs { all_across, petersen, repeated, round_robin, shuffled }
 import ./rules { SmallNode, expect_rules, without_self_pairs }
 
 test "meetings come back with their names, the way round that they were given" {
@@ -40,4 +40,41 @@ test "every candidate meets every panel with no idle round, in any order" {
   schedule = Schedule<Int>.of(pairs)
   expect schedule.round_count() == size
   expect_rules(schedule, pairs)
+}
+
+test "a round robin takes at most one round more than each node has pairs" {
+  size = each(2..=24)
+  pairs = shuffled(round_robin(size), each(0..5))
+  schedule = Schedule<Int>.of(pairs)
+  expect schedule.round_count() <= size
+  expect_rules(schedule, pairs)
+}
+
+test "the Petersen graph takes four rounds" {
+  pairs = shuffled(petersen(), each(0..20))
+  schedule = Schedule<Int>.of(pairs)
+  expect schedule.round_count() == 4
+  expect_rules(schedule, pairs)
+}
+
+test "every graph on six nodes keeps the rules" {
+  set_time_limit(120s)
+  all = round_robin(6)
+  for chosen in 0..1 << all.size {
+    var pairs = List<(Int, Int)>()
+    for at, pair in all {
+      if (chosen >> at) & 1 == 1 { pairs.push(pair) }
+    }
+
+    expect_rules(Schedule<Int>.of(pairs), pairs)
+  }
+}
+
+test "a round robin that's played several times keeps the rules" {
+  pairs = shuffled(repeated(round_robin(each(3..=9)), each(2..=5)), each(0..5))
+  expect_rules(Schedule<Int>.of(pairs), pairs)
+}
+
+test "three nodes that keep meeting take a round for each pair" {
+  expect Schedule<Int>.of(repeated(round_robin(3), 4)).round_count() == 12
 }

@@ -1,0 +1,33 @@
+import ./board { Pair }
+import ./samples { board_of }
+
+// In these tests the center is node 0, and the waiting pair is (0, 1).
+const waiting = Pair { first: 0, second: 1 }
+
+test "a pair steps aside to a round in which the center is free" {
+  var board = board_of([[(1, 3)], [(0, 2)]])
+  id = board.add_pair(waiting)
+  expect place_by_fan(edit board, id)
+  expect board.round_of == [0, 0, 1]
+}
+
+test "when two tips offer one round, the earlier takes it if the chain ends elsewhere" {
+  var board = board_of([[(0, 2)], [(0, 3)], [(1, 4)]])
+  id = board.add_pair(waiting)
+  expect place_by_fan(edit board, id)
+  expect board.round_of == [2, 1, 2, 0]
+}
+
+test "when two tips offer one round, the later takes it if the chain ends at the earlier" {
+  var board = board_of([[(0, 2), (4, 5)], [(0, 3)], [(2, 4), (5, 1)]])
+  id = board.add_pair(waiting)
+  expect place_by_fan(edit board, id)
+  expect board.round_of == [1, 2, 0, 0, 0, 2]
+}
+
+test "a fan with no round to spare gives up, and changes nothing" {
+  var board = board_of([[(0, 2)], [(1, 2)]])
+  id = board.add_pair(waiting)
+  expect not place_by_fan(edit board, id)
+  expect board.round_of == [0, 1, none]
+}
