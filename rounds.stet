@@ -5,6 +5,7 @@
 
 pub module
 
+import ./coloring/balance
 import ./coloring/board { Board, NodeId, Pair }
 import ./coloring/fitting
 
@@ -32,6 +33,7 @@ pub fn Schedule.of(pairs: [(Node, Node)]) -> Schedule<Node> fails SelfPair {
   var schedule = Schedule<Node> { loads: Map(), busiest_load: 0, board: Board.new() }
   for (first, second) in pairs { _ = schedule.enter(first, second) }
   fitting.fit_all(edit schedule.board)
+  balance.even_out(edit schedule.board)
   schedule
 }
 

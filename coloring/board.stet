@@ -26,6 +26,9 @@ pub type Board {
 
 pub fn Board.new() -> Board { Board {} }
 
+// How many pairs a round has.
+pub fn Board.size(self, round: Round) -> Size { @rounds[round].size / 2 }
+
 pub fn Board.placed_round(self, id: PairId) -> Round {
   @round_of[id] else panic("the pair isn't waiting")
 }

@@ -63,8 +63,15 @@ fn expect_valid(schedule: Schedule<Int>, pairs: [(Int, Int)]) {
   expect schedule.pair_count() == pairs.size and schedule.round_count() == rounds.size
 }
 
+fn expect_even(schedule: Schedule<Int>) {
+  sizes = schedule.rounds().map(round => round.size)
+  smallest = sizes.min() else return
+  expect smallest >= 1 and sizes.all(size => size <= smallest + 1)
+}
+
 pub fn expect_rules(schedule: Schedule<Int>, pairs: [(Int, Int)]) {
   expect_valid(schedule, pairs)
+  expect_even(schedule)
   busiest = busiest_load(pairs)
   expect schedule.busiest_load == busiest
   expect busiest <= schedule.round_count() <= busiest + most_listings(pairs)

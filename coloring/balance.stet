@@ -1,0 +1,72 @@
+// Evens out the sizes of the rounds.
+import ./board { Board, NodeId, Round }
+import ./chains
+
+// Moves pairs until no round has two more than another. Every pair has to be placed.
+pub fn even_out(edit board: Board) {
+  if board.rounds.is_empty() { return }
+  low = board.pairs.size / board.rounds.size
+
+  // The last two steps would be enough. The first saves moves, as each of its own mends two rounds.
+  level(edit board, low + 1, low)
+  level(edit board, low, low)
+  level(edit board, low + 1, low + 1)
+}
+
+// Moves pairs from rounds that are over the ceiling to those that are under the floor, until there
+// are no more of one kind or the other.
+fn level(edit board: Board, ceiling: Size, floor: Size) {
+  var large: Round = 0, small: Round = 0
+  while large < board.rounds.size and small < board.rounds.size {
+    excess = board.size(large) - ceiling
+    room = floor - board.size(small)
+    if excess <= 0 {
+      large += 1
+    } else if room <= 0 {
+      small += 1
+    } else {
+      transfer(edit board, large, small, min(excess, room))
+    }
+  }
+}
+
+// Makes one round smaller by `count` pairs, and another larger, by swapping chains that have one
+// pair more in the first. There's such a chain for as long as that round is the larger.
+fn transfer(edit board: Board, large: Round, small: Round, count: Size) {
+  goal = board.size(large) - count
+
+  // Short chains go first, as they move fewer pairs.
+  var longest: Size = 1
+  while board.size(large) > goal {
+    var at: Size = 0
+    while at < board.rounds[large].size and board.size(large) > goal {
+      node = board.rounds[large].key_at(at)
+      if starts_uneven_chain(board, node, large, small, longest) {
+        _ = chains.swap_chain(edit board, node, large, small)
+      } else {
+        at += 1
+      }
+    }
+
+    longest = min(2 * longest, board.pairs.size)
+  }
+}
+
+// Whether a chain begins at this node with a pair in the large round and ends with one too, and has
+// at most `longest` of that round's pairs.
+fn starts_uneven_chain(
+  board: Board,
+  start: NodeId,
+  large: Round,
+  small: Round,
+  longest: Size,
+) -> Bool {
+  if not board.is_free(start, small) { return false }
+  var node = start
+  for _ in 0..longest {
+    node = board.partner(node, large) else return false
+    node = board.partner(node, small) else return true
+  }
+
+  false
+}
