@@ -21,6 +21,13 @@ pub type Schedule<Node: Key + Copy + Owned> {
 // A pair, as it was given, and its number.
 pub data Meeting<Node: Key + Copy + Owned> { pair: Size, first: Node, second: Node }
 
+// A pair that has changed rounds. Its fields are `pair`, `from` and `to`.
+pub type Move = board.Move
+
+// A late pair's number and round, and the earlier pairs that moved for it, in order of their
+// numbers.
+pub data Addition { pair: Size, round: Size, moves: List<Move> }
+
 // The pair with this number names the same node twice.
 pub data SelfPair { pair: Size }
 
@@ -34,7 +41,18 @@ pub fn Schedule.of(pairs: [(Node, Node)]) -> Schedule<Node> fails SelfPair {
   for (first, second) in pairs { _ = schedule.enter(first, second) }
   fitting.fit_all(edit schedule.board)
   balance.even_out(edit schedule.board)
+  _ = schedule.board.settle()
   schedule
+}
+
+// Fits in one more pair. Afterward the rounds are as few and as even as `of` guarantees, and to
+// keep them so, it may move other pairs or add a round at the end.
+pub fn Schedule.add(edit self, first: Node, second: Node) -> Addition fails SelfPair {
+  pair = @enter(first, second)
+  fitting.fit_late(edit @board, pair)
+  balance.even_out(edit @board)
+  moves = @board.settle()
+  Addition { pair, round: @round_of(pair), moves }
 }
 
 pub fn Schedule.pair_count(self) -> Size { @board.pairs.size }
@@ -53,7 +71,7 @@ pub fn Schedule.meeting(self, pair: Size) -> Meeting<Node> {
 pub fn Schedule.round_of(self, pair: Size) -> Size {
   require pair < @pair_count()
 
-  @board.placed_round(pair)
+  @board.settled[pair]
 }
 
 // Returns each round's meetings, in the order that their pairs were given.

@@ -15,6 +15,9 @@ pub fn Pair.other(self, node: NodeId) -> NodeId {
   if node == @first { @second } else { @first }
 }
 
+// A pair that has changed rounds.
+pub data Move { pair: PairId, from: Round, to: Round }
+
 pub type Board {
   pub readonly pairs: List<Pair> = [],
   // A pair has no round while it waits to be placed.
@@ -22,6 +25,11 @@ pub type Board {
   // For each round, the pair that each busy node is in. A table of nodes by rounds would take
   // quadratic memory when one node meets all the others.
   pub readonly rounds: List<Map<NodeId, PairId>> = [],
+  // Each pair's round as of the last `settle`. Pairs that were added since then aren't here.
+  pub readonly settled: List<Round> = [],
+  // The settled pairs that have been lifted since, so that finding the moves needn't visit the
+  // rest.
+  lifted: Set<PairId> = Set(),
 }
 
 pub fn Board.new() -> Board { Board {} }
@@ -88,5 +96,21 @@ pub fn Board.lift(edit self, id: PairId) -> Round {
   @rounds[round].swap_remove(@pairs[id].first)
   @rounds[round].swap_remove(@pairs[id].second)
   @round_of[id] = none
+  if id < @settled.size { @lifted.add(id) }
   round
+}
+
+// Accepts the current rounds, and returns the pairs whose round differs from the last one that was
+// accepted, in order. Every pair has to be placed.
+pub fn Board.settle(edit self) -> List<Move> {
+  var moves = List<Move>()
+  for id in @lifted.keys().sorted() {
+    move = Move { pair: id, from: @settled[id], to: @placed_round(id) }
+    if move.from != move.to { moves.push(move) }
+    @settled[id] = move.to
+  }
+
+  @lifted = Set()
+  for id in @settled.size..@pairs.size { @settled.push(@placed_round(id)) }
+  moves
 }

@@ -5,7 +5,7 @@ import ./fans
 
 // Places a waiting pair, and opens a new round only if nothing else works. The search for a round
 // that already has room begins at `start`.
-pub fn fit(edit board: Board, id: PairId, start: Round) {
+fn fit(edit board: Board, id: PairId, start: Round) {
   if (round_with_room(board, id, start) else chains.make_room(edit board, id)) is some(round) {
     board.place(id, round)
   } else if not fans.place_by_fan(edit board, id) {
@@ -23,6 +23,18 @@ pub fn fit_all(edit board: Board) {
     fit(edit board, id, start)
     start = board.placed_round(id) + 1
   }
+}
+
+// Places a pair among those that are settled. It tries the smallest round that has room for it,
+// since any other may have to give up a pair to stay even.
+pub fn fit_late(edit board: Board, id: PairId) {
+  var best: Round? = none
+  for round in 0..board.rounds.size {
+    is_smaller = best is not some(other) or board.size(round) < board.size(other)
+    if is_smaller and board.fits(id, round) { best = round }
+  }
+
+  fit(edit board, id, best else 0)
 }
 
 fn round_with_room(board: Board, id: PairId, start: Round) -> Round? {

@@ -1,0 +1,72 @@
+import rounds { Addition, Move, Schedule, SelfPair }
+import ./graphs { all_across, repeated, round_robin, shuffled }
+import ./rules { SmallNode, expect_rules, without_self_pairs }
+
+fn assignment(schedule: Schedule<Int>) -> List<Size> {
+  List.filled_by(schedule.pair_count(), pair => schedule.round_of(pair))
+}
+
+// Schedules the first few pairs together and adds the rest one at a time. After each, it checks the
+// rules, and compares the report with what really changed.
+fn expect_late_pairs_fit(pairs: [(Int, Int)], early_count: Size) {
+  var schedule = Schedule<Int>.of(pairs[..early_count])
+  for late in early_count..pairs.size {
+    (first, second) = pairs[late]
+    before = assignment(schedule)
+    needs_no_moves = has_room_in_a_smallest_round(schedule, first, second)
+    addition = schedule.add(first, second)
+    after = assignment(schedule)
+
+    var moves = List<Move>()
+    for pair, from in before {
+      if after[pair] != from { moves.push(Move { pair, from, to: after[pair] }) }
+    }
+
+    expect addition == Addition { pair: late, round: after[late], moves }
+    if needs_no_moves { expect moves.is_empty() }
+    expect_rules(schedule, pairs[..late + 1])
+  }
+}
+
+fn has_room_in_a_smallest_round(schedule: Schedule<Int>, first: Int, second: Int) -> Bool {
+  rounds = schedule.rounds()
+  rounds.any(round => {
+    busy = round.flat_map(meeting => [meeting.first, meeting.second])
+    rounds.all(other => other.size >= round.size) and not busy.has(first) and not busy.has(second)
+  })
+}
+
+test "a late pair moves another out of its way, and says so" {
+  var schedule = Schedule<Int>.of([(1, 2), (3, 4), (2, 5), (6, 7)])
+  expect assignment(schedule) == [0, 1, 1, 0]
+  expect schedule.add(1, 3)
+    == Addition { pair: 4, round: 1, moves: [Move { pair: 1, from: 1, to: 0 }] }
+}
+
+test "a new round is filled from the others" {
+  var schedule = Schedule<Int>.of([(1, 2), (3, 4), (5, 6), (7, 8), (9, 10)])
+  addition = schedule.add(1, 3)
+  expect addition.round == 1 and addition.moves.size == 2
+  expect schedule.rounds().map(round => round.size) == [3, 3]
+}
+
+test "a late pair of a node with itself is refused, and changes nothing" {
+  var schedule = Schedule<Int>.of([(1, 2), (2, 3)])
+  node = each(2, 9)
+  expect schedule.add(node, node) fails SelfPair { pair: 2 }
+  expect assignment(schedule) == [0, 1]
+  expect_rules(schedule, [(1, 2), (2, 3)])
+}
+
+test "any late pairs keep the rules" (
+  early: List<(SmallNode, SmallNode)>,
+  late: List<(SmallNode, SmallNode)>,
+) {
+  early_pairs = without_self_pairs(early)
+  expect_late_pairs_fit(early_pairs + without_self_pairs(late), early_pairs.size)
+}
+
+test "tight graphs keep the rules as they grow" {
+  pairs = each(all_across(7, 7), round_robin(9), round_robin(10), repeated(round_robin(5), 4))
+  expect_late_pairs_fit(shuffled(pairs, each(0..8)), each(0, 30))
+}
