@@ -8,6 +8,7 @@ pub module
 import ./coloring/balance
 import ./coloring/board { Board, NodeId, Pair }
 import ./coloring/fitting
+import ./coloring/sides
 
 // A round for each pair. A node can be any key, such as a name or an id.
 pub type Schedule<Node: Key + Copy + Owned> {
@@ -58,6 +59,10 @@ pub fn Schedule.add(edit self, first: Node, second: Node) -> Addition fails Self
 pub fn Schedule.pair_count(self) -> Size { @board.pairs.size }
 
 pub fn Schedule.round_count(self) -> Size { @board.rounds.size }
+
+// Whether the nodes fall into two groups that only meet each other, as candidates and interviewers
+// do. If so, `round_count()` equals `busiest_load`. It looks at every pair.
+pub fn Schedule.is_two_sided(self) -> Bool { sides.is_two_sided(@board.pairs) }
 
 // Returns the nodes of the pair with this number.
 pub fn Schedule.meeting(self, pair: Size) -> Meeting<Node> {

@@ -75,5 +75,6 @@ pub fn expect_rules(schedule: Schedule<Int>, pairs: [(Int, Int)]) {
   busiest = busiest_load(pairs)
   expect schedule.busiest_load == busiest
   expect busiest <= schedule.round_count() <= busiest + most_listings(pairs)
-  if is_two_sided(pairs) { expect schedule.round_count() == busiest }
+  expect schedule.is_two_sided() == is_two_sided(pairs)
+  if schedule.is_two_sided() { expect schedule.round_count() == busiest }
 }

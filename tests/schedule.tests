@@ -78,3 +78,10 @@ test "a round robin that's played several times keeps the rules" {
 test "three nodes that keep meeting take a round for each pair" {
   expect Schedule<Int>.of(repeated(round_robin(3), 4)).round_count() == 12
 }
+
+test "a ring is two-sided if its size is even, and otherwise takes a third round" {
+  size = each(3..=12)
+  schedule = Schedule<Int>.of(shuffled(List.filled_by(size, i => (i, (i + 1) % size)), each(0..3)))
+  expect schedule.is_two_sided() == (size % 2 == 0)
+  expect schedule.round_count() == 2 + size % 2
+}
