@@ -35,20 +35,29 @@ fn level(edit board: Board, ceiling: Size, floor: Size) {
 fn transfer(edit board: Board, large: Round, small: Round, count: Size) {
   goal = board.size(large) - count
 
-  // Short chains go first, as they move fewer pairs.
+  // Short chains go first, as they move fewer pairs, and most often single pairs are enough. A swap
+  // leaves every other chain as it was, so the ends of the longer ones only have to be found once.
+  var ends = List<NodeId>(), at: Size = 0
+  while at < board.rounds[large].size and board.size(large) > goal {
+    node = board.rounds[large].key_at(at)
+    if starts_uneven_chain(board, node, large, small, 1) {
+      // The pair's nodes leave the round, and one that's yet to be seen takes this position.
+      _ = chains.swap_chain(edit board, node, large, small)
+    } else {
+      if board.is_free(node, small) { ends.push(node) }
+      at += 1
+    }
+  }
+
   var longest: Size = 1
   while board.size(large) > goal {
-    var at: Size = 0
-    while at < board.rounds[large].size and board.size(large) > goal {
-      node = board.rounds[large].key_at(at)
-      if starts_uneven_chain(board, node, large, small, longest) {
+    if longest >= board.pairs.size { panic("the larger round has an uneven chain") }
+    longest *= 2
+    for node in ends {
+      if board.size(large) > goal and starts_uneven_chain(board, node, large, small, longest) {
         _ = chains.swap_chain(edit board, node, large, small)
-      } else {
-        at += 1
       }
     }
-
-    longest = min(2 * longest, board.pairs.size)
   }
 }
 
