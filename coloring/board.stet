@@ -50,18 +50,10 @@ pub fn Board.partner(self, node: NodeId, round: Round) -> NodeId? {
   @pairs[try @pair_at(node, round)].other(node)
 }
 
-// Returns the first round, from `start` on, in which a node is free.
-pub fn Board.free_round(self, node: NodeId, start: Round = 0) -> Round? {
-  for round in start..@rounds.size {
-    if @is_free(node, round) { return round }
-  }
-
-  none
-}
-
-// Returns a round in which one of a waiting pair's nodes is free.
+// Returns the first round in which a node is free. It's for a node that has a waiting pair.
 pub fn Board.spare_round(self, node: NodeId) -> Round {
-  @free_round(node) else panic("there's a round for each of a node's pairs")
+  @rounds.find_where(round => not round.has(node))
+    else panic("there's a round for each of a node's pairs")
 }
 
 // Whether both of a pair's nodes are free in a round.

@@ -15,14 +15,14 @@ test "when two tips offer one round, the earlier takes it if the chain ends else
   var board = board_of([[(0, 2)], [(0, 3)], [(1, 4)]])
   id = board.add_pair(waiting)
   expect place_by_fan(edit board, id)
-  expect board.round_of == [2, 1, 2, 0]
+  expect board.round_of == [0, 2, 2, 1]
 }
 
 test "when two tips offer one round, the later takes it if the chain ends at the earlier" {
-  var board = board_of([[(0, 2), (4, 5)], [(0, 3)], [(2, 4), (5, 1)]])
+  var board = board_of([[(0, 2)], [(0, 3), (4, 5)], [(3, 4), (5, 1)]])
   id = board.add_pair(waiting)
   expect place_by_fan(edit board, id)
-  expect board.round_of == [1, 2, 0, 0, 0, 2]
+  expect board.round_of == [1, 2, 2, 1, 1, 0]
 }
 
 test "a fan with no round to spare gives up, and changes nothing" {

@@ -70,3 +70,11 @@ test "tight graphs keep the rules as they grow" {
   pairs = each(all_across(7, 7), round_robin(9), round_robin(10), repeated(round_robin(5), 4))
   expect_late_pairs_fit(shuffled(pairs, each(0..8)), each(0, 30))
 }
+
+test "a late pair doesn't shuffle the listings of a repeated pair among themselves" {
+  pairs = repeated(round_robin(5), 50)
+  var schedule = Schedule<Int>.of(pairs[..pairs.size - 10])
+  for (first, second) in pairs.last_items(10) {
+    expect schedule.add(first, second).moves.size <= 10
+  }
+}
