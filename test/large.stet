@@ -1,0 +1,114 @@
+// Schedules large graphs of awkward shapes, adds late pairs, checks the rules and prints the times.
+import random
+import rounds { Schedule }
+
+type Pairs = List<(Int, Int)>
+
+data Broken { graph: Text, rule: Text }
+
+// Each node on the left has `load` pairs, and so does each on the right. Some pairs repeat.
+fn regular_two_sided(side_size: Size, load: Size) -> Pairs {
+  var rng = random.new(1), pairs = Pairs(), right = List.filled_by(side_size, i => side_size + i)
+  for _ in 0..load {
+    rng.shuffle(edit right)
+    for left in 0..side_size { pairs.push((left, right[left])) }
+  }
+
+  pairs
+}
+
+fn all_across(side_size: Size) -> Pairs {
+  List.filled_by(side_size * side_size, i => (i / side_size, side_size + i % side_size))
+}
+
+fn round_robin(size: Size, times: Size = 1) -> Pairs {
+  var pairs = Pairs()
+  for a in 0..size {
+    for b in a + 1..size { pairs.grow_by(times, (a, b)) }
+  }
+
+  pairs
+}
+
+// A grid that wraps around. With an odd width it has odd cycles.
+fn torus(width: Size) -> Pairs {
+  var pairs = Pairs()
+  for y in 0..width {
+    for x in 0..width {
+      pairs.push((y * width + x, y * width + (x + 1) % width))
+      pairs.push((y * width + x, (y + 1) % width * width + x))
+    }
+  }
+
+  pairs
+}
+
+fn ring(size: Size) -> Pairs { List.filled_by(size, i => (i, (i + 1) % size)) }
+
+// A ring, and a hub that meets all of it.
+fn wheel(size: Size) -> Pairs { ring(size) + List.filled_by(size, i => (i, size)) }
+
+fn shuffled(take pairs: Pairs) -> Pairs {
+  var rng = random.new(2)
+  rng.shuffle(edit pairs)
+  pairs
+}
+
+// Returns a rule that the schedule breaks, if there is one.
+fn broken_rule(schedule: Schedule<Int>, pairs: Pairs, extra_rounds: Size) -> Str? {
+  var is_seen = List.filled(pairs.size, false), loads = Map<Int, Int>()
+  rounds = schedule.rounds()
+  for meetings in rounds {
+    var busy = Set<Int>()
+    for meeting in meetings {
+      if not (busy.add(meeting.first) and busy.add(meeting.second)) { return "no clashes" }
+      if (meeting.first, meeting.second) != pairs[meeting.pair] { return "the right pairs" }
+      if replace(edit is_seen[meeting.pair], true) { return "no pair twice" }
+      loads.increment(meeting.first)
+      loads.increment(meeting.second)
+    }
+  }
+
+  if is_seen.has(false) { return "no pair left out" }
+  if loads.all((_, load) => load + extra_rounds < rounds.size) { return "few rounds" }
+  low = pairs.size / rounds.size
+  if rounds.any(meetings => not low <= meetings.size <= low + 1) { return "even rounds" }
+  none
+}
+
+const late_count = 100
+
+// The graph's last pairs are the late ones, as they're the hardest to fit.
+fn run(graph: Str, pairs: Pairs, extra_rounds: Size) {
+  started = Clock.monotonic()
+  var schedule = Schedule<Int>.of(pairs[..pairs.size - late_count])
+  scheduled = Clock.monotonic()
+  var move_count = 0
+  for (a, b) in pairs.last_items(late_count) { move_count += schedule.add(a, b).moves.size }
+  finished = Clock.monotonic()
+
+  if broken_rule(schedule, pairs, extra_rounds) is some(rule) { fail Broken { graph, rule } }
+  Console.print("{graph}: {pairs.size} pairs, busiest {schedule.busiest_load}")
+  Console.print("  {schedule.round_count()} rounds in {(scheduled - started).ms()} ms")
+  Console.print("  {late_count} late pairs, {move_count} moves, {(finished - scheduled).ms()} ms")
+}
+
+// Runs each shape with about this many pairs.
+pub fn run_all(size: Size) {
+  width = size.isqrt()
+  players = (2 * size).isqrt()
+  run("sparse and two-sided", shuffled(regular_two_sided(size / 3, 3)), 0)
+  run("all across", all_across(width), 0)
+  run("all across, shuffled", shuffled(all_across(width)), 0)
+  run("round robin", round_robin(players + 1), 1)
+  run("round robin, shuffled", shuffled(round_robin(players)), 1)
+  run("torus", torus((size / 2).isqrt() | 1), 1)
+  run("odd ring, shuffled", shuffled(ring(size | 1)), 1)
+  run("wheel", wheel(size / 2), 1)
+  run("wheel, shuffled", shuffled(wheel(size / 2)), 1)
+
+  // This is the slow case: with so few nodes, the time grows with the square of the size.
+  run("five nodes with many repeats", round_robin(5, size / 100), size / 100)
+}
+
+fn main() { run_all(200_000) }
