@@ -1,3 +1,53 @@
 # rounds
 
-Turns a list of pairwise jobs into few, evenly filled rounds, in which nobody has two jobs at once.
+Turns a list of pairwise jobs, such as file transfers, interviews or matches, into few, evenly
+filled rounds, in which nobody has two jobs at once. In graph terms, it colors edges.
+
+Add it to a project with `stet add PATH/TO/THIS/FOLDER local/rounds`, and then:
+
+```stet
+import local/rounds { Schedule }
+
+fn main() {
+  var schedule = Schedule<Text>.of([("Ann", "Bo"), ("Cy", "Di"), ("Bo", "Eve"), ("Fay", "Gus")])
+
+  addition = schedule.add("Ann", "Cy")  // A late pair.
+  for move in addition.moves {
+    Console.print("pair {move.pair} moves from round {move.from} to {move.to}")
+  }
+
+  for round, meetings in schedule.rounds() {
+    for meeting in meetings { Console.print("{round}: {meeting.first} meets {meeting.second}") }
+  }
+}
+```
+
+demo/main.stet is a longer example. A node can be any key, such as a name or an id. Pairs are
+numbered from 0 in the order that they're given, and so are rounds. A pair that's listed twice meets
+twice. The same calls always give the same schedule.
+
+| Call | What it does |
+|-|-|
+| `Schedule<Node>.of(pairs)` | Schedules all the pairs. It fails with `SelfPair` if one names the same node twice. |
+| `add(first, second)` | Fits in a late pair, or fails in the same way. It returns the pair's number, its round and the earlier pairs that moved. |
+| `rounds()` | Returns each round's meetings. |
+| `round_of(pair)`, `meeting(pair)` | Return a pair's round and its nodes. They panic if there's no pair with that number. |
+| `pair_count()`, `round_count()` | Count the pairs and the rounds. |
+| `busiest_load` | How many pairs the busiest node is in. No schedule can have fewer rounds. |
+| `is_two_sided()` | Says whether the nodes fall into two groups that only meet each other. |
+
+## How many rounds
+
+| The pairs | Rounds |
+|-|-|
+| Two-sided, with or without repeats | Exactly `busiest_load` |
+| Any others without repeats | At most one more |
+| Any others | At most `busiest_load` plus the most times that one pair is listed |
+
+Round sizes differ by at most one. All of this also holds after each late pair.
+
+A pair goes in a round where both its nodes are free. If there's none, two rounds are swapped along
+an alternating path, which always works on a two-sided graph. If the path closes an odd cycle, the
+Misra-Gries method takes over, and a round is added only if that fails too. So a graph that isn't
+two-sided may take the extra round even when some schedule could do without it, and a late pair may
+move more pairs than it strictly has to.
