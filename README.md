@@ -33,16 +33,16 @@ twice. The same calls always give the same schedule.
 | `rounds()` | Returns each round's meetings. |
 | `round_of(pair)`, `meeting(pair)` | Return a pair's round and its nodes. They panic if there's no pair with that number. |
 | `pair_count()`, `round_count()` | Count the pairs and the rounds. |
-| `busiest_load` | How many pairs the busiest node is in. No schedule can have fewer rounds. |
+| `busiest_load()` | How many pairs the busiest node is in. No schedule can have fewer rounds. |
 | `is_two_sided()` | Says whether the nodes fall into two groups that only meet each other. |
 
 ## How many rounds
 
 | The pairs | Rounds |
 |-|-|
-| Two-sided, with or without repeats | Exactly `busiest_load` |
+| Two-sided, with or without repeats | Exactly `busiest_load()` |
 | Any others without repeats | At most one more |
-| Any others | At most `busiest_load` plus the most times that one pair is listed |
+| Any others | At most `busiest_load()` plus the most times that one pair is listed |
 
 Round sizes differ by at most one. All of this also holds after each late pair.
 

@@ -6,16 +6,14 @@
 pub module
 
 import ./coloring/balance
-import ./coloring/board { Board, NodeId, Pair }
+import ./coloring/board as boards { Board, NodeId, Pair }
 import ./coloring/fitting
 import ./coloring/sides
 
 // A round for each pair. A node can be any key, such as a name or an id.
 pub type Schedule<Node: Key + Copy + Owned> {
-  // How many pairs each node is in. A node's position here is its number on the board.
-  loads: Map<Node, Size>,
-  // How many pairs the busiest node is in. No schedule can have fewer rounds than this.
-  pub readonly busiest_load: Size,
+  // A node's position here is its number on the board.
+  nodes: Set<Node>,
   board: Board,
 }
 
@@ -23,7 +21,7 @@ pub type Schedule<Node: Key + Copy + Owned> {
 pub data Meeting<Node: Key + Copy + Owned> { pair: Size, first: Node, second: Node }
 
 // A pair that has changed rounds. Its fields are `pair`, `from` and `to`.
-pub type Move = board.Move
+pub type Move = boards.Move
 
 // A late pair's number and round, and the earlier pairs that moved for it, in order of their
 // numbers.
@@ -38,18 +36,18 @@ SelfPair is Shown {
 
 // Schedules all the pairs. A pair that's listed twice meets twice.
 pub fn Schedule.of(pairs: [(Node, Node)]) -> Schedule<Node> fails SelfPair {
-  var schedule = Schedule<Node> { loads: Map(), busiest_load: 0, board: Board.new() }
-  for (first, second) in pairs { _ = schedule.enter(first, second) }
-  fitting.fit_all(edit schedule.board)
-  balance.even_out(edit schedule.board)
-  _ = schedule.board.settle()
-  schedule
+  var nodes = Set<Node>(), board = Board.new()
+  for (first, second) in pairs { _ = enter(edit nodes, edit board, first, second) }
+  fitting.fit_all(edit board)
+  balance.even_out(edit board)
+  _ = board.settle()
+  Schedule { nodes, board }
 }
 
 // Fits in one more pair. Afterward the rounds are as few and as even as `of` guarantees, and to
 // keep them so, it may move other pairs or add a round at the end.
 pub fn Schedule.add(edit self, first: Node, second: Node) -> Addition fails SelfPair {
-  pair = @enter(first, second)
+  pair = enter(edit @nodes, edit @board, first, second)
   fitting.fit_late(edit @board, pair)
   balance.even_out(edit @board)
   moves = @board.settle()
@@ -60,16 +58,19 @@ pub fn Schedule.pair_count(self) -> Size { @board.pairs.size }
 
 pub fn Schedule.round_count(self) -> Size { @board.rounds.size }
 
+// How many pairs the busiest node is in. No schedule can have fewer rounds than this.
+pub fn Schedule.busiest_load(self) -> Size { @board.busiest_load }
+
 // Whether the nodes fall into two groups that only meet each other, as candidates and interviewers
-// do. If so, `round_count()` equals `busiest_load`. It looks at every pair.
+// do. If so, `round_count()` equals `busiest_load()`. It looks at every pair.
 pub fn Schedule.is_two_sided(self) -> Bool { sides.is_two_sided(@board.pairs) }
 
 // Returns the nodes of the pair with this number.
 pub fn Schedule.meeting(self, pair: Size) -> Meeting<Node> {
   require pair < @pair_count()
 
-  nodes = @board.pairs[pair]
-  Meeting { pair, first: @loads.key_at(nodes.first), second: @loads.key_at(nodes.second) }
+  ids = @board.pairs[pair]
+  Meeting { pair, first: @nodes.key_at(ids.first), second: @nodes.key_at(ids.second) }
 }
 
 // Returns the round of the pair with this number.
@@ -86,19 +87,23 @@ pub fn Schedule.rounds(self) -> List<List<Meeting<Node>>> {
   rounds
 }
 
-// Records a pair without placing it, and makes sure that there's a round for each of the busiest
-// node's pairs.
-fn Schedule.enter(edit self, first: Node, second: Node) -> Size fails SelfPair {
-  if first == second { fail SelfPair { pair: @pair_count() } }
+// Adds a pair to the board, where it waits to be placed.
+fn enter<Node: Key + Copy + Owned>(
+  edit nodes: Set<Node>,
+  edit board: Board,
+  first: Node,
+  second: Node,
+) -> Size fails SelfPair {
+  if first == second { fail SelfPair { pair: board.pairs.size } }
 
-  pair = Pair { first: @add_load(first), second: @add_load(second) }
-  if @round_count() < @busiest_load { _ = @board.open_round() }
-  @board.add_pair(pair)
+  first_id = number(edit nodes, first)
+  second_id = number(edit nodes, second)
+  board.add_pair(Pair { first: first_id, second: second_id })
 }
 
-fn Schedule.add_load(edit self, node: Node) -> NodeId {
-  id = @loads.position_or_insert(node, 0)
-  @loads.value_at(id) += 1
-  @busiest_load = max(@busiest_load, @loads.value_at(id))
-  id
+// Returns a node's number, and gives it the next one if it's new.
+fn number<Node: Key + Copy + Owned>(edit nodes: Set<Node>, node: Node) -> NodeId {
+  if nodes.position(node) is some(id) { return id }
+  nodes.add(node)
+  nodes.size - 1
 }

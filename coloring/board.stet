@@ -20,6 +20,9 @@ pub data Move { pair: PairId, from: Round, to: Round }
 
 pub type Board {
   pub readonly pairs: List<Pair> = [],
+  // How many pairs each node is in, and the most that any is.
+  loads: List<Size> = [],
+  pub readonly busiest_load: Size = 0,
   // A pair has no round while it waits to be placed.
   pub readonly round_of: List<Round?> = [],
   // For each round, the pair that each busy node is in. A table of nodes by rounds would take
@@ -61,8 +64,14 @@ pub fn Board.fits(self, id: PairId, round: Round) -> Bool {
   @is_free(@pairs[id].first, round) and @is_free(@pairs[id].second, round)
 }
 
-// Adds a pair, which waits to be placed.
+// Adds a pair, which waits to be placed, and makes sure that there's a round for each of the
+// busiest node's pairs.
 pub fn Board.add_pair(edit self, pair: Pair) -> PairId {
+  @loads.grow_to(max(pair.first, pair.second) + 1, 0)
+  @loads[pair.first] += 1
+  @loads[pair.second] += 1
+  @busiest_load = max(@busiest_load, max(@loads[pair.first], @loads[pair.second]))
+  if @rounds.size < @busiest_load { @rounds.push(Map()) }
   @pairs.push(pair)
   @round_of.push(none)
   @pairs.size - 1

@@ -88,7 +88,7 @@ fn run(graph: Str, pairs: Pairs, extra_rounds: Size) {
   finished = Clock.monotonic()
 
   if broken_rule(schedule, pairs, extra_rounds) is some(rule) { fail Broken { graph, rule } }
-  Console.print("{graph}: {pairs.size} pairs, busiest {schedule.busiest_load}")
+  Console.print("{graph}: {pairs.size} pairs, busiest {schedule.busiest_load()}")
   Console.print("  {schedule.round_count()} rounds in {(scheduled - started).ms()} ms")
   Console.print("  {late_count} late pairs, {move_count} moves, {(finished - scheduled).ms()} ms")
 }

@@ -73,7 +73,7 @@ pub fn expect_rules(schedule: Schedule<Int>, pairs: [(Int, Int)]) {
   expect_valid(schedule, pairs)
   expect_even(schedule)
   busiest = busiest_load(pairs)
-  expect schedule.busiest_load == busiest
+  expect schedule.busiest_load() == busiest
   expect busiest <= schedule.round_count() <= busiest + most_listings(pairs)
   expect schedule.is_two_sided() == is_two_sided(pairs)
   if schedule.is_two_sided() { expect schedule.round_count() == busiest }

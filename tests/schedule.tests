@@ -30,7 +30,7 @@ test "two sides take as many rounds as the busiest node has pairs, repeats or no
 ) {
   pairs = drawn.map(((left, right)) => (Int(left), 100 + right))
   schedule = Schedule<Int>.of(pairs)
-  expect schedule.round_count() == schedule.busiest_load
+  expect schedule.round_count() == schedule.busiest_load()
   expect_rules(schedule, pairs)
 }
 
