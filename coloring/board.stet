@@ -18,6 +18,21 @@ pub fn Pair.other(self, node: NodeId) -> NodeId {
 // A pair that has changed rounds.
 pub data Move { pair: PairId, from: Round, to: Round }
 
+// Whether the moves are exactly the differences between two lists of each pair's round, in order.
+pub spec fn are_moves(moves: [Move], before: [Round], after: [Round]) -> Bool {
+  before.size <= after.size
+    and (every move in moves {
+      move.pair < before.size
+        and move.from == before[move.pair]
+        and move.to == after[move.pair]
+        and move.from != move.to
+    })
+    and (every id, round in before {
+      round == after[id] or any move in moves { move.pair == id }
+    })
+    and every at in 1..moves.size { moves[at - 1].pair < moves[at].pair }
+}
+
 pub type Board {
   pub readonly pairs: List<Pair> = [],
   // How many pairs each node is in, and the most that any is.
@@ -33,6 +48,30 @@ pub type Board {
   // The settled pairs that have been lifted since, so that finding the moves needn't visit the
   // rest.
   lifted: Set<PairId> = Set(),
+}
+  claim @round_of.size == @pairs.size and @settled.size <= @pairs.size
+  // A placed pair has booked both of its nodes. Each node has one booking in a round, so no two
+  // pairs can clash.
+  claim every id, pair in @pairs {
+    if @round_of[id] is some(round) {
+      round < @rounds.size
+        and @rounds[round].get(pair.first) == id
+        and @rounds[round].get(pair.second) == id
+    }
+  }
+  // There are no other bookings.
+  claim every round in 0..@rounds.size {
+    every node: NodeId {
+      if @rounds[round].get(node) is some(id) {
+        id < @pairs.size and @round_of[id] == round and @pairs[id].has(node)
+      }
+    }
+  }
+  // A settled pair that hasn't been lifted is where it was.
+  claim every id, round in @settled { @lifted.has(id) or @round_of[id] == round }
+
+pub spec fn Board.is_settled(self) -> Bool {
+  @settled.size == @pairs.size and every id, round in @settled { @round_of[id] == round }
 }
 
 pub fn Board.new() -> Board { Board {} }
@@ -104,14 +143,33 @@ pub fn Board.lift(edit self, id: PairId) -> Round {
 // Accepts the current rounds, and returns the pairs whose round differs from the last one that was
 // accepted, in order. Every pair has to be placed.
 pub fn Board.settle(edit self) -> List<Move> {
+  claim @is_settled()
+  claim are_moves(result, old @settled, @settled)
+
   var moves = List<Move>()
-  for id in @lifted.keys().sorted() {
+  ids = @lifted.keys().sorted()
+  for at, id in ids {
+    invariant @settled.size == old @settled.size
+    invariant every other, round in @settled {
+      if ids[..at].has(other) { @round_of[other] == round } else { round == (old @settled)[other] }
+    }
+
+    invariant every move in moves { ids[..at].has(move.pair) }
+    invariant are_moves(moves, old @settled, @settled)
+
     move = Move { pair: id, from: @settled[id], to: @placed_round(id) }
     if move.from != move.to { moves.push(move) }
     @settled[id] = move.to
   }
 
   @lifted = Set()
-  for id in @settled.size..@pairs.size { @settled.push(@placed_round(id)) }
+  for id in @settled.size..@pairs.size {
+    invariant @settled.size == id
+    invariant every other, round in @settled { @round_of[other] == round }
+    invariant are_moves(moves, old @settled, @settled)
+
+    @settled.push(@placed_round(id))
+  }
+
   moves
 }
