@@ -6,7 +6,7 @@
 pub module
 
 import ./coloring/balance
-import ./coloring/board as boards { Board, NodeId, Pair }
+import ./coloring/board as boards { Board, NodeId, Pair, are_moves }
 import ./coloring/fitting
 import ./coloring/sides
 
@@ -16,6 +16,8 @@ pub type Schedule<Node: Key + Copy + Owned> {
   nodes: Set<Node>,
   board: Board,
 }
+  claim are_numbered(@board.pairs, @nodes.size)
+  claim @board.is_settled()
 
 // A pair, as it was given, and its number.
 pub data Meeting<Node: Key + Copy + Owned> { pair: Size, first: Node, second: Node }
@@ -36,8 +38,18 @@ SelfPair is Shown {
 
 // Schedules all the pairs. A pair that's listed twice meets twice.
 pub fn Schedule.of(pairs: [(Node, Node)]) -> Schedule<Node> fails SelfPair {
+  claim fails == pairs.any(pair => pair.0 == pair.1)
+  claim if succeeds { result.listed() == pairs }
+
   var nodes = Set<Node>(), board = Board.new()
-  for (first, second) in pairs { _ = enter(edit nodes, edit board, first, second) }
+  for at, (first, second) in pairs {
+    invariant are_numbered(board.pairs, nodes.size)
+    invariant named(board.pairs, nodes) == pairs[..at]
+    invariant every pair in pairs[..at] { pair.0 != pair.1 }
+
+    _ = enter(edit nodes, edit board, first, second)
+  }
+
   fitting.fit_all(edit board)
   balance.even_out(edit board)
   _ = board.settle()
@@ -47,6 +59,18 @@ pub fn Schedule.of(pairs: [(Node, Node)]) -> Schedule<Node> fails SelfPair {
 // Fits in one more pair. Afterward the rounds are as few and as even as `of` guarantees, and to
 // keep them so, it may move other pairs or add a round at the end.
 pub fn Schedule.add(edit self, first: Node, second: Node) -> Addition fails SelfPair {
+  claim fails == (first == second)
+  claim if fails { identical(self, old self) }
+  claim if succeeds {
+    @listed() == (old self).listed() + [(first, second)]
+      and result.pair == (old self).pair_count()
+      and result.round == @round_of(result.pair)
+  }
+
+  claim if succeeds {
+    are_moves(result.moves, (old self).assignment(), @assignment())
+  }
+
   pair = enter(edit @nodes, edit @board, first, second)
   fitting.fit_late(edit @board, pair)
   balance.even_out(edit @board)
@@ -54,7 +78,11 @@ pub fn Schedule.add(edit self, first: Node, second: Node) -> Addition fails Self
   Addition { pair, round: @round_of(pair), moves }
 }
 
-pub fn Schedule.pair_count(self) -> Size { @board.pairs.size }
+pub fn Schedule.pair_count(self) -> Size {
+  claim result == @listed().size
+
+  @board.pairs.size
+}
 
 pub fn Schedule.round_count(self) -> Size { @board.rounds.size }
 
@@ -68,6 +96,7 @@ pub fn Schedule.is_two_sided(self) -> Bool { sides.is_two_sided(@board.pairs) }
 // Returns the nodes of the pair with this number.
 pub fn Schedule.meeting(self, pair: Size) -> Meeting<Node> {
   require pair < @pair_count()
+  claim result.pair == pair and (result.first, result.second) == @listed()[pair]
 
   ids = @board.pairs[pair]
   Meeting { pair, first: @nodes.key_at(ids.first), second: @nodes.key_at(ids.second) }
@@ -76,14 +105,35 @@ pub fn Schedule.meeting(self, pair: Size) -> Meeting<Node> {
 // Returns the round of the pair with this number.
 pub fn Schedule.round_of(self, pair: Size) -> Size {
   require pair < @pair_count()
+  claim result == @assignment()[pair] and result < @round_count()
+
+  // No other pair in this round has either of this pair's nodes.
+  claim every other, nodes in @listed() {
+    if other != pair and @assignment()[other] == result { are_apart(nodes, @listed()[pair]) }
+  }
 
   @board.settled[pair]
 }
 
 // Returns each round's meetings, in the order that their pairs were given.
 pub fn Schedule.rounds(self) -> List<List<Meeting<Node>>> {
+  claim result.size == @round_count()
+  claim @are_rounds_up_to(result, @pair_count())
+
+  // Nobody has two meetings in the same round.
+  claim every meetings in result {
+    every j, b in meetings {
+      every a in meetings[..j] { are_apart((a.first, a.second), (b.first, b.second)) }
+    }
+  }
+
   var rounds = List.filled(@round_count(), List<Meeting<Node>>())
-  for pair in 0..@pair_count() { rounds[@round_of(pair)].push(@meeting(pair)) }
+  for pair in 0..@pair_count() {
+    invariant rounds.size == @round_count() and @are_rounds_up_to(rounds, pair)
+
+    rounds[@round_of(pair)].push(@meeting(pair))
+  }
+
   rounds
 }
 
@@ -94,6 +144,12 @@ fn enter<Node: Key + Copy + Owned>(
   first: Node,
   second: Node,
 ) -> Size fails SelfPair {
+  proved require are_numbered(board.pairs, nodes.size)
+  claim are_numbered(board.pairs, nodes.size)
+  claim if succeeds {
+    named(board.pairs, nodes) == named(old board.pairs, old nodes) + [(first, second)]
+  }
+
   if first == second { fail SelfPair { pair: board.pairs.size } }
 
   first_id = number(edit nodes, first)
@@ -103,7 +159,46 @@ fn enter<Node: Key + Copy + Owned>(
 
 // Returns a node's number, and gives it the next one if it's new.
 fn number<Node: Key + Copy + Owned>(edit nodes: Set<Node>, node: Node) -> NodeId {
+  claim result < nodes.size and nodes.keys()[result] == node
+  claim (old nodes).keys().is_prefix_of(nodes.keys())
+
   if nodes.position(node) is some(id) { return id }
   nodes.add(node)
   nodes.size - 1
+}
+
+// The claims above are written in terms of these definitions, which are never compiled.
+
+// All the pairs that have been given, in order.
+pub spec fn Schedule.listed(self) -> [(Node, Node)] { named(@board.pairs, @nodes) }
+
+// Each pair's round.
+pub spec fn Schedule.assignment(self) -> [Size] { @board.settled }
+
+// Whether these rounds hold each of the first `count` pairs once, in its own round and in order,
+// and nothing else.
+spec fn Schedule.are_rounds_up_to(self, rounds: [List<Meeting<Node>>], count: Int) -> Bool {
+  (every round, meetings in rounds {
+    every at, meeting in meetings {
+      meeting.pair < count
+        and (meeting.first, meeting.second) == @listed()[meeting.pair]
+        and @assignment()[meeting.pair] == round
+        and every earlier in 0..at { meetings[earlier].pair < meeting.pair }
+    }
+  })
+    and every pair in 0..count {
+      any meeting in rounds[@assignment()[pair]] { meeting.pair == pair }
+    }
+}
+
+spec fn are_apart<Node: Key + Copy + Owned>(a: (Node, Node), b: (Node, Node)) -> Bool {
+  a.0 != b.0 and a.0 != b.1 and a.1 != b.0 and a.1 != b.1
+}
+
+spec fn are_numbered(pairs: [Pair], node_count: Int) -> Bool {
+  every pair in pairs { pair.first < node_count and pair.second < node_count }
+}
+
+spec fn named<Node: Key + Copy + Owned>(pairs: [Pair], nodes: Set<Node>) -> [(Node, Node)] {
+  pairs.map(pair => (nodes.keys()[pair.first], nodes.keys()[pair.second]))
 }
