@@ -44,6 +44,7 @@ pub fn Schedule.of(pairs: [(Node, Node)]) -> Schedule<Node> fails SelfPair {
   var nodes = Set<Node>(), board = Board.new()
   for at, (first, second) in pairs {
     invariant are_numbered(board.pairs, nodes.size)
+    invariant every id in 0..board.pairs.size { board.is_waiting(id) }
     invariant named(board.pairs, nodes) == pairs[..at]
     invariant every pair in pairs[..at] { pair.0 != pair.1 }
 

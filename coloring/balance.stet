@@ -4,6 +4,8 @@ import ./chains
 
 // Moves pairs until no round has two more than another. Every pair has to be placed.
 pub fn even_out(edit board: Board) {
+  claim board.has_placed(old board, []) and board.rounds.size == old board.rounds.size
+
   if board.rounds.is_empty() { return }
   low = board.pairs.size / board.rounds.size
 
@@ -16,6 +18,8 @@ pub fn even_out(edit board: Board) {
 // Moves pairs from rounds that are over the ceiling to those that are under the floor, until there
 // are no more of one kind or the other.
 fn level(edit board: Board, ceiling: Size, floor: Size) {
+  claim board.has_placed(old board, []) and board.rounds.size == old board.rounds.size
+
   var large: Round = 0, small: Round = 0
   while large < board.rounds.size and small < board.rounds.size {
     excess = board.size(large) - ceiling
@@ -33,6 +37,8 @@ fn level(edit board: Board, ceiling: Size, floor: Size) {
 // Makes one round smaller by `count` pairs, and another larger, by swapping chains that have one
 // pair more in the first. There's such a chain for as long as that round is the larger.
 fn transfer(edit board: Board, large: Round, small: Round, count: Size) {
+  claim board.has_placed(old board, []) and board.rounds.size == old board.rounds.size
+
   goal = board.size(large) - count
 
   // Short chains go first, as they move fewer pairs, and most often single pairs are enough. A swap
@@ -70,6 +76,10 @@ fn starts_uneven_chain(
   small: Round,
   longest: Size,
 ) -> Bool {
+  claim if result {
+    board.is_free(start, small) and not board.is_free(start, large)
+  }
+
   if not board.is_free(start, small) { return false }
   var node = start
   for _ in 0..longest {

@@ -74,6 +74,27 @@ pub spec fn Board.is_settled(self) -> Bool {
   @settled.size == @pairs.size and every id, round in @settled { @round_of[id] == round }
 }
 
+pub spec fn Board.is_waiting(self, id: PairId) -> Bool {
+  id < @pairs.size and @round_of[id] is none
+}
+
+pub spec fn Board.is_complete(self) -> Bool {
+  every round in @round_of { round is not none }
+}
+
+// Whether the same pairs are waiting as before, apart from those that have been placed.
+pub spec fn Board.has_placed(self, before: Board, placed: [PairId]) -> Bool {
+  @pairs == before.pairs and every id in 0..@pairs.size {
+    (@round_of[id] is none) == (before.round_of[id] is none and not placed.has(id))
+  }
+}
+
+pub spec fn Board.keeps_rounds_except(self, before: Board, a: Round, b: Round) -> Bool {
+  @rounds.size == before.rounds.size and every round in 0..@rounds.size {
+    round == a or round == b or identical(@rounds[round], before.rounds[round])
+  }
+}
+
 pub fn Board.new() -> Board { Board {} }
 
 // How many pairs a round has.
@@ -94,6 +115,8 @@ pub fn Board.partner(self, node: NodeId, round: Round) -> NodeId? {
 
 // Returns the first round in which a node is free. It's for a node that has a waiting pair.
 pub fn Board.spare_round(self, node: NodeId) -> Round {
+  claim result < @rounds.size and @is_free(node, result)
+
   @rounds.find_where(round => not round.has(node))
     else panic("there's a round for each of a node's pairs")
 }
@@ -123,7 +146,12 @@ pub fn Board.open_round(edit self) -> Round {
 }
 
 pub fn Board.place(edit self, id: PairId, round: Round) {
-  require @round_of[id] is none and @fits(id, round)
+  proved require @is_waiting(id) and round < @rounds.size and @fits(id, round)
+  claim @round_of == (old @round_of).with_item_at(id, round)
+  claim @keeps_rounds_except(old self, round, round)
+  claim every node: NodeId {
+    @is_free(node, round) == ((old self).is_free(node, round) and not @pairs[id].has(node))
+  }
 
   @rounds[round][@pairs[id].first] = id
   @rounds[round][@pairs[id].second] = id
@@ -132,6 +160,13 @@ pub fn Board.place(edit self, id: PairId, round: Round) {
 
 // Takes a pair out of its round, and returns that round.
 pub fn Board.lift(edit self, id: PairId) -> Round {
+  proved require id < @pairs.size and not @is_waiting(id)
+  claim (old @round_of)[id] == result and @round_of == (old @round_of).with_item_at(id, none)
+  claim result < @rounds.size and @keeps_rounds_except(old self, result, result)
+  claim every node: NodeId {
+    @is_free(node, result) == ((old self).is_free(node, result) or @pairs[id].has(node))
+  }
+
   round = @placed_round(id)
   @rounds[round].swap_remove(@pairs[id].first)
   @rounds[round].swap_remove(@pairs[id].second)
@@ -143,6 +178,7 @@ pub fn Board.lift(edit self, id: PairId) -> Round {
 // Accepts the current rounds, and returns the pairs whose round differs from the last one that was
 // accepted, in order. Every pair has to be placed.
 pub fn Board.settle(edit self) -> List<Move> {
+  proved require @is_complete()
   claim @is_settled()
   claim are_moves(result, old @settled, @settled)
 

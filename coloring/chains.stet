@@ -8,14 +8,52 @@ import ./board { Board, NodeId, PairId, Round }
 // Swaps two rounds along the chain from `start`, so that it's free in `busy` and not in `free`.
 // Returns the node at the chain's other end.
 pub fn swap_chain(edit board: Board, start: NodeId, busy: Round, free: Round) -> NodeId {
-  require board.is_free(start, free)
+  proved require busy < board.rounds.size and free < board.rounds.size
+  proved require board.is_free(start, free) and not board.is_free(start, busy)
+  claim result != start and is_swap(old board, board, start, result, busy, free)
+  claim board.keeps_rounds_except(old board, busy, free)
 
+  spec var passed = SpecSet<NodeId>().with_key(start)
   var held = board.pair_at(start, busy) else panic("a chain starts where a node is busy")
   var node = start, from = busy, to = free
   _ = board.lift(held)
   loop {
+    invariant (from == busy and to == free) or (from == free and to == busy)
+    invariant board.keeps_rounds_except(old board, busy, free)
+    invariant board.is_waiting(held)
+      and (old board).round_of[held] == from
+      and board.pairs[held].has(node)
+    invariant every id in 0..board.pairs.size {
+      id == held or stays_within((old board).round_of[id], board.round_of[id], busy, free)
+    }
+
+    // The chain never comes back to a node, since the held pair is the only way out of those
+    // passed.
+    invariant passed.has(start)
+      and passed.has(node)
+      and not passed.has(board.pairs[held].other(node))
+    invariant every id, pair in board.pairs {
+      if id != held and is_either((old board).round_of[id], busy, free) {
+        passed.has(pair.first) == passed.has(pair.second)
+      }
+    }
+
+    // Apart from the start, only the held pair's nodes have changed when they're free.
+    invariant not is_free_after_start(old board, start, busy, node, to)
+    invariant every other: NodeId {
+      board.is_free(other, to)
+        == (other == node or is_free_after_start(old board, start, busy, other, to))
+    }
+
+    invariant every other: NodeId {
+      board.is_free(other, from)
+        == (other == board.pairs[held].other(node)
+          or is_free_after_start(old board, start, busy, other, from))
+    }
+
     // The held pair goes to the round that the next pair on the chain is lifted from.
     node = board.pairs[held].other(node)
+    spec passed = passed.with_key(node)
     next = board.pair_at(node, to) else break
     _ = board.lift(next)
     board.place(held, to)
@@ -29,6 +67,11 @@ pub fn swap_chain(edit board: Board, start: NodeId, busy: Round, free: Round) ->
 // Makes room for a waiting pair that no round has room for, and returns the round. It always works
 // on a two-sided graph. Elsewhere the chain may join the pair's nodes, and then nothing changes.
 pub fn make_room(edit board: Board, id: PairId) -> Round? {
+  proved require board.is_waiting(id)
+  proved require every round in 0..board.rounds.size { not board.fits(id, round) }
+  claim board.has_placed(old board, []) and board.rounds.size == old board.rounds.size
+  claim if result is some(round) { round < board.rounds.size and board.fits(id, round) }
+
   var node = board.pairs[id].first, partner = board.pairs[id].second
   var free = board.spare_round(node), busy = board.spare_round(partner)
   if not has_shorter_chain(board, node, partner, busy, free) {
@@ -57,5 +100,57 @@ fn has_shorter_chain(
     ours = board.partner(ours, our_round) else return true
     theirs = board.partner(theirs, their_round) else return false
     (our_round, their_round) = (their_round, our_round)
+  }
+}
+
+// What swapping two rounds along a chain from `start` to `end` does to a board.
+pub spec fn is_swap(
+  before: Board,
+  after: Board,
+  start: NodeId,
+  end: NodeId,
+  busy: Round,
+  free: Round,
+) -> Bool {
+  after.pairs == before.pairs
+    and after.rounds.size == before.rounds.size
+    and busy < before.rounds.size
+    and free < before.rounds.size
+    and (every id in 0..before.pairs.size {
+      stays_within(before.round_of[id], after.round_of[id], busy, free)
+    })
+    and before.is_free(end, busy) != before.is_free(end, free)
+    and every node: NodeId {
+      if node == start or node == end {
+        after.is_free(node, busy) == before.is_free(node, free)
+          and after.is_free(node, free) == before.is_free(node, busy)
+      } else {
+        after.is_free(node, busy) == before.is_free(node, busy)
+          and after.is_free(node, free) == before.is_free(node, free)
+      }
+    }
+}
+
+// A pair in one of the two rounds is still in one of them, and any other is where it was.
+spec fn stays_within(before: Round?, after: Round?, busy: Round, free: Round) -> Bool {
+  if is_either(before, busy, free) { is_either(after, busy, free) } else { after == before }
+}
+
+spec fn is_either(round: Round?, busy: Round, free: Round) -> Bool {
+  round == busy or round == free
+}
+
+// Whether a node would be free in one of the two rounds, if only the start had traded them.
+spec fn is_free_after_start(
+  before: Board,
+  start: NodeId,
+  busy: Round,
+  node: NodeId,
+  round: Round,
+) -> Bool {
+  if node == start {
+    round == busy
+  } else {
+    round < before.rounds.size and before.is_free(node, round)
   }
 }

@@ -17,6 +17,10 @@ type Blade { pair: PairId, tip: NodeId, heir: Size }
 // of tips, which can't happen if no pair is repeated and no node has as many pairs as there are
 // rounds.
 pub fn place_by_fan(edit board: Board, id: PairId) -> Bool {
+  proved require board.is_waiting(id)
+  claim if result { board.has_placed(old board, [id]) } else { identical(board, old board) }
+  claim board.rounds.size == old board.rounds.size
+
   center = board.pairs[id].first
   var fan: List<Blade> = [Blade { pair: id, tip: board.pairs[id].second, heir: 0 }]
   var tips = Set.of([fan[0].tip])
@@ -25,7 +29,17 @@ pub fn place_by_fan(edit board: Board, id: PairId) -> Bool {
   var offered_by = Map<Round, Size>()
   var at: Size = 0
   while at < fan.size {
+    invariant identical(board, old board)
+    invariant is_fan(board, fan, fan.size - 1) and fan[0].pair == id
+    invariant every blade in fan { tips.has(blade.tip) }
+    invariant are_offers(board, fan, offered_by, at, 0)
+
     for round in 0..board.rounds.size {
+      invariant identical(board, old board)
+      invariant at < fan.size and is_fan(board, fan, fan.size - 1) and fan[0].pair == id
+      invariant every blade in fan { tips.has(blade.tip) }
+      invariant are_offers(board, fan, offered_by, at, round)
+
       if not board.is_free(fan[at].tip, round) { continue }
       pair = board.pair_at(center, round) else {
         rotate(edit board, fan, at, round)
@@ -54,12 +68,63 @@ pub fn place_by_fan(edit board: Board, id: PairId) -> Bool {
 // Moves one blade's pair to a round that has room for it, and passes each round that's left behind
 // to its heir, until the waiting pair has one.
 fn rotate(edit board: Board, fan: [Blade], last: Size, room: Round) {
+  proved require is_fan(board, fan, last)
+    and room < board.rounds.size
+    and board.fits(fan[last].pair, room)
+  claim board.has_placed(old board, [fan[0].pair]) and board.rounds.size == old board.rounds.size
+
   var at = last, round = room
   while at > 0 {
+    invariant is_fan(board, fan, at)
+      and round < board.rounds.size
+      and board.fits(fan[at].pair, round)
+    invariant board.has_placed(old board, []) and board.rounds.size == old board.rounds.size
+
     left = board.lift(fan[at].pair)
     board.place(fan[at].pair, round)
     (at, round) = (fan[at].heir, left)
   }
 
   board.place(fan[0].pair, round)
+}
+
+// Whether the blades up to `last` make a fan, whose center is the waiting pair's first node.
+spec fn is_fan(board: Board, fan: [Blade], last: Int) -> Bool {
+  0 <= last < fan.size
+    and board.is_waiting(fan[0].pair)
+    and (every at in 0..last + 1 { is_spoke(board, board.pairs[fan[0].pair].first, fan[at]) })
+    and (every at in 0..last + 1 {
+      every earlier in 0..at { fan[earlier].tip != fan[at].tip }
+    })
+    and every at in 1..last + 1 {
+      fan[at].heir < at
+        and board.round_of[fan[at].pair] is some(round)
+        and board.is_free(fan[fan[at].heir].tip, round)
+    }
+}
+
+spec fn is_spoke(board: Board, center: NodeId, blade: Blade) -> Bool {
+  board.pairs.get(blade.pair) is some(pair) and pair.has(center) and pair.other(center) == blade.tip
+}
+
+// Whether the offers are those of a search that has got as far as this blade and round.
+spec fn are_offers(
+  board: Board,
+  fan: [Blade],
+  offered_by: Map<Round, Size>,
+  at: Int,
+  round: Int,
+) -> Bool {
+  (every offer: Round {
+    if offered_by.get(offer) is some(blade) {
+      blade < fan.size
+        and (blade < at or (blade == at and offer < round))
+        and offer < board.rounds.size
+        and board.is_free(fan[blade].tip, offer)
+    }
+  })
+    and every later in 1..fan.size {
+      board.round_of.get(fan[later].pair) is some(some(offer))
+        and offered_by.get(offer) == fan[later].heir
+    }
 }

@@ -6,6 +6,9 @@ import ./fans
 // Places a waiting pair, and opens a new round only if nothing else works. The search for a round
 // that already has room begins at `start`.
 fn fit(edit board: Board, id: PairId, start: Round) {
+  proved require board.is_waiting(id)
+  claim board.has_placed(old board, [id])
+
   if (round_with_room(board, id, start) else chains.make_room(edit board, id)) is some(round) {
     board.place(id, round)
   } else if not fans.place_by_fan(edit board, id) {
@@ -16,10 +19,15 @@ fn fit(edit board: Board, id: PairId, start: Round) {
 
 // Places all the pairs of a board on which none has a round yet.
 pub fn fit_all(edit board: Board) {
+  proved require every id in 0..board.pairs.size { board.is_waiting(id) }
+  claim board.is_complete()
+
   // Each search starts where the last one ended. That fills the rounds evenly, and doesn't go back
   // over those that a busy node has used up.
   var start: Round = 0
   for id in 0..board.pairs.size {
+    invariant every other in 0..board.pairs.size { board.is_waiting(other) == (other >= id) }
+
     fit(edit board, id, start)
     start = board.placed_round(id) + 1
   }
@@ -28,6 +36,9 @@ pub fn fit_all(edit board: Board) {
 // Places a pair among those that are settled. It tries the smallest round that has room for it,
 // since any other may have to give up a pair to stay even.
 pub fn fit_late(edit board: Board, id: PairId) {
+  proved require board.is_waiting(id)
+  claim board.has_placed(old board, [id])
+
   var best: Round? = none
   for round in 0..board.rounds.size {
     is_smaller = best is not some(other) or board.size(round) < board.size(other)
@@ -38,6 +49,13 @@ pub fn fit_late(edit board: Board, id: PairId) {
 }
 
 fn round_with_room(board: Board, id: PairId, start: Round) -> Round? {
+  proved require id < board.pairs.size
+  claim if result is some(round) {
+    round < board.rounds.size and board.fits(id, round)
+  } else {
+    every round in 0..board.rounds.size { not board.fits(id, round) }
+  }
+
   for round in start..board.rounds.size {
     if board.fits(id, round) { return round }
   }
