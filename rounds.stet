@@ -17,7 +17,7 @@ pub type Schedule<Node: Key + Copy + Owned> {
   board: Board,
 }
   claim are_numbered(@board.pairs, @nodes.size)
-  claim @board.is_settled()
+  claim @board.is_settled() and @board.is_even() and @board.rounds.size <= @board.pairs.size
 
 // A pair, as it was given, and its number.
 pub data Meeting<Node: Key + Copy + Owned> { pair: Size, first: Node, second: Node }
@@ -45,6 +45,7 @@ pub fn Schedule.of(pairs: [(Node, Node)]) -> Schedule<Node> fails SelfPair {
   for at, (first, second) in pairs {
     invariant are_numbered(board.pairs, nodes.size)
     invariant every id in 0..board.pairs.size { board.is_waiting(id) }
+    invariant board.rounds.size <= board.pairs.size
     invariant named(board.pairs, nodes) == pairs[..at]
     invariant every pair in pairs[..at] { pair.0 != pair.1 }
 
@@ -128,12 +129,23 @@ pub fn Schedule.rounds(self) -> List<List<Meeting<Node>>> {
     }
   }
 
+  // No round is empty, or has two meetings more than another.
+  claim every meetings in result {
+    meetings.size >= 1 and every others in result { others.size <= meetings.size + 1 }
+  }
+
   var rounds = List.filled(@round_count(), List<Meeting<Node>>())
   for pair in 0..@pair_count() {
     invariant rounds.size == @round_count() and @are_rounds_up_to(rounds, pair)
 
+    invariant every round, meetings in rounds {
+      meetings.size == @board.round_of[..pair].count_of(round)
+    }
+
     rounds[@round_of(pair)].push(@meeting(pair))
   }
+
+  prove every round, meetings in rounds { meetings.size == @board.rounds[round].size / 2 }
 
   rounds
 }

@@ -67,6 +67,9 @@ pub type Board {
       }
     }
   }
+  // So a round has two bookings for each of its pairs.
+  claim every round, bookings in @rounds { bookings.size == 2 * @round_of.count_of(round) }
+  claim @rounds.sum(bookings => bookings.size / 2) == @round_of.count(round => round is not none)
   // A settled pair that hasn't been lifted is where it was.
   claim every id, round in @settled { @lifted.has(id) or @round_of[id] == round }
 
@@ -92,6 +95,13 @@ pub spec fn Board.has_placed(self, before: Board, placed: [PairId]) -> Bool {
 pub spec fn Board.keeps_rounds_except(self, before: Board, a: Round, b: Round) -> Bool {
   @rounds.size == before.rounds.size and every round in 0..@rounds.size {
     round == a or round == b or identical(@rounds[round], before.rounds[round])
+  }
+}
+
+// Whether each round has the average number of pairs, rounded down or up.
+pub spec fn Board.is_even(self) -> Bool {
+  every bookings in @rounds {
+    @pairs.size / @rounds.size <= bookings.size / 2 <= @pairs.size / @rounds.size + 1
   }
 }
 
@@ -148,7 +158,7 @@ pub fn Board.open_round(edit self) -> Round {
 pub fn Board.place(edit self, id: PairId, round: Round) {
   proved require @is_waiting(id) and round < @rounds.size and @fits(id, round)
   claim @round_of == (old @round_of).with_item_at(id, round)
-  claim @keeps_rounds_except(old self, round, round)
+  claim @keeps_rounds_except(old self, round, round) and @size(round) == (old self).size(round) + 1
   claim every node: NodeId {
     @is_free(node, round) == ((old self).is_free(node, round) and not @pairs[id].has(node))
   }
@@ -163,6 +173,7 @@ pub fn Board.lift(edit self, id: PairId) -> Round {
   proved require id < @pairs.size and not @is_waiting(id)
   claim (old @round_of)[id] == result and @round_of == (old @round_of).with_item_at(id, none)
   claim result < @rounds.size and @keeps_rounds_except(old self, result, result)
+  claim @size(result) == (old self).size(result) - 1
   claim every node: NodeId {
     @is_free(node, result) == ((old self).is_free(node, result) or @pairs[id].has(node))
   }
@@ -208,4 +219,11 @@ pub fn Board.settle(edit self) -> List<Move> {
   }
 
   moves
+}
+
+pub proof fn booking_is_right(board: Board, node: NodeId, round: Round) {
+  require round < board.rounds.size
+  claim if board.pair_at(node, round) is some(id) {
+    id < board.pairs.size and board.round_of[id] == round and board.pairs[id].has(node)
+  }
 }

@@ -3,7 +3,7 @@
 // A node has at most one pair in each round, so the pairs of two rounds join up into paths and
 // cycles. All the pairs on such a path can trade rounds without a clash, and only the nodes at its
 // two ends notice a difference in when they're free.
-import ./board { Board, NodeId, PairId, Round }
+import ./board { Board, NodeId, PairId, Round, booking_is_right }
 
 // Swaps two rounds along the chain from `start`, so that it's free in `busy` and not in `free`.
 // Returns the node at the chain's other end.
@@ -13,6 +13,10 @@ pub fn swap_chain(edit board: Board, start: NodeId, busy: Round, free: Round) ->
   claim result != start and is_swap(old board, board, start, result, busy, free)
   claim board.keeps_rounds_except(old board, busy, free)
 
+  // A chain that ends in the round where it began has one pair more in that round.
+  claim board.size(busy) == (old board).size(busy) - Int((old board).is_free(result, free))
+  claim board.size(free) == (old board).size(free) + Int((old board).is_free(result, free))
+
   spec var passed = SpecSet<NodeId>().with_key(start)
   var held = board.pair_at(start, busy) else panic("a chain starts where a node is busy")
   var node = start, from = busy, to = free
@@ -20,8 +24,11 @@ pub fn swap_chain(edit board: Board, start: NodeId, busy: Round, free: Round) ->
   loop {
     invariant (from == busy and to == free) or (from == free and to == busy)
     invariant board.keeps_rounds_except(old board, busy, free)
+    invariant board.size(busy) == (old board).size(busy) - 1
+      and board.size(free) == (old board).size(free)
     invariant board.is_waiting(held)
-      and (old board).round_of[held] == from
+      and is_either((old board).round_of[held], busy, free)
+      and not (old board).is_free(board.pairs[held].other(node), from)
       and board.pairs[held].has(node)
     invariant every id in 0..board.pairs.size {
       id == held or stays_within((old board).round_of[id], board.round_of[id], busy, free)
@@ -54,7 +61,12 @@ pub fn swap_chain(edit board: Board, start: NodeId, busy: Round, free: Round) ->
     // The held pair goes to the round that the next pair on the chain is lifted from.
     node = board.pairs[held].other(node)
     spec passed = passed.with_key(node)
+    proof booking_is_right(board, node, to)
     next = board.pair_at(node, to) else break
+    prove next != held and is_either((old board).round_of[next], busy, free)
+    spec beyond = board.pairs[next].other(node)
+    prove not passed.has(beyond) and not board.is_free(beyond, to)
+    prove not (old board).is_free(beyond, to)
     _ = board.lift(next)
     board.place(held, to)
     (held, from, to) = (next, to, from)

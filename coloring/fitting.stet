@@ -8,10 +8,12 @@ import ./fans
 fn fit(edit board: Board, id: PairId, start: Round) {
   proved require board.is_waiting(id)
   claim board.has_placed(old board, [id])
+  claim board.rounds.size <= max(old board.rounds.size, board.pairs.size)
 
   if (round_with_room(board, id, start) else chains.make_room(edit board, id)) is some(round) {
     board.place(id, round)
   } else if not fans.place_by_fan(edit board, id) {
+    proof has_a_pair_for_each_round(old board, id)
     round = board.open_round()
     board.place(id, round)
   }
@@ -21,12 +23,14 @@ fn fit(edit board: Board, id: PairId, start: Round) {
 pub fn fit_all(edit board: Board) {
   proved require every id in 0..board.pairs.size { board.is_waiting(id) }
   claim board.is_complete()
+  claim board.rounds.size <= max(old board.rounds.size, board.pairs.size)
 
   // Each search starts where the last one ended. That fills the rounds evenly, and doesn't go back
   // over those that a busy node has used up.
   var start: Round = 0
   for id in 0..board.pairs.size {
     invariant every other in 0..board.pairs.size { board.is_waiting(other) == (other >= id) }
+    invariant board.rounds.size <= max(old board.rounds.size, board.pairs.size)
 
     fit(edit board, id, start)
     start = board.placed_round(id) + 1
@@ -38,6 +42,7 @@ pub fn fit_all(edit board: Board) {
 pub fn fit_late(edit board: Board, id: PairId) {
   proved require board.is_waiting(id)
   claim board.has_placed(old board, [id])
+  claim board.rounds.size <= max(old board.rounds.size, board.pairs.size)
 
   var best: Round? = none
   for round in 0..board.rounds.size {
@@ -65,4 +70,17 @@ fn round_with_room(board: Board, id: PairId, start: Round) -> Round? {
   }
 
   none
+}
+
+// If no round has room for a waiting pair, none is empty, so there are more pairs than rounds.
+proof fn has_a_pair_for_each_round(board: Board, id: PairId) {
+  require board.is_waiting(id), every round in 0..board.rounds.size { not board.fits(id, round) }
+  claim board.rounds.size < board.pairs.size
+
+  prove every round in 0..board.rounds.size { board.rounds[round].size / 2 >= 1 } by {
+    prove not board.fits(id, round)
+  }
+
+  prove board.rounds.sum(bookings => bookings.size / 2) >= board.rounds.size
+  prove board.round_of.count(round => round is not none) < board.pairs.size
 }
