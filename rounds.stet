@@ -6,7 +6,9 @@
 pub module
 
 import ./coloring/balance
-import ./coloring/board as boards { Board, NodeId, Pair, are_moves }
+import ./coloring/board as boards {
+  Board, NodeId, Pair, are_moves, busiest_load_is_right, has_no_repeats, load_of, splits,
+}
 import ./coloring/fitting
 import ./coloring/sides
 
@@ -18,6 +20,7 @@ pub type Schedule<Node: Key + Copy + Owned> {
 }
   claim are_numbered(@board.pairs, @nodes.size)
   claim @board.is_settled() and @board.is_even() and @board.rounds.size <= @board.pairs.size
+  claim @board.has_few_rounds()
 
 // A pair, as it was given, and its number.
 pub data Meeting<Node: Key + Copy + Owned> { pair: Size, first: Node, second: Node }
@@ -45,7 +48,7 @@ pub fn Schedule.of(pairs: [(Node, Node)]) -> Schedule<Node> fails SelfPair {
   for at, (first, second) in pairs {
     invariant are_numbered(board.pairs, nodes.size)
     invariant every id in 0..board.pairs.size { board.is_waiting(id) }
-    invariant board.rounds.size <= board.pairs.size
+    invariant board.rounds.size <= board.pairs.size and board.has_few_rounds()
     invariant named(board.pairs, nodes) == pairs[..at]
     invariant every pair in pairs[..at] { pair.0 != pair.1 }
 
@@ -86,10 +89,37 @@ pub fn Schedule.pair_count(self) -> Size {
   @board.pairs.size
 }
 
-pub fn Schedule.round_count(self) -> Size { @board.rounds.size }
+pub fn Schedule.round_count(self) -> Size {
+  claim result >= @busiest_load()
+  claim every left: Set<Node> {
+    if @listed().all(pair => left.has(pair.0) != left.has(pair.1)) { result == @busiest_load() }
+  } by {
+    is_left = @nodes.keys().map(node => left.has(node))
+    prove every id, pair in @board.pairs {
+      is_left[pair.first] == left.has(@listed()[id].0)
+        and is_left[pair.second] == left.has(@listed()[id].1)
+    }
+
+    prove splits(@board.pairs, is_left)
+  }
+
+  claim if are_different(@listed()) { result <= @busiest_load() + 1 } by {
+    prove has_no_repeats(@board.pairs)
+  }
+
+  @board.rounds.size
+}
 
 // How many pairs the busiest node is in. No schedule can have fewer rounds than this.
-pub fn Schedule.busiest_load(self) -> Size { @board.busiest_load }
+pub fn Schedule.busiest_load(self) -> Size {
+  claim every node: Node { @load(node) <= result }
+  claim result == 0 or any node: Node { @load(node) == result }
+
+  proof busiest_load_is_right(@board)
+  prove every id, node in @nodes.keys() { @load(node) == load_of(@board.pairs, id) }
+  prove every node: Node { @nodes.has(node) or @load(node) == 0 }
+  @board.busiest_load
+}
 
 // Whether the nodes fall into two groups that only meet each other, as candidates and interviewers
 // do. If so, `round_count()` equals `busiest_load()`. It looks at every pair.
@@ -202,6 +232,18 @@ spec fn Schedule.are_rounds_up_to(self, rounds: [List<Meeting<Node>>], count: In
     and every pair in 0..count {
       any meeting in rounds[@assignment()[pair]] { meeting.pair == pair }
     }
+}
+
+// How many pairs a node is in.
+pub spec fn Schedule.load(self, node: Node) -> Int {
+  @listed().count(pair => pair.0 == node or pair.1 == node)
+}
+
+// Whether no pair is listed twice, either way round.
+spec fn are_different<Node: Key + Copy + Owned>(pairs: [(Node, Node)]) -> Bool {
+  every later, (a, b) in pairs {
+    every earlier in 0..later { pairs[earlier] != (a, b) and pairs[earlier] != (b, a) }
+  }
 }
 
 spec fn are_apart<Node: Key + Copy + Owned>(a: (Node, Node), b: (Node, Node)) -> Bool {

@@ -33,6 +33,25 @@ pub spec fn are_moves(moves: [Move], before: [Round], after: [Round]) -> Bool {
     and every at in 1..moves.size { moves[at - 1].pair < moves[at].pair }
 }
 
+pub spec fn load_of(pairs: [Pair], node: Int) -> Int {
+  pairs.count(pair => pair.first == node or pair.second == node)
+}
+
+// Whether each pair has a node on each side.
+pub spec fn splits(pairs: [Pair], is_left: [Bool]) -> Bool {
+  every pair in pairs {
+    max(pair.first, pair.second) < is_left.size and is_left[pair.first] != is_left[pair.second]
+  }
+}
+
+pub spec fn has_no_repeats(pairs: [Pair]) -> Bool {
+  every later in 0..pairs.size {
+    every earlier in 0..later {
+      not (pairs[earlier].has(pairs[later].first) and pairs[earlier].has(pairs[later].second))
+    }
+  }
+}
+
 pub type Board {
   pub readonly pairs: List<Pair> = [],
   // How many pairs each node is in, and the most that any is.
@@ -50,6 +69,9 @@ pub type Board {
   lifted: Set<PairId> = Set(),
 }
   claim @round_of.size == @pairs.size and @settled.size <= @pairs.size
+  claim every pair in @pairs { pair.first < @loads.size and pair.second < @loads.size }
+  claim every node, load in @loads { load == load_of(@pairs, node) and load <= @busiest_load }
+  claim (@busiest_load == 0 or @loads.has(@busiest_load)) and @busiest_load <= @rounds.size
   // A placed pair has booked both of its nodes. Each node has one booking in a round, so no two
   // pairs can clash.
   claim every id, pair in @pairs {
@@ -105,6 +127,13 @@ pub spec fn Board.is_even(self) -> Bool {
   }
 }
 
+// The bounds of König's and Vizing's theorems.
+pub spec fn Board.has_few_rounds(self) -> Bool {
+  (every is_left: List<Bool> {
+    if splits(@pairs, is_left) { @rounds.size == @busiest_load }
+  }) and if has_no_repeats(@pairs) { @rounds.size <= @busiest_load + 1 }
+}
+
 pub fn Board.new() -> Board { Board {} }
 
 // How many pairs a round has.
@@ -139,6 +168,15 @@ pub fn Board.fits(self, id: PairId, round: Round) -> Bool {
 // Adds a pair, which waits to be placed, and makes sure that there's a round for each of the
 // busiest node's pairs.
 pub fn Board.add_pair(edit self, pair: Pair) -> PairId {
+  claim @pairs == old @pairs + [pair]
+  claim if (old self).has_few_rounds() { @has_few_rounds() } by {
+    prove every is_left: List<Bool> {
+      if splits(@pairs, is_left) { splits(old @pairs, is_left) }
+    }
+
+    prove if has_no_repeats(@pairs) { has_no_repeats(old @pairs) }
+  }
+
   @loads.grow_to(max(pair.first, pair.second) + 1, 0)
   @loads[pair.first] += 1
   @loads[pair.second] += 1
@@ -223,7 +261,40 @@ pub fn Board.settle(edit self) -> List<Move> {
 
 pub proof fn booking_is_right(board: Board, node: NodeId, round: Round) {
   require round < board.rounds.size
-  claim if board.pair_at(node, round) is some(id) {
+  claim if board.rounds[round].get(node) is some(id) {
     id < board.pairs.size and board.round_of[id] == round and board.pairs[id].has(node)
   }
+}
+
+pub proof fn busiest_load_is_right(board: Board) {
+  claim every node: NodeId { load_of(board.pairs, node) <= board.busiest_load }
+  claim board.busiest_load == 0
+    or any node: NodeId { load_of(board.pairs, node) == board.busiest_load }
+}
+
+// A node can't be busy in more rounds than it has pairs.
+pub proof fn has_a_free_round(board: Board, node: NodeId) {
+  require board.busiest_load < board.rounds.size
+  claim not is_always_busy(board, node)
+
+  if is_always_busy(board, node) {
+    booked = board.rounds.map(bookings => Int(bookings.get(node) else 0))
+    ids = range_list(0, board.pairs.size)
+      .filter(id => board.pairs[id].first == node or board.pairs[id].second == node)
+    prove ids.size == load_of(board.pairs, node)
+    busiest_load_is_right(board)
+    prove every round, id in booked {
+      0 <= id < board.pairs.size and board.round_of[id] == round and ids.has(id)
+    } by {
+      booking_is_right(board, node, round)
+      prove board.rounds[round].get(node) is some(booking) and booking == id
+      prove range_list(0, board.pairs.size)[id] == id
+    }
+
+    pigeonhole(booked, id => id, ids)
+  }
+}
+
+pub spec fn is_always_busy(board: Board, node: NodeId) -> Bool {
+  every bookings in board.rounds { bookings.has(node) }
 }

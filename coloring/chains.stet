@@ -3,7 +3,7 @@
 // A node has at most one pair in each round, so the pairs of two rounds join up into paths and
 // cycles. All the pairs on such a path can trade rounds without a clash, and only the nodes at its
 // two ends notice a difference in when they're free.
-import ./board { Board, NodeId, PairId, Round, booking_is_right }
+import ./board { Board, NodeId, PairId, Round, booking_is_right, splits }
 
 // Swaps two rounds along the chain from `start`, so that it's free in `busy` and not in `free`.
 // Returns the node at the chain's other end.
@@ -16,6 +16,13 @@ pub fn swap_chain(edit board: Board, start: NodeId, busy: Round, free: Round) ->
   // A chain that ends in the round where it began has one pair more in that round.
   claim board.size(busy) == (old board).size(busy) - Int((old board).is_free(result, free))
   claim board.size(free) == (old board).size(free) + Int((old board).is_free(result, free))
+
+  // Each pair crosses to the other side, so a chain that's even ends on the side where it began.
+  claim every is_left: List<Bool> {
+    if splits(board.pairs, is_left) {
+      (is_left[result] == is_left[start]) == (old board).is_free(result, busy)
+    }
+  }
 
   spec var passed = SpecSet<NodeId>().with_key(start)
   var held = board.pair_at(start, busy) else panic("a chain starts where a node is busy")
@@ -32,6 +39,12 @@ pub fn swap_chain(edit board: Board, start: NodeId, busy: Round, free: Round) ->
       and board.pairs[held].has(node)
     invariant every id in 0..board.pairs.size {
       id == held or stays_within((old board).round_of[id], board.round_of[id], busy, free)
+    }
+
+    invariant every is_left: List<Bool> {
+      if splits(board.pairs, is_left) {
+        max(node, start) < is_left.size and (is_left[node] == is_left[start]) == (from == busy)
+      }
     }
 
     // The chain never comes back to a node, since the held pair is the only way out of those
@@ -83,6 +96,9 @@ pub fn make_room(edit board: Board, id: PairId) -> Round? {
   proved require every round in 0..board.rounds.size { not board.fits(id, round) }
   claim board.has_placed(old board, []) and board.rounds.size == old board.rounds.size
   claim if result is some(round) { round < board.rounds.size and board.fits(id, round) }
+  claim every is_left: List<Bool> {
+    if splits(board.pairs, is_left) { result is not none }
+  }
 
   var node = board.pairs[id].first, partner = board.pairs[id].second
   var free = board.spare_round(node), busy = board.spare_round(partner)

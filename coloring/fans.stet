@@ -7,7 +7,7 @@
 //
 // Misra and Gries follow one free round from each tip. Following all of them moves fewer pairs, and
 // copes with repeated pairs, which lead back to a tip that's already there.
-import ./board { Board, NodeId, PairId, Round }
+import ./board { Board, NodeId, PairId, Round, has_a_free_round, has_no_repeats }
 import ./chains
 
 // `heir` is the position in the fan of the blade that can take over this one's round.
@@ -20,6 +20,9 @@ pub fn place_by_fan(edit board: Board, id: PairId) -> Bool {
   proved require board.is_waiting(id)
   claim if result { board.has_placed(old board, [id]) } else { identical(board, old board) }
   claim board.rounds.size == old board.rounds.size
+  spec must_work =
+    has_no_repeats(old board.pairs) and old board.busiest_load < old board.rounds.size
+  claim if must_work { result }
 
   center = board.pairs[id].first
   var fan: List<Blade> = [Blade { pair: id, tip: board.pairs[id].second, heir: 0 }]
@@ -33,12 +36,24 @@ pub fn place_by_fan(edit board: Board, id: PairId) -> Bool {
     invariant is_fan(board, fan, fan.size - 1) and fan[0].pair == id
     invariant every blade in fan { tips.has(blade.tip) }
     invariant are_offers(board, fan, offered_by, at, 0)
+    invariant every node in tips {
+      any blade in fan { blade.tip == node }
+    }
+
+    invariant if must_work { at < fan.size }
 
     for round in 0..board.rounds.size {
       invariant identical(board, old board)
       invariant at < fan.size and is_fan(board, fan, fan.size - 1) and fan[0].pair == id
       invariant every blade in fan { tips.has(blade.tip) }
       invariant are_offers(board, fan, offered_by, at, round)
+      invariant every node in tips {
+        any blade in fan { blade.tip == node }
+      }
+
+      invariant if must_work {
+        at + 1 < fan.size or every passed in 0..round { not board.is_free(fan[at].tip, passed) }
+      }
 
       if not board.is_free(fan[at].tip, round) { continue }
       pair = board.pair_at(center, round) else {
@@ -56,9 +71,15 @@ pub fn place_by_fan(edit board: Board, id: PairId) -> Bool {
 
       offered_by[round] = at
       tip = board.pairs[pair].other(center)
+      prove every blade in fan { blade.pair != pair }
+      prove if must_work {
+        every blade in fan { blade.tip != tip }
+      }
+
       if tips.add(tip) { fan.push(Blade { pair, tip, heir: at }) }
     }
 
+    prove if must_work { at + 1 < fan.size } by { has_a_free_round(board, fan[at].tip) }
     at += 1
   }
 

@@ -9,6 +9,7 @@ fn fit(edit board: Board, id: PairId, start: Round) {
   proved require board.is_waiting(id)
   claim board.has_placed(old board, [id])
   claim board.rounds.size <= max(old board.rounds.size, board.pairs.size)
+  claim if (old board).has_few_rounds() { board.has_few_rounds() }
 
   if (round_with_room(board, id, start) else chains.make_room(edit board, id)) is some(round) {
     board.place(id, round)
@@ -24,12 +25,14 @@ pub fn fit_all(edit board: Board) {
   proved require every id in 0..board.pairs.size { board.is_waiting(id) }
   claim board.is_complete()
   claim board.rounds.size <= max(old board.rounds.size, board.pairs.size)
+  claim if (old board).has_few_rounds() { board.has_few_rounds() }
 
   // Each search starts where the last one ended. That fills the rounds evenly, and doesn't go back
   // over those that a busy node has used up.
   var start: Round = 0
   for id in 0..board.pairs.size {
     invariant every other in 0..board.pairs.size { board.is_waiting(other) == (other >= id) }
+    invariant if (old board).has_few_rounds() { board.has_few_rounds() }
     invariant board.rounds.size <= max(old board.rounds.size, board.pairs.size)
 
     fit(edit board, id, start)
@@ -43,6 +46,7 @@ pub fn fit_late(edit board: Board, id: PairId) {
   proved require board.is_waiting(id)
   claim board.has_placed(old board, [id])
   claim board.rounds.size <= max(old board.rounds.size, board.pairs.size)
+  claim if (old board).has_few_rounds() { board.has_few_rounds() }
 
   var best: Round? = none
   for round in 0..board.rounds.size {
