@@ -15,6 +15,8 @@ pub fn even_out(edit board: Board) {
   level(edit board, low + 1, low)
   level(edit board, low, low)
   proof sizes_add_up(board, low)
+
+  // If no round is over the average rounded down, none can be under it either.
   prove every round in 0..board.rounds.size { board.size(round) >= low }
   level(edit board, low + 1, low + 1)
   proof sizes_add_up(board, low + 1)
@@ -33,7 +35,6 @@ fn level(edit board: Board, ceiling: Size, floor: Size) {
 
   var large: Round = 0, small: Round = 0
   while large < board.rounds.size and small < board.rounds.size {
-    invariant board.has_placed(old board, []) and board.rounds.size == old board.rounds.size
     invariant every round in 0..board.rounds.size {
       (round >= large or board.size(round) <= ceiling)
         and (round >= small or board.size(round) >= floor)

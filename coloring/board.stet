@@ -169,13 +169,7 @@ pub fn Board.fits(self, id: PairId, round: Round) -> Bool {
 // busiest node's pairs.
 pub fn Board.add_pair(edit self, pair: Pair) -> PairId {
   claim @pairs == old @pairs + [pair]
-  claim if (old self).has_few_rounds() { @has_few_rounds() } by {
-    prove every is_left: List<Bool> {
-      if splits(@pairs, is_left) { splits(old @pairs, is_left) }
-    }
-
-    prove if has_no_repeats(@pairs) { has_no_repeats(old @pairs) }
-  }
+  claim if (old self).has_few_rounds() { @has_few_rounds() }
 
   @loads.grow_to(max(pair.first, pair.second) + 1, 0)
   @loads[pair.first] += 1
@@ -234,7 +228,6 @@ pub fn Board.settle(edit self) -> List<Move> {
   var moves = List<Move>()
   ids = @lifted.keys().sorted()
   for at, id in ids {
-    invariant @settled.size == old @settled.size
     invariant every other, round in @settled {
       if ids[..at].has(other) { @round_of[other] == round } else { round == (old @settled)[other] }
     }
@@ -251,7 +244,6 @@ pub fn Board.settle(edit self) -> List<Move> {
   for id in @settled.size..@pairs.size {
     invariant @settled.size == id
     invariant every other, round in @settled { @round_of[other] == round }
-    invariant are_moves(moves, old @settled, @settled)
 
     @settled.push(@placed_round(id))
   }
@@ -281,13 +273,10 @@ pub proof fn has_a_free_round(board: Board, node: NodeId) {
     booked = board.rounds.map(bookings => Int(bookings.get(node) else 0))
     ids = range_list(0, board.pairs.size)
       .filter(id => board.pairs[id].first == node or board.pairs[id].second == node)
-    prove ids.size == load_of(board.pairs, node)
     busiest_load_is_right(board)
     prove every round, id in booked {
       0 <= id < board.pairs.size and board.round_of[id] == round and ids.has(id)
     } by {
-      booking_is_right(board, node, round)
-      prove board.rounds[round].get(node) is some(booking) and booking == id
       prove range_list(0, board.pairs.size)[id] == id
     }
 

@@ -32,8 +32,6 @@ pub fn fit_all(edit board: Board) {
   var start: Round = 0
   for id in 0..board.pairs.size {
     invariant every other in 0..board.pairs.size { board.is_waiting(other) == (other >= id) }
-    invariant if (old board).has_few_rounds() { board.has_few_rounds() }
-    invariant board.rounds.size <= max(old board.rounds.size, board.pairs.size)
 
     fit(edit board, id, start)
     start = board.placed_round(id) + 1
@@ -81,10 +79,5 @@ proof fn has_a_pair_for_each_round(board: Board, id: PairId) {
   require board.is_waiting(id), every round in 0..board.rounds.size { not board.fits(id, round) }
   claim board.rounds.size < board.pairs.size
 
-  prove every round in 0..board.rounds.size { board.rounds[round].size / 2 >= 1 } by {
-    prove not board.fits(id, round)
-  }
-
   prove board.rounds.sum(bookings => bookings.size / 2) >= board.rounds.size
-  prove board.round_of.count(round => round is not none) < board.pairs.size
 }
