@@ -55,7 +55,7 @@ pub spec fn has_no_repeats(pairs: [Pair]) -> Bool {
 pub type Board {
   pub readonly pairs: List<Pair> = [],
   // How many pairs each node is in, and the most that any is.
-  loads: List<Size> = [],
+  pub readonly loads: List<Size> = [],
   pub readonly busiest_load: Size = 0,
   // A pair has no round while it waits to be placed.
   pub readonly round_of: List<Round?> = [],

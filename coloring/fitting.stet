@@ -1,6 +1,7 @@
-// Finds a round for one waiting pair.
+// Finds rounds for waiting pairs.
 import ./board { Board, PairId, Round }
 import ./chains
+import ./crowding
 import ./fans
 
 // Places a waiting pair, and opens a new round only if nothing else works. The search for a round
@@ -29,12 +30,19 @@ pub fn fit_all(edit board: Board) {
 
   // Each search starts where the last one ended. That fills the rounds evenly, and doesn't go back
   // over those that a busy node has used up.
-  var start: Round = 0
+  var start: Round = 0, is_crowded = false
   for id in 0..board.pairs.size {
     invariant every other in 0..board.pairs.size { board.is_waiting(other) == (other >= id) }
 
     fit(edit board, id, start)
     start = board.placed_round(id) + 1
+
+    // Only repeated pairs take this many rounds, and they may need thousands more. Opening those
+    // one at a time would take a failed search of all the others for each.
+    if not is_crowded and board.rounds.size > board.busiest_load + 1 {
+      is_crowded = true
+      for _ in board.rounds.size..crowding.rounds_needed(board) { _ = board.open_round() }
+    }
   }
 }
 

@@ -107,8 +107,10 @@ pub fn run_all(size: Size) {
   run("wheel", wheel(size / 2), 1)
   run("wheel, shuffled", shuffled(wheel(size / 2)), 1)
 
-  // This is the slow case: with so few nodes, the time grows with the square of the size.
-  run("five nodes with many repeats", round_robin(5, size / 100), size / 100)
+  // With so few nodes there are nearly as many rounds as pairs, so each search is a long one.
+  repeats = size / 100
+  run("five nodes with many repeats", round_robin(5, repeats), repeats)
+  run("five nodes with many repeats, shuffled", shuffled(round_robin(5, repeats)), repeats)
 }
 
 fn main() { run_all(200_000) }
