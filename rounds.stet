@@ -91,6 +91,8 @@ pub fn Schedule.pair_count(self) -> Size {
 
 pub fn Schedule.round_count(self) -> Size {
   claim result >= @busiest_load()
+
+  // If the nodes can be split so that each pair has one on the left, there's no extra round.
   claim every left: Set<Node> {
     if @listed().all(pair => left.has(pair.0) != left.has(pair.1)) { result == @busiest_load() }
   } by {
@@ -103,6 +105,7 @@ pub fn Schedule.round_count(self) -> Size {
     prove splits(@board.pairs, is_left)
   }
 
+  // Without repeated pairs, there's at most one.
   claim if are_different(@listed()) { result <= @busiest_load() + 1 } by {
     prove has_no_repeats(@board.pairs)
   }

@@ -3,6 +3,8 @@
 // `place` and `lift` are the only ways to change a pair's round, so the methods that choose rounds
 // can't book a node twice.
 
+part board_facts
+
 pub type NodeId = Size
 pub type PairId = Size
 pub type Round = Size
@@ -17,40 +19,6 @@ pub fn Pair.other(self, node: NodeId) -> NodeId {
 
 // A pair that has changed rounds.
 pub data Move { pair: PairId, from: Round, to: Round }
-
-// Whether the moves are exactly the differences between two lists of each pair's round, in order.
-pub spec fn are_moves(moves: [Move], before: [Round], after: [Round]) -> Bool {
-  before.size <= after.size
-    and (every move in moves {
-      move.pair < before.size
-        and move.from == before[move.pair]
-        and move.to == after[move.pair]
-        and move.from != move.to
-    })
-    and (every id, round in before {
-      round == after[id] or any move in moves { move.pair == id }
-    })
-    and every at in 1..moves.size { moves[at - 1].pair < moves[at].pair }
-}
-
-pub spec fn load_of(pairs: [Pair], node: Int) -> Int {
-  pairs.count(pair => pair.first == node or pair.second == node)
-}
-
-// Whether each pair has a node on each side.
-pub spec fn splits(pairs: [Pair], is_left: [Bool]) -> Bool {
-  every pair in pairs {
-    max(pair.first, pair.second) < is_left.size and is_left[pair.first] != is_left[pair.second]
-  }
-}
-
-pub spec fn has_no_repeats(pairs: [Pair]) -> Bool {
-  every later in 0..pairs.size {
-    every earlier in 0..later {
-      not (pairs[earlier].has(pairs[later].first) and pairs[earlier].has(pairs[later].second))
-    }
-  }
-}
 
 pub type Board {
   pub readonly pairs: List<Pair> = [],
@@ -94,45 +62,6 @@ pub type Board {
   claim @rounds.sum(bookings => bookings.size / 2) == @round_of.count(round => round is not none)
   // A settled pair that hasn't been lifted is where it was.
   claim every id, round in @settled { @lifted.has(id) or @round_of[id] == round }
-
-pub spec fn Board.is_settled(self) -> Bool {
-  @settled.size == @pairs.size and every id, round in @settled { @round_of[id] == round }
-}
-
-pub spec fn Board.is_waiting(self, id: PairId) -> Bool {
-  id < @pairs.size and @round_of[id] is none
-}
-
-pub spec fn Board.is_complete(self) -> Bool {
-  every round in @round_of { round is not none }
-}
-
-// Whether the same pairs are waiting as before, apart from those that have been placed.
-pub spec fn Board.has_placed(self, before: Board, placed: [PairId]) -> Bool {
-  @pairs == before.pairs and every id in 0..@pairs.size {
-    (@round_of[id] is none) == (before.round_of[id] is none and not placed.has(id))
-  }
-}
-
-pub spec fn Board.keeps_rounds_except(self, before: Board, a: Round, b: Round) -> Bool {
-  @rounds.size == before.rounds.size and every round in 0..@rounds.size {
-    round == a or round == b or identical(@rounds[round], before.rounds[round])
-  }
-}
-
-// Whether each round has the average number of pairs, rounded down or up.
-pub spec fn Board.is_even(self) -> Bool {
-  every bookings in @rounds {
-    @pairs.size / @rounds.size <= bookings.size / 2 <= @pairs.size / @rounds.size + 1
-  }
-}
-
-// The bounds of König's and Vizing's theorems.
-pub spec fn Board.has_few_rounds(self) -> Bool {
-  (every is_left: List<Bool> {
-    if splits(@pairs, is_left) { @rounds.size == @busiest_load }
-  }) and if has_no_repeats(@pairs) { @rounds.size <= @busiest_load + 1 }
-}
 
 pub fn Board.new() -> Board { Board {} }
 
@@ -249,41 +178,4 @@ pub fn Board.settle(edit self) -> List<Move> {
   }
 
   moves
-}
-
-pub proof fn booking_is_right(board: Board, node: NodeId, round: Round) {
-  require round < board.rounds.size
-  claim if board.rounds[round].get(node) is some(id) {
-    id < board.pairs.size and board.round_of[id] == round and board.pairs[id].has(node)
-  }
-}
-
-pub proof fn busiest_load_is_right(board: Board) {
-  claim every node: NodeId { load_of(board.pairs, node) <= board.busiest_load }
-  claim board.busiest_load == 0
-    or any node: NodeId { load_of(board.pairs, node) == board.busiest_load }
-}
-
-// A node can't be busy in more rounds than it has pairs.
-pub proof fn has_a_free_round(board: Board, node: NodeId) {
-  require board.busiest_load < board.rounds.size
-  claim not is_always_busy(board, node)
-
-  if is_always_busy(board, node) {
-    booked = board.rounds.map(bookings => Int(bookings.get(node) else 0))
-    ids = range_list(0, board.pairs.size)
-      .filter(id => board.pairs[id].first == node or board.pairs[id].second == node)
-    busiest_load_is_right(board)
-    prove every round, id in booked {
-      0 <= id < board.pairs.size and board.round_of[id] == round and ids.has(id)
-    } by {
-      prove range_list(0, board.pairs.size)[id] == id
-    }
-
-    pigeonhole(booked, id => id, ids)
-  }
-}
-
-pub spec fn is_always_busy(board: Board, node: NodeId) -> Bool {
-  every bookings in board.rounds { bookings.has(node) }
 }
