@@ -21,5 +21,6 @@
 
 ## Other rules
 - (a, b) and (b, a) count as repeats of one pair. Each is handed back the way round that it was given.
-- A late pair goes in the smallest round that has room for it, and the earliest of those on a tie.
+- If one of the smallest rounds has room for a late pair, it goes in the first such round, and
+  nothing moves.
 - A pair that's moved and then moved back during one addition isn't reported.

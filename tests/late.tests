@@ -1,3 +1,4 @@
+import random
 import rounds { Addition, Move, Schedule, SelfPair }
 import ./graphs { all_across, repeated, round_robin, shuffled }
 import ./rules { SmallNode, expect_rules, without_self_pairs }
@@ -13,7 +14,7 @@ fn expect_late_pairs_fit(pairs: [(Int, Int)], early_count: Size) {
   for late in early_count..pairs.size {
     (first, second) = pairs[late]
     before = assignment(schedule)
-    needs_no_moves = has_room_in_a_smallest_round(schedule, first, second)
+    easy_round = smallest_round_with_room(schedule, first, second)
     addition = schedule.add(first, second)
     after = assignment(schedule)
 
@@ -23,14 +24,15 @@ fn expect_late_pairs_fit(pairs: [(Int, Int)], early_count: Size) {
     }
 
     expect addition == Addition { pair: late, round: after[late], moves }
-    if needs_no_moves { expect moves.is_empty() }
+    if easy_round is some(round) { expect addition.round == round and moves.is_empty() }
     expect_rules(schedule, pairs[..late + 1])
   }
 }
 
-fn has_room_in_a_smallest_round(schedule: Schedule<Int>, first: Int, second: Int) -> Bool {
+// Returns the first round that no other is smaller than, and that has both nodes free.
+fn smallest_round_with_room(schedule: Schedule<Int>, first: Int, second: Int) -> Size? {
   rounds = schedule.rounds()
-  rounds.any(round => {
+  rounds.find_where(round => {
     busy = round.flat_map(meeting => [meeting.first, meeting.second])
     rounds.all(other => other.size >= round.size) and not busy.has(first) and not busy.has(second)
   })
@@ -76,5 +78,18 @@ test "a late pair doesn't shuffle the listings of a repeated pair among themselv
   var schedule = Schedule<Int>.of(pairs[..pairs.size - 10])
   for (first, second) in pairs.last_items(10) {
     expect schedule.add(first, second).moves.size <= 10
+  }
+}
+
+// Generated lists are short, and these are long enough for chains and fans of some length.
+test "random graphs of up to 300 pairs keep the rules as they grow" {
+  set_time_limit(120s)
+  for seed in 0..300 {
+    var rng = random.new(seed)
+    node_count = 3 + rng.below(40)
+    choices = shuffled(round_robin(node_count), seed)
+    kinds = choices.first_items(1 + rng.below(150))
+    pairs = kinds + List.filled_by(rng.below(2) * rng.below(150), _ => kinds[rng.below(kinds.size)])
+    expect_late_pairs_fit(pairs, max(pairs.size - 5, 0))
   }
 }

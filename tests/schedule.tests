@@ -85,3 +85,12 @@ test "a ring is two-sided if its size is even, and otherwise takes a third round
   expect schedule.is_two_sided() == (size % 2 == 0)
   expect schedule.round_count() == 2 + size % 2
 }
+
+data Server { rack: Text, slot: Int }
+
+test "a node can be a record" {
+  (a, b, c) =
+    (Server { rack: "a", slot: 1 }, Server { rack: "a", slot: 2 }, Server { rack: "b", slot: 1 })
+  schedule = Schedule<Server>.of([(a, b), (b, c)])
+  expect schedule.round_count() == 2 and schedule.meeting(1).second == c
+}
