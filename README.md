@@ -48,6 +48,35 @@ Round sizes differ by at most one. All of this also holds after each late pair.
 
 A pair goes in a round where both its nodes are free. If there's none, two rounds are swapped along
 an alternating path, which always works on a two-sided graph. If the path closes an odd cycle, the
-Misra-Gries method takes over, and a round is added only if that fails too. So a graph that isn't
+Misra-Gries method takes over, and if that fails too, a round is added. So a graph that isn't
 two-sided may take the extra round even when some schedule could do without it, and a late pair may
 move more pairs than it strictly has to.
+
+## Speed
+
+On one core, a million pairs took 0.1 to 8 seconds and under 300 MB, depending on their shape
+(slow/million.stet). A late pair among them took up to 80 ms. A handful of nodes with thousands of
+repeats is slower if the repeats are listed together, as the time then grows with the square of
+their number: 100,000 pairs among five nodes took 16 seconds, and 0.2 seconds when shuffled.
+
+## What's proved
+
+These hold after `of` and after every `add`, for any pairs:
+
+- No node is in a round twice.
+- The rounds hold each listed pair exactly once, and nothing else.
+- `busiest_load()` is the most pairs that any node is in. Two-sided pairs take exactly that many
+  rounds, and any others without repeats take at most one more.
+- No round is empty, or has two pairs more than another.
+- `add` reports exactly the pairs whose round changed, each with its old round and its new one.
+- A call fails only if a pair names one node twice, and then `add` changes nothing.
+
+The proofs are checked for Int and Text nodes, and they cover calls that return. That every call
+does return, with no panic or endless loop, is only tested. In particular, that a node with a pair
+still to place has a free round, and that a larger round always has pairs that it can hand to a
+smaller one, are checked on every call.
+
+Also only tested: the answer of `is_two_sided()`, the bound for graphs that have repeats and aren't
+two-sided, which pair `SelfPair` names, and that nothing moves when one of the smallest rounds has
+room for a late pair. The tests work the rules out from the list of pairs alone, for every graph on
+six nodes, for generated ones, and for large ones of awkward shapes.
