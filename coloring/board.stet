@@ -161,7 +161,7 @@ pub fn Board.settle(edit self) -> List<Move> {
       if ids[..at].has(other) { @round_of[other] == round } else { round == (old @settled)[other] }
     }
 
-    invariant every move in moves { ids[..at].has(move.pair) }
+    // The moves so far account for all that has changed in the settled rounds.
     invariant are_moves(moves, old @settled, @settled)
 
     move = Move { pair: id, from: @settled[id], to: @placed_round(id) }
@@ -172,7 +172,6 @@ pub fn Board.settle(edit self) -> List<Move> {
   @lifted = Set()
   for id in @settled.size..@pairs.size {
     invariant @settled.size == id
-    invariant every other, round in @settled { @round_of[other] == round }
 
     @settled.push(@placed_round(id))
   }
