@@ -2,6 +2,9 @@
 // once. In graph terms, the pairs are edges and the rounds are their colors.
 //
 // Pairs are numbered from 0 in the order that they were given, and rounds are numbered from 0 too.
+//
+// The calls that choose rounds say `uses nothing`, so that no clock or random number can make the
+// same calls give another schedule.
 
 pub module
 
@@ -40,7 +43,7 @@ SelfPair is Shown {
 }
 
 // Schedules all the pairs. A pair that's listed twice meets twice.
-pub fn Schedule.of(pairs: [(Node, Node)]) -> Schedule<Node> fails SelfPair {
+pub fn Schedule.of(pairs: [(Node, Node)]) -> Schedule<Node> fails SelfPair uses nothing {
   claim fails == pairs.any(pair => pair.0 == pair.1)
   claim if succeeds { result.listed() == pairs }
 
@@ -63,7 +66,7 @@ pub fn Schedule.of(pairs: [(Node, Node)]) -> Schedule<Node> fails SelfPair {
 
 // Fits in one more pair. Afterward the rounds are as few and as even as `of` guarantees, and to
 // keep them so, it may move other pairs or add a round at the end.
-pub fn Schedule.add(edit self, first: Node, second: Node) -> Addition fails SelfPair {
+pub fn Schedule.add(edit self, first: Node, second: Node) -> Addition fails SelfPair uses nothing {
   claim fails == (first == second)
   claim if fails { identical(self, old self) }
   claim if succeeds {

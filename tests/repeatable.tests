@@ -1,0 +1,45 @@
+// The same calls always give the same schedule.
+import rounds { Addition, Schedule }
+import ./graphs { all_across, petersen, repeated, round_robin, shuffled }
+import ./rules { SmallNode, without_self_pairs }
+
+// What a caller is told of the late pairs, and then each pair's round.
+data History { additions: List<Addition>, rounds: List<Size> }
+
+// The last third of the pairs are late.
+fn history<Node: Key + Copy + Owned>(pairs: [(Node, Node)]) -> History {
+  early_count = pairs.size - pairs.size / 3
+  var schedule = Schedule<Node>.of(pairs[..early_count])
+  additions = pairs[early_count..].map(((first, second)) => schedule.add(first, second))
+  History { additions, rounds: List.filled_by(pairs.size, pair => schedule.round_of(pair)) }
+}
+
+// Other names have other hashes and another order, so this would notice a choice made by either.
+fn expect_repeatable(pairs: [(Int, Int)]) {
+  first = history(pairs)
+  expect history(pairs) == first
+  expect history(pairs.map(((a, b)) => (-a, -b))) == first
+  expect history(pairs.map(((a, b)) => ("node {a}", "node {b}"))) == first
+}
+
+test "the same calls give the same schedule and moves, whatever the nodes are called" (
+  drawn: List<(SmallNode, SmallNode)>,
+) {
+  expect_repeatable(without_self_pairs(drawn))
+}
+
+test "so do tight graphs, which need chains, fans and extra rounds" {
+  pairs = each(all_across(7, 7), round_robin(9), petersen(), repeated(round_robin(5), 6))
+  expect_repeatable(shuffled(pairs, each(0..8)))
+}
+
+// The tests above compare calls in one process, and this compares one run with the next. A change
+// to how rounds are chosen may fairly change these numbers.
+test "a schedule is the same on every run" {
+  expect history(round_robin(7)).rounds
+    == [0, 1, 5, 3, 4, 6, 2, 3, 4, 6, 1, 4, 5, 0, 3, 6, 1, 2, 2, 0, 5]
+  expect history(repeated(round_robin(5), 3)).rounds == [
+    0, 1, 2, 3, 4, 5, 13, 14, 8, 12, 10, 11, 6, 7, 8, 9, 10, 11, 3, 4, 5, 12, 1, 2, 9, 14, 13, 6, 0,
+    7,
+  ]
+}
