@@ -54,10 +54,18 @@ move more pairs than it strictly has to.
 
 ## Speed
 
-On one core, a million pairs took 0.1 to 8 seconds and under 300 MB, depending on their shape
-(slow/million.stet). A late pair among them took up to 80 ms. A handful of nodes with thousands of
-repeats is slower if the repeats are listed together, as the time then grows with the square of
-their number: 100,000 pairs among five nodes took 16 seconds, and 0.2 seconds when shuffled.
+On one core, a million pairs with few or no repeats took 0.2 to 16 seconds and about 300 MB,
+depending on their shape (slow/million.stet). Late pairs among them took up to 0.1 seconds each, on
+average. No limit on the time is proved.
+
+Hundreds of repeats among few nodes can be much slower, in any order, as the time can grow with the
+square of their number. Shuffling helps some lists and harms others:
+
+| The pairs | With the repeats together | Shuffled |
+|-|-|-|
+| Five nodes, each pair 10,000 times | 16 to 24 s | 0.2 s |
+| 21 nodes, each pair 500 times | 15 s | 1.3 s |
+| Two separate triangles, each pair 10,000 times | under 0.1 s | about 20 s for most shuffles, and 0.1 s for the rest |
 
 ## What's proved
 

@@ -17,8 +17,8 @@ fn regular_two_sided(side_size: Size, load: Size) -> Pairs {
   pairs
 }
 
-fn all_across(side_size: Size) -> Pairs {
-  List.filled_by(side_size * side_size, i => (i / side_size, side_size + i % side_size))
+fn all_across(left: Size, right: Size) -> Pairs {
+  List.filled_by(left * right, i => (i / right, left + i % right))
 }
 
 fn round_robin(size: Size, times: Size = 1) -> Pairs {
@@ -48,8 +48,14 @@ fn ring(size: Size) -> Pairs { List.filled_by(size, i => (i, (i + 1) % size)) }
 // A ring, and a hub that meets all of it.
 fn wheel(size: Size) -> Pairs { ring(size) + List.filled_by(size, i => (i, size)) }
 
-fn shuffled(take pairs: Pairs) -> Pairs {
-  var rng = random.new(2)
+// Two triangles that share no node.
+fn two_triangles(times: Size) -> Pairs {
+  triangle = round_robin(3, times)
+  triangle + triangle.map(((a, b)) => (a + 3, b + 3))
+}
+
+fn shuffled(take pairs: Pairs, seed: Int = 2) -> Pairs {
+  var rng = random.new(seed)
   rng.shuffle(edit pairs)
   pairs
 }
@@ -98,19 +104,36 @@ pub fn run_all(size: Size) {
   width = size.isqrt()
   players = (2 * size).isqrt()
   run("sparse and two-sided", shuffled(regular_two_sided(size / 3, 3)), 0)
-  run("all across", all_across(width), 0)
-  run("all across, shuffled", shuffled(all_across(width)), 0)
+  run("all across", all_across(width, width), 0)
+  run("all across, shuffled", shuffled(all_across(width, width)), 0)
+  run("five hubs, shuffled", shuffled(all_across(5, size / 5)), 0)
   run("round robin", round_robin(players + 1), 1)
   run("round robin, shuffled", shuffled(round_robin(players)), 1)
   run("torus", torus((size / 2).isqrt() | 1), 1)
   run("odd ring, shuffled", shuffled(ring(size | 1)), 1)
   run("wheel", wheel(size / 2), 1)
   run("wheel, shuffled", shuffled(wheel(size / 2)), 1)
-
-  // With so few nodes there are nearly as many rounds as pairs, so each search is a long one.
-  repeats = size / 100
-  run("five nodes with many repeats", round_robin(5, repeats), repeats)
-  run("five nodes with many repeats, shuffled", shuffled(round_robin(5, repeats)), repeats)
 }
 
-fn main() { run_all(200_000) }
+// Runs each shape in which pairs are listed up to this many times. There are then nearly as many
+// rounds as pairs, so each search is a long one, and the time can grow with the square of
+// `repeats`.
+pub fn run_repeats(repeats: Size) {
+  run("five nodes with many repeats", round_robin(5, repeats), repeats)
+  run("five nodes with many repeats, shuffled", shuffled(round_robin(5, repeats)), repeats)
+  fewer = repeats / 20
+  run("21 nodes with fewer repeats", round_robin(21, fewer), fewer)
+  run("21 nodes with fewer repeats, shuffled", shuffled(round_robin(21, fewer)), fewer)
+  run("two triangles", two_triangles(repeats), repeats)
+
+  // Most shuffles are slow. Unless `crowding.rounds_needed` happens to rank one triangle's nodes
+  // ahead of the other's, it finds neither, and the extra rounds are opened one at a time.
+  for seed in 1..=3 {
+    run("two triangles, shuffle {seed}", shuffled(two_triangles(repeats), seed), repeats)
+  }
+}
+
+fn main() {
+  run_all(200_000)
+  run_repeats(2_000)
+}
