@@ -73,6 +73,7 @@ These hold after `of` and after every `add`, for any pairs:
 
 - No node is in a round twice.
 - The rounds hold each listed pair exactly once, and nothing else.
+- `is_two_sided()` is true exactly when the nodes can be split in two with every pair across.
 - `busiest_load()` is the most pairs that any node is in. Two-sided pairs take exactly that many
   rounds, and any others without repeats take at most one more.
 - No round is empty, or has two pairs more than another.
@@ -84,7 +85,7 @@ does return, with no panic or endless loop, is only tested. In particular, that 
 still to place has a free round, and that a larger round always has pairs that it can hand to a
 smaller one, are checked on every call.
 
-Also only tested: the answer of `is_two_sided()`, the bound for graphs that have repeats and aren't
+Also only tested: the bound for graphs that have repeats and aren't
 two-sided, which pair `SelfPair` names, and that nothing moves when one of the smallest rounds has
 room for a late pair. The tests work the rules out from the list of pairs alone, for every graph on
 six nodes, for generated ones, and for large ones of awkward shapes.

@@ -10,7 +10,8 @@ pub module
 
 import ./coloring/balance
 import ./coloring/board as boards {
-  Board, NodeId, Pair, are_moves, busiest_load_is_right, has_no_repeats, load_of, splits,
+  Board, NodeId, Pair, are_moves, are_numbered, busiest_load_is_right, has_no_repeats, load_of,
+  splits,
 }
 import ./coloring/fitting
 import ./coloring/sides
@@ -100,12 +101,7 @@ pub fn Schedule.round_count(self) -> Size {
     if @listed().all(pair => left.has(pair.0) != left.has(pair.1)) { result == @busiest_load() }
   } by {
     is_left = @nodes.keys().map(node => left.has(node))
-    prove every id, pair in @board.pairs {
-      is_left[pair.first] == left.has(@listed()[id].0)
-        and is_left[pair.second] == left.has(@listed()[id].1)
-    }
-
-    prove splits(@board.pairs, is_left)
+    numbers_split_as_names_do(@board.pairs, @nodes, left.keys(), is_left)
   }
 
   // Without repeated pairs, there's at most one.
@@ -129,7 +125,29 @@ pub fn Schedule.busiest_load(self) -> Size {
 
 // Whether the nodes fall into two groups that only meet each other, as candidates and interviewers
 // do. If so, `round_count()` equals `busiest_load()`. It looks at every pair.
-pub fn Schedule.is_two_sided(self) -> Bool { sides.is_two_sided(@board.pairs) }
+pub fn Schedule.is_two_sided(self) -> Bool {
+  claim result == any left: List<Node> { is_split_by(@listed(), left) }
+  claim if result { @round_count() == @busiest_load() }
+
+  prove every left: List<Node> {
+    if is_split_by(@listed(), left) {
+      splits(@board.pairs, @nodes.keys().map(node => left.has(node)))
+    }
+  } by {
+    numbers_split_as_names_do(@board.pairs, @nodes, left, @nodes.keys().map(node => left.has(node)))
+  }
+
+  prove every is_left: List<Bool> {
+    if is_left.size == @nodes.size and splits(@board.pairs, is_left) {
+      any left: List<Node> { is_split_by(@listed(), left) }
+    }
+  } by {
+    left = @nodes.keys().filter(node => is_left[@nodes.position(node) else 0])
+    numbers_split_as_names_do(@board.pairs, @nodes, left, is_left)
+  }
+
+  sides.is_two_sided(@board.pairs, @nodes.size)
+}
 
 // Returns the nodes of the pair with this number.
 pub fn Schedule.meeting(self, pair: Size) -> Meeting<Node> {
@@ -245,6 +263,11 @@ pub spec fn Schedule.load(self, node: Node) -> Int {
   @listed().count(pair => pair.0 == node or pair.1 == node)
 }
 
+// Whether each pair has exactly one node on the left.
+pub spec fn is_split_by<Node: Key + Copy + Owned>(pairs: [(Node, Node)], left: [Node]) -> Bool {
+  every pair in pairs { left.has(pair.0) != left.has(pair.1) }
+}
+
 // Whether no pair is listed twice, either way round.
 spec fn are_different<Node: Key + Copy + Owned>(pairs: [(Node, Node)]) -> Bool {
   every later, (a, b) in pairs {
@@ -256,10 +279,22 @@ spec fn are_apart<Node: Key + Copy + Owned>(a: (Node, Node), b: (Node, Node)) ->
   a.0 != b.0 and a.0 != b.1 and a.1 != b.0 and a.1 != b.1
 }
 
-spec fn are_numbered(pairs: [Pair], node_count: Int) -> Bool {
-  every pair in pairs { pair.first < node_count and pair.second < node_count }
-}
-
 spec fn named<Node: Key + Copy + Owned>(pairs: [Pair], nodes: Set<Node>) -> [(Node, Node)] {
   pairs.map(pair => (nodes.keys()[pair.first], nodes.keys()[pair.second]))
+}
+
+proof fn numbers_split_as_names_do<Node: Key + Copy + Owned>(
+  pairs: [Pair],
+  nodes: Set<Node>,
+  left: [Node],
+  is_left: [Bool],
+) {
+  require are_numbered(pairs, nodes.size), is_left.size == nodes.size
+  require every id, node in nodes.keys() { is_left[id] == left.has(node) }
+  claim splits(pairs, is_left) == is_split_by(named(pairs, nodes), left)
+
+  prove every id, pair in pairs {
+    is_left[pair.first] == left.has(named(pairs, nodes)[id].0)
+      and is_left[pair.second] == left.has(named(pairs, nodes)[id].1)
+  }
 }

@@ -58,6 +58,10 @@ pub spec fn are_moves(moves: [Move], before: [Round], after: [Round]) -> Bool {
     and every at in 1..moves.size { moves[at - 1].pair < moves[at].pair }
 }
 
+pub spec fn are_numbered(pairs: [Pair], node_count: Int) -> Bool {
+  every pair in pairs { pair.first < node_count and pair.second < node_count }
+}
+
 pub spec fn load_of(pairs: [Pair], node: Int) -> Int {
   pairs.count(pair => pair.first == node or pair.second == node)
 }

@@ -1,22 +1,103 @@
-// Detects two-sided (bipartite) graphs.
-import graph { UnionFind }
-import ./board { Pair }
+// Detects two-sided (bipartite) graphs, by a union-find whose links also say which side a node is
+// on.
+import ./board { NodeId, Pair, are_numbered, splits }
+
+// Ties a node's side to that of an earlier node. A root is tied to itself.
+data Link { to: NodeId, is_across: Bool }
 
 // Whether the nodes can be split in two, so that each pair has one node on each side.
-pub fn is_two_sided(pairs: [Pair]) -> Bool {
-  // Each set holds statements that are all true or all false.
-  var equivalent = UnionFind.new()
-  for pair in pairs {
-    _ = equivalent.union(on_left(pair.first), on_right(pair.second))
-    _ = equivalent.union(on_right(pair.first), on_left(pair.second))
-    if equivalent.find(on_left(pair.first)) == equivalent.find(on_right(pair.first)) {
+pub fn is_two_sided(pairs: [Pair], node_count: Size) -> Bool {
+  proved require are_numbered(pairs, node_count)
+  claim result == any is_left: List<Bool> { is_left.size == node_count and splits(pairs, is_left) }
+
+  var links = List.filled_by(node_count, node => Link { to: node, is_across: false })
+  for at, pair in pairs {
+    // The links allow the same splits as the pairs so far do.
+    invariant links.size == node_count and is_forest(links)
+    invariant every is_left: List<Bool> {
+      if is_left.size == node_count { obeys(is_left, links) == splits(pairs[..at], is_left) }
+    }
+
+    first = link_to_root(edit links, pair.first)
+    second = link_to_root(edit links, pair.second)
+    are_roots_across = first.is_across == second.is_across
+    if first.to != second.to {
+      links[max(first.to, second.to)] = Link {
+        to: min(first.to, second.to),
+        is_across: are_roots_across,
+      }
+    } else if are_roots_across {
       return false
     }
   }
 
+  proof can_be_obeyed(links)
   true
 }
 
-// These number the statements "this node is on the left" and "this node is on the right".
-fn on_left(node: Size) -> Size { 2 * node }
-fn on_right(node: Size) -> Size { 2 * node + 1 }
+// Follows the links from a node to its root, and shortens the path as it goes.
+fn link_to_root(edit links: [Link], start: NodeId) -> Link {
+  proved require is_forest(links) and start < links.size
+  claim is_forest(links) and result.to < links.size and links[result.to].to == result.to
+  claim every node, link in old links {
+    if link.to == node { links[node].to == node }
+  }
+
+  claim every is_left: List<Bool> {
+    if is_left.size == links.size {
+      obeys(is_left, links) == obeys(is_left, old links)
+        and if obeys(is_left, links) { (is_left[start] != is_left[result.to]) == result.is_across }
+    }
+  }
+
+  var node = start, is_across = false
+  while links[node].to != node {
+    decreases node
+    invariant is_forest(links) and node < links.size
+    invariant every other, link in old links {
+      if link.to == other { links[other].to == other }
+    }
+
+    invariant every is_left: List<Bool> {
+      if is_left.size == links.size {
+        obeys(is_left, links) == obeys(is_left, old links)
+          and if obeys(is_left, links) { (is_left[start] != is_left[node]) == is_across }
+      }
+    }
+
+    near = links[node]
+    far = links[near.to]
+    shortcut = Link { to: far.to, is_across: near.is_across != far.is_across }
+    links[node] = shortcut
+    (node, is_across) = (shortcut.to, is_across != shortcut.is_across)
+  }
+
+  Link { to: node, is_across }
+}
+
+spec fn is_forest(links: [Link]) -> Bool {
+  every node, link in links { link.to < node or (link.to == node and not link.is_across) }
+}
+
+// Whether a split puts each node on the side that its link says.
+spec fn obeys(is_left: [Bool], links: [Link]) -> Bool {
+  is_left.size == links.size and every node, link in links {
+    link.to < links.size and (is_left[node] != is_left[link.to]) == link.is_across
+  }
+}
+
+// The split that has every root on the right.
+spec fn is_on_left(links: [Link], node: Int) -> Bool {
+  decreases node
+
+  link = links.get(node) else return false
+  link.to < node and is_on_left(links, link.to) != link.is_across
+}
+
+proof fn can_be_obeyed(links: List<Link>) {
+  require is_forest(links)
+  claim any is_left: List<Bool> { obeys(is_left, links) }
+
+  is_left = List.filled_by(links.size, node => is_on_left(links, node))
+  prove obeys(is_left, links)
+}

@@ -77,6 +77,7 @@ fn broken_rule(schedule: Schedule<Int>, pairs: Pairs, extra_rounds: Size) -> Str
 
   if is_seen.has(false) { return "no pair left out" }
   if loads.all((_, load) => load + extra_rounds < rounds.size) { return "few rounds" }
+  if schedule.is_two_sided() != (extra_rounds == 0) { return "knows if it's two-sided" }
   low = pairs.size / rounds.size
   if rounds.any(meetings => not low <= meetings.size <= low + 1) { return "even rounds" }
   none
