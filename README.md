@@ -75,7 +75,8 @@ These hold after `of` and after every `add`, for any pairs:
 - The rounds hold each listed pair exactly once, and nothing else.
 - `is_two_sided()` is true exactly when the nodes can be split in two with every pair across.
 - `busiest_load()` is the most pairs that any node is in. Two-sided pairs take exactly that many
-  rounds, and any others without repeats take at most one more.
+  rounds, and any others without repeats take at most one more. With repeats, the extra rounds
+  are at most the most times that one pair is listed.
 - No round is empty, or has two pairs more than another.
 - `add` reports exactly the pairs whose round changed, each with its old round and its new one.
 - A call fails only if a pair names one node twice, and then `add` changes nothing.
@@ -85,7 +86,6 @@ does return, with no panic or endless loop, is only tested. In particular, that 
 still to place has a free round, and that a larger round always has pairs that it can hand to a
 smaller one, are checked on every call.
 
-Also only tested: the bound for graphs that have repeats and aren't
-two-sided, which pair `SelfPair` names, and that nothing moves when one of the smallest rounds has
+Also only tested: which pair `SelfPair` names, and that nothing moves when one of the smallest rounds has
 room for a late pair. The tests work the rules out from the list of pairs alone, for every graph on
 six nodes, for generated ones, and for large ones of awkward shapes.

@@ -10,10 +10,10 @@ pub module
 
 import ./coloring/balance
 import ./coloring/board as boards {
-  Board, NodeId, Pair, are_moves, are_numbered, busiest_load_is_right, has_no_repeats, load_of,
-  splits,
+  Board, NodeId, Pair, are_moves, are_numbered, busiest_load_is_right, load_of, splits,
 }
 import ./coloring/fitting
+import ./coloring/repeats { listings }
 import ./coloring/sides
 
 // A round for each pair. A node can be any key, such as a name or an id.
@@ -106,7 +106,15 @@ pub fn Schedule.round_count(self) -> Size {
 
   // Without repeated pairs, there's at most one.
   claim if are_different(@listed()) { result <= @busiest_load() + 1 } by {
-    prove has_no_repeats(@board.pairs)
+    prove every id, pair in @board.pairs { listings(@board.pairs, pair.first, pair.second) <= 1 }
+  }
+
+  // With them, the extra rounds are no more than the times that some pair is listed.
+  claim result == @busiest_load()
+      or any pair in @listed() { result <= @busiest_load() + @times_listed(pair) } by {
+    prove every id, pair in @board.pairs {
+      listings(@board.pairs, pair.first, pair.second) == @times_listed(@listed()[id])
+    }
   }
 
   @board.rounds.size
@@ -261,6 +269,11 @@ spec fn Schedule.are_rounds_up_to(self, rounds: [List<Meeting<Node>>], count: In
 // How many pairs a node is in.
 pub spec fn Schedule.load(self, node: Node) -> Int {
   @listed().count(pair => pair.0 == node or pair.1 == node)
+}
+
+// How many times a pair is listed, either way round.
+pub spec fn Schedule.times_listed(self, pair: (Node, Node)) -> Int {
+  @listed().count(other => other == pair or other == (pair.1, pair.0))
 }
 
 // Whether each pair has exactly one node on the left.

@@ -3,7 +3,9 @@
 // `place` and `lift` are the only ways to change a pair's round, so the methods that choose rounds
 // can't book a node twice.
 
-part board_facts
+part board_counts, board_facts
+
+import ./repeats { has_listings }
 
 pub type NodeId = Size
 pub type PairId = Size

@@ -40,7 +40,7 @@ pub spec fn Board.is_even(self) -> Bool {
 pub spec fn Board.has_few_rounds(self) -> Bool {
   (every is_left: List<Bool> {
     if splits(@pairs, is_left) { @rounds.size == @busiest_load }
-  }) and if has_no_repeats(@pairs) { @rounds.size <= @busiest_load + 1 }
+  }) and has_listings(@pairs, @rounds.size - @busiest_load)
 }
 
 // Whether the moves are exactly the differences between two lists of each pair's round, in order.
@@ -73,14 +73,6 @@ pub spec fn splits(pairs: [Pair], is_left: [Bool]) -> Bool {
   }
 }
 
-pub spec fn has_no_repeats(pairs: [Pair]) -> Bool {
-  every later in 0..pairs.size {
-    every earlier in 0..later {
-      not (pairs[earlier].has(pairs[later].first) and pairs[earlier].has(pairs[later].second))
-    }
-  }
-}
-
 pub proof fn booking_is_right(board: Board, node: NodeId, round: Round) {
   require round < board.rounds.size
   claim if board.rounds[round].get(node) is some(id) {
@@ -92,28 +84,4 @@ pub proof fn busiest_load_is_right(board: Board) {
   claim every node: NodeId { load_of(board.pairs, node) <= board.busiest_load }
   claim board.busiest_load == 0
     or any node: NodeId { load_of(board.pairs, node) == board.busiest_load }
-}
-
-// A node can't be busy in more rounds than it has pairs.
-pub proof fn has_a_free_round(board: Board, node: NodeId) {
-  require board.busiest_load < board.rounds.size
-  claim not is_always_busy(board, node)
-
-  if is_always_busy(board, node) {
-    booked = board.rounds.map(bookings => Int(bookings.get(node) else 0))
-    ids = range_list(0, board.pairs.size)
-      .filter(id => board.pairs[id].first == node or board.pairs[id].second == node)
-    busiest_load_is_right(board)
-    prove every round, id in booked {
-      0 <= id < board.pairs.size and board.round_of[id] == round and ids.has(id)
-    } by {
-      prove range_list(0, board.pairs.size)[id] == id
-    }
-
-    pigeonhole(booked, id => id, ids)
-  }
-}
-
-pub spec fn is_always_busy(board: Board, node: NodeId) -> Bool {
-  every bookings in board.rounds { bookings.has(node) }
 }

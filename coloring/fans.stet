@@ -7,22 +7,22 @@
 //
 // Misra and Gries follow one free round from each tip. Following all of them moves fewer pairs, and
 // copes with repeated pairs, which lead back to a tip that's already there.
-import ./board { Board, NodeId, PairId, Round, has_a_free_round, has_no_repeats }
+import ./board {
+  Board, NodeId, PairId, Round, bookings_add_up, busiest_load_is_right, free_rounds_add_up,
+}
 import ./chains
+import ./repeats { few_join_a_group, has_listings, joins_any }
 
 // `heir` is the position in the fan of the blade that can take over this one's round.
 type Blade { pair: PairId, tip: NodeId, heir: Size }
 
 // Places a waiting pair, or else returns false and changes nothing. It only gives up if it runs out
-// of tips, which can't happen if no pair is repeated and no node has as many pairs as there are
-// rounds.
+// of tips, which can't happen once there are as many rounds as Vizing's bound allows.
 pub fn place_by_fan(edit board: Board, id: PairId) -> Bool {
   proved require board.is_waiting(id)
   claim if result { board.has_placed(old board, [id]) } else { identical(board, old board) }
   claim board.rounds.size == old board.rounds.size
-  spec must_work =
-    has_no_repeats(old board.pairs) and old board.busiest_load < old board.rounds.size
-  claim if must_work { result }
+  claim result or has_listings(board.pairs, board.rounds.size - board.busiest_load + 1)
 
   center = board.pairs[id].first
   var fan: List<Blade> = [Blade { pair: id, tip: board.pairs[id].second, heir: 0 }]
@@ -40,7 +40,7 @@ pub fn place_by_fan(edit board: Board, id: PairId) -> Bool {
       any blade in fan { blade.tip == node }
     }
 
-    invariant if must_work { at < fan.size }
+    invariant at <= fan.size and are_followed(board, center, fan, tips, offered_by, at, 0)
 
     for round in 0..board.rounds.size {
       invariant identical(board, old board)
@@ -51,9 +51,7 @@ pub fn place_by_fan(edit board: Board, id: PairId) -> Bool {
         any blade in fan { blade.tip == node }
       }
 
-      invariant if must_work {
-        at + 1 < fan.size or every passed in 0..round { not board.is_free(fan[at].tip, passed) }
-      }
+      invariant are_followed(board, center, fan, tips, offered_by, at, round)
 
       if not board.is_free(fan[at].tip, round) { continue }
       pair = board.pair_at(center, round) else {
@@ -72,17 +70,15 @@ pub fn place_by_fan(edit board: Board, id: PairId) -> Bool {
       offered_by[round] = at
       tip = board.pairs[pair].other(center)
       prove every blade in fan { blade.pair != pair }
-      prove if must_work {
-        every blade in fan { blade.tip != tip }
-      }
-
       if tips.add(tip) { fan.push(Blade { pair, tip, heir: at }) }
     }
 
-    prove if must_work { at + 1 < fan.size } by { has_a_free_round(board, fan[at].tip) }
     at += 1
   }
 
+  spec all_tips = fan.map(blade => blade.tip)
+  prove every node in tips { all_tips.has(node) }
+  proof stuck_fan_has_repeats(board, id, all_tips, offered_by)
   false
 }
 
@@ -148,4 +144,84 @@ spec fn are_offers(
       board.round_of.get(fan[later].pair) is some(some(offer))
         and offered_by.get(offer) == fan[later].heir
     }
+}
+
+// Whether the search has noted each round that a tip is free in, as far as this blade and round,
+// and has added the node that the center meets then to the tips.
+spec fn are_followed(
+  board: Board,
+  center: NodeId,
+  fan: [Blade],
+  tips: Set<NodeId>,
+  offered_by: Map<Round, Size>,
+  at: Int,
+  round: Int,
+) -> Bool {
+  every position, blade in fan {
+    every offer in 0..board.rounds.size {
+      if (position < at or (position == at and offer < round)) and board.is_free(blade.tip, offer) {
+        offered_by.get(offer) == position
+          and board.partner(center, offer) is some(partner)
+          and tips.has(partner)
+      }
+    }
+  }
+}
+
+// When a fan runs out of tips, each has rounds of its own to spare, and in all of those the center
+// meets a tip. With the waiting pair, that's more pairs than the tips could have with few repeats.
+proof fn stuck_fan_has_repeats(
+  board: Board,
+  id: PairId,
+  tips: [NodeId],
+  offered_by: Map<Round, Size>,
+) {
+  require board.is_waiting(id), tips.has(board.pairs[id].second)
+  require are_offered_once(board, tips, offered_by)
+  require every tip in tips {
+    every round in 0..board.rounds.size {
+      if board.is_free(tip, round) {
+        board.partner(board.pairs[id].first, round) is some(partner) and tips.has(partner)
+      }
+    }
+  }
+
+  claim has_listings(board.pairs, board.rounds.size - board.busiest_load + 1)
+
+  center = board.pairs[id].first
+  spare = board.rounds.size - board.busiest_load
+  if not has_listings(board.pairs, spare + 1) {
+    few_join_a_group(board.pairs, center, tips, spare)
+    offers_add_up(board, tips, offered_by)
+    bookings_add_up(board, center, pair => joins_any(pair, center, tips))
+    prove joins_any(board.pairs[id], center, tips)
+    prove offer_count(board, tips) < board.pairs.count(pair => joins_any(pair, center, tips))
+  }
+}
+
+spec fn are_offered_once(board: Board, tips: [NodeId], offered_by: Map<Round, Size>) -> Bool {
+  every position, tip in tips {
+    every round in 0..board.rounds.size {
+      if board.is_free(tip, round) { offered_by.get(round) == position }
+    }
+  }
+}
+
+// How many rounds at least one of the tips is free in.
+spec fn offer_count(board: Board, tips: [NodeId]) -> Int {
+  range_list(0, board.rounds.size).count(round => tips.any(tip => not board.rounds[round].has(tip)))
+}
+
+proof fn offers_add_up(board: Board, tips: [NodeId], offered_by: Map<Round, Size>) {
+  require are_offered_once(board, tips, offered_by)
+  decreases tips.size
+  claim offer_count(board, tips) >= tips.size * (board.rounds.size - board.busiest_load)
+
+  if tips.last() is some(last) {
+    others = tips[..tips.size - 1]
+    offers_add_up(board, others, offered_by)
+    free_rounds_add_up(board, last)
+    busiest_load_is_right(board)
+    prove offer_count(board, tips) == offer_count(board, others) + board.free_round_count(last)
+  }
 }

@@ -1,0 +1,98 @@
+// Lemmas that count the rounds in which a node is busy or free. None of it is compiled.
+
+part of board
+
+pub spec fn Board.free_round_count(self, node: NodeId) -> Int {
+  range_list(0, @rounds.size).count(round => not @rounds[round].has(node))
+}
+
+// A node is free in all but one round for each of its placed pairs.
+pub proof fn free_rounds_add_up(board: Board, node: NodeId) {
+  claim board.free_round_count(node) >= board.rounds.size - load_of(board.pairs, node)
+  claim (board.free_round_count(node) == board.rounds.size - load_of(board.pairs, node))
+    == every id, pair in board.pairs {
+      if pair.has(node) { board.round_of[id] is not none }
+    }
+
+  bookings_add_up(board, node, _ => true)
+}
+
+pub spec fn Board.booked_pair(self, node: NodeId, round: Int) -> Pair? {
+  @pairs.get(try (try @rounds.get(round)).get(node))
+}
+
+// A node's placed pairs each have a round of their own, so one can be counted for the other. This
+// counts those that pass a test. The rounds fall short only if such a pair is waiting.
+pub proof fn bookings_add_up(board: Board, node: NodeId, test: fn(Pair) -> Bool) {
+  spec booked = range_list(0, board.rounds.size)
+    .count(round => board.booked_pair(node, round) is some(pair) and test(pair))
+
+  spec listed =
+    board.pairs.count(pair => (pair.first == node or pair.second == node) and test(pair))
+  claim booked <= listed
+  claim (booked == listed) == every id, pair in board.pairs {
+    if pair.has(node) and test(pair) { board.round_of[id] is not none }
+  }
+
+  // Count a table of rounds by pairs, first by its rows and then by its columns.
+  rounds = range_list(0, board.rounds.size)
+  ids = range_list(0, board.pairs.size)
+  passes = board.pairs.map(test)
+  prove every round in rounds {
+    row(board, node, passes, round) == ids.sum(id => cell(board, node, passes, round, id))
+  } by {
+    at: Int = board.rounds[round].get(node) else -1
+    has_one_term(ids.size, at, id => cell(board, node, passes, round, id))
+  }
+
+  prove every id in ids {
+    column(board, node, passes, id) == rounds.sum(round => cell(board, node, passes, round, id))
+  } by {
+    at: Int = board.round_of[id] else -1
+    has_one_term(rounds.size, at, round => cell(board, node, passes, round, id))
+  }
+
+  sum_by_rows_or_columns(
+    rounds,
+    ids,
+    (round, id) => cell(board, node, passes, round, id),
+    round => row(board, node, passes, round),
+    id => column(board, node, passes, id),
+  )
+
+  prove booked == rounds.sum(round => row(board, node, passes, round))
+  prove listed == ids.count(id => passes[id] and board.pairs[id].has(node))
+  prove listed - booked
+    == ids.count(id => passes[id] and board.pairs[id].has(node) and board.round_of[id] is none)
+  prove every id in 0..ids.size { ids[id] == id }
+}
+
+spec fn cell(board: Board, node: NodeId, passes: [Bool], round: Int, id: Int) -> Int {
+  Int(
+    board.rounds.get(round) is some(bookings)
+      and bookings.get(node) == id
+      and passes.get(id) == true
+  )
+}
+
+spec fn row(board: Board, node: NodeId, passes: [Bool], round: Int) -> Int {
+  Int(
+    board.rounds.get(round) is some(bookings)
+      and bookings.get(node) is some(id)
+      and passes.get(id) == true
+  )
+}
+
+spec fn column(board: Board, node: NodeId, passes: [Bool], id: Int) -> Int {
+  Int(
+    board.pairs.get(id) is some(pair)
+      and pair.has(node)
+      and board.round_of.get(id) is some(some(_))
+      and passes.get(id) == true
+  )
+}
+
+proof fn has_one_term(size: Int, at: Int, term: fn(Int) -> Int) {
+  require every other in 0..size { other == at or term(other) == 0 }
+  claim range_list(0, size).sum(term) == if 0 <= at < size { term(at) } else { 0 }
+}
