@@ -4,6 +4,7 @@
 // cycles. All the pairs on such a path can trade rounds without a clash, and only the nodes at its
 // two ends notice a difference in when they're free.
 import ./board { Board, NodeId, PairId, Round, booking_is_right, splits }
+import ./walks { across, chain_ends, length, starts_chain, walk }
 
 // Swaps two rounds along the chain from `start`, so that it's free in `busy` and not in `free`.
 // Returns the node at the chain's other end.
@@ -16,6 +17,8 @@ pub fn swap_chain(edit board: Board, start: NodeId, busy: Round, free: Round) ->
   // A chain that ends in the round where it began has one pair more in that round.
   claim board.size(busy) == (old board).size(busy) - Int((old board).is_free(result, free))
   claim board.size(free) == (old board).size(free) + Int((old board).is_free(result, free))
+  claim (old board).is_free(result, free) == (length(old board, start, busy, free) % 2 == 1)
+  claim terminates
 
   // Each pair crosses to the other side, so a chain that's even ends on the side where it began.
   claim every is_left: List<Bool> {
@@ -25,11 +28,16 @@ pub fn swap_chain(edit board: Board, start: NodeId, busy: Round, free: Round) ->
   }
 
   spec var passed = SpecSet<NodeId>().with_key(start)
+  spec var steps = 0
   var held = board.pair_at(start, busy) else panic("a chain starts where a node is busy")
   var node = start, from = busy, to = free
   _ = board.lift(held)
   loop {
+    decreases length(old board, start, busy, free) - steps
     invariant (from == busy and to == free) or (from == free and to == busy)
+    invariant steps >= 0 and (from == busy) == (steps % 2 == 0)
+    invariant walk(old board, start, busy, free, steps) == node
+      and (old board).round_of[held] == from
     invariant board.keeps_rounds_except(old board, busy, free)
     invariant board.size(busy) == (old board).size(busy) - 1
       and board.size(free) == (old board).size(free)
@@ -72,7 +80,11 @@ pub fn swap_chain(edit board: Board, start: NodeId, busy: Round, free: Round) ->
     }
 
     // The held pair goes to the round that the next pair on the chain is lifted from.
+    prove across(old board, node, from) == board.pairs[held].other(node)
     node = board.pairs[held].other(node)
+    spec steps += 1
+    prove walk(old board, start, busy, free, steps) == node
+    proof chain_ends(old board, start, busy, free, steps)
     spec passed = passed.with_key(node)
     proof booking_is_right(board, node, to)
     next = board.pair_at(node, to) else break
@@ -85,6 +97,8 @@ pub fn swap_chain(edit board: Board, start: NodeId, busy: Round, free: Round) ->
     (held, from, to) = (next, to, from)
   }
 
+  prove (old board).is_free(node, to)
+  proof chain_ends(old board, start, busy, free, steps + 1)
   board.place(held, to)
   node
 }
@@ -123,8 +137,18 @@ fn has_shorter_chain(
   busy: Round,
   free: Round,
 ) -> Bool {
+  proved require starts_chain(board, node, busy, free)
+  claim terminates
+
   var ours = node, theirs = partner, our_round = busy, their_round = free
+  spec var steps = 0
   loop {
+    decreases length(board, node, busy, free) - steps
+    invariant steps >= 0 and walk(board, node, busy, free, steps) == ours
+    invariant (our_round, their_round) == if steps % 2 == 0 { (busy, free) } else { (free, busy) }
+
+    spec steps += 1
+    proof chain_ends(board, node, busy, free, steps)
     ours = board.partner(ours, our_round) else return true
     theirs = board.partner(theirs, their_round) else return false
     (our_round, their_round) = (their_round, our_round)

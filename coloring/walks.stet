@@ -1,0 +1,156 @@
+// Where a chain leads, and why it ends. None of it is compiled.
+//
+// A walk leaves its start by that node's pair in the round `busy`, goes on by a pair in the round
+// `free`, and so on in turn. It's a chain if the start has no pair in `free`.
+import ./board { Board, NodeId, Round, booking_is_right }
+
+pub spec fn starts_chain(board: Board, start: NodeId, busy: Round, free: Round) -> Bool {
+  busy < board.rounds.size and free < board.rounds.size and board.is_free(start, free)
+}
+
+// The node that a walk has reached after this many pairs, unless it has ended sooner.
+pub spec fn walk(board: Board, start: NodeId, busy: Round, free: Round, steps: Int) -> NodeId? {
+  decreases steps
+
+  if steps <= 0 { return start }
+  node = try walk(board, start, busy, free, steps - 1)
+  across(board, node, if steps % 2 == 1 { busy } else { free })
+}
+
+// The node that this one meets in a round.
+pub spec fn across(board: Board, node: NodeId, round: Round) -> NodeId? {
+  (try board.booked_pair(node, round)).other(node)
+}
+
+// How many pairs a chain has.
+pub spec fn length(board: Board, start: NodeId, busy: Round, free: Round) -> Int {
+  claim 0 <= result <= 2 * board.loads.size
+
+  steps_within(board, start, busy, free, 2 * board.loads.size)
+}
+
+spec fn steps_within(board: Board, start: NodeId, busy: Round, free: Round, limit: Int) -> Int {
+  decreases limit
+  claim 0 <= result <= max(limit, 0)
+
+  if limit <= 0 { return 0 }
+  if walk(board, start, busy, free, limit) is not none { return limit }
+  steps_within(board, start, busy, free, limit - 1)
+}
+
+// A chain has an end, so a walk along it can take as many steps as its length, and no more.
+pub proof fn chain_ends(board: Board, start: NodeId, busy: Round, free: Round, steps: Int) {
+  require starts_chain(board, start, busy, free)
+  claim (walk(board, start, busy, free, steps) is not none)
+    == (steps <= length(board, start, busy, free))
+
+  limit = 2 * board.loads.size
+  steps_are_reached(board, start, busy, free, steps, limit)
+  if steps > limit and walk(board, start, busy, free, steps) is not none {
+    // Every second node on the way would be a new one, and there aren't that many.
+    turns = range_list(0, board.loads.size + 1)
+    prove every turn in 0..turns.size {
+      walk(board, start, busy, free, 2 * turn) is some(node) and node < board.loads.size
+    } by {
+      earlier_steps_are_reached(board, start, busy, free, 2 * turn, steps)
+      earlier_steps_are_reached(board, start, busy, free, 2 * turn + 1, steps)
+      is_on_board(board, walk(board, start, busy, free, 2 * turn) else 0, busy)
+    }
+
+    prove every later in 0..turns.size {
+      every turn in 0..later {
+        walk(board, start, busy, free, 2 * turn) != walk(board, start, busy, free, 2 * later)
+      }
+    } by {
+      chains_never_merge(board, start, start, busy, free, 2 * turn, 2 * later)
+    }
+
+    pigeonhole_in_range(
+      turns,
+      turn => Int(walk(board, start, busy, free, 2 * turn) else 0),
+      0,
+      board.loads.size,
+    )
+  }
+}
+
+proof fn steps_are_reached(
+  board: Board,
+  start: NodeId,
+  busy: Round,
+  free: Round,
+  steps: Int,
+  limit: Int,
+) {
+  decreases limit
+  claim if steps <= limit {
+    (walk(board, start, busy, free, steps) is not none)
+      == (steps <= steps_within(board, start, busy, free, limit))
+  }
+
+  earlier_steps_are_reached(board, start, busy, free, steps, limit)
+  if limit > 0 {
+    steps_are_reached(board, start, busy, free, steps, limit - 1)
+  }
+}
+
+proof fn earlier_steps_are_reached(
+  board: Board,
+  start: NodeId,
+  busy: Round,
+  free: Round,
+  earlier: Int,
+  later: Int,
+) {
+  decreases later
+  claim if earlier <= later and walk(board, start, busy, free, later) is not none {
+    walk(board, start, busy, free, earlier) is not none
+  }
+
+  if later > 0 {
+    earlier_steps_are_reached(board, start, busy, free, earlier, later - 1)
+  }
+}
+
+// Each step can be retraced, so chains that reach a node in the same round are the same chain.
+proof fn chains_never_merge(
+  board: Board,
+  a: NodeId,
+  b: NodeId,
+  busy: Round,
+  free: Round,
+  a_steps: Int,
+  b_steps: Int,
+) {
+  require starts_chain(board, a, busy, free), starts_chain(board, b, busy, free)
+  require a_steps >= 0, b_steps >= 0, a_steps % 2 == b_steps % 2
+  decreases a_steps
+  claim if walk(board, a, busy, free, a_steps) is some(node)
+      and walk(board, b, busy, free, b_steps) == node {
+    a == b and a_steps == b_steps
+  }
+
+  round = if a_steps % 2 == 1 { busy } else { free }
+  meeting_is_mutual(board, walk(board, a, busy, free, a_steps - 1) else 0, round)
+  meeting_is_mutual(board, walk(board, b, busy, free, b_steps - 1) else 0, round)
+  if a_steps > 0 and b_steps > 0 {
+    chains_never_merge(board, a, b, busy, free, a_steps - 1, b_steps - 1)
+  }
+}
+
+proof fn meeting_is_mutual(board: Board, node: NodeId, round: Round) {
+  require round < board.rounds.size
+  claim (across(board, node, round) is none) == board.is_free(node, round)
+  claim if across(board, node, round) is some(partner) {
+    across(board, partner, round) == node and not board.is_free(partner, round)
+  }
+
+  booking_is_right(board, node, round)
+}
+
+proof fn is_on_board(board: Board, node: NodeId, round: Round) {
+  require round < board.rounds.size
+  claim across(board, node, round) is none or node < board.loads.size
+
+  booking_is_right(board, node, round)
+}
