@@ -1,12 +1,14 @@
 // Evens out the sizes of the rounds.
 import ./board { Board, NodeId, Round }
 import ./chains
+import ./walks { chain_ends, has_an_uneven_chain, is_uneven, length, walk }
 
 // Moves pairs until no round has two more than another. Every pair has to be placed.
 pub fn even_out(edit board: Board) {
   proved require board.is_complete()
   claim board.has_placed(old board, []) and board.rounds.size == old board.rounds.size
   claim board.is_even()
+  claim terminates
 
   if board.rounds.is_empty() { return }
   low = board.pairs.size / board.rounds.size
@@ -35,6 +37,7 @@ fn level(edit board: Board, ceiling: Size, floor: Size) {
 
   var large: Round = 0, small: Round = 0
   while large < board.rounds.size and small < board.rounds.size {
+    decreases (2 * board.rounds.size - large - small, board.size(large))
     invariant every round in 0..board.rounds.size {
       (round >= large or board.size(round) <= ceiling)
         and (round >= small or board.size(round) >= floor)
@@ -57,15 +60,16 @@ fn level(edit board: Board, ceiling: Size, floor: Size) {
 // pair more in the first. There's such a chain for as long as that round is the larger.
 fn transfer(edit board: Board, large: Round, small: Round, count: Size) {
   proved require large < board.rounds.size and small < board.rounds.size and large != small
+  proved require board.size(large) - count >= board.size(small) + count
   claim has_shifted(old board, board, large, small)
   claim board.size(large) == (old board).size(large) - count
 
   goal = board.size(large) - count
 
-  // Short chains go first, as they move fewer pairs, and most often single pairs are enough. A swap
-  // leaves every other chain as it was, so the ends of the longer ones only have to be found once.
-  var ends = List<NodeId>(), at: Size = 0
+  // Short chains go first, as they move fewer pairs, and most often single pairs are enough.
+  var at: Size = 0
   while at < board.rounds[large].size and board.size(large) > goal {
+    decreases board.rounds[large].size - at
     invariant has_shifted(old board, board, large, small) and board.size(large) >= goal
 
     node = board.rounds[large].key_at(at)
@@ -73,19 +77,33 @@ fn transfer(edit board: Board, large: Round, small: Round, count: Size) {
       // The pair's nodes leave the round, and one that's yet to be seen takes this position.
       _ = chains.swap_chain(edit board, node, large, small)
     } else {
-      if board.is_free(node, small) { ends.push(node) }
       at += 1
     }
   }
 
+  if board.size(large) == goal { return }
+
+  // A swap leaves every other chain as it was, so the ends of the longer ones only have to be found
+  // once.
+  ends = board.rounds[large].keys().filter(node => board.is_free(node, small))
   var longest: Size = 1
   while board.size(large) > goal {
+    decreases (board.size(large), board.loads.size - longest)
     invariant has_shifted(old board, board, large, small) and board.size(large) >= goal
+    invariant has_all_ends(board, ends, large, small) and longest >= 1
 
-    if longest >= board.pairs.size { panic("the larger round has an uneven chain") }
-    longest *= 2
-    for node in ends {
+    // No chain has more pairs than there are nodes, so a pass with that limit finds this one.
+    spec before = board
+    proof has_an_uneven_chain(board, large, small)
+    spec sure = ends.find_where(node => is_uneven(board, node, large, small)) else 0
+    prove sure < ends.size and is_uneven(board, ends[sure], large, small)
+
+    longest = min(2 * longest, board.loads.size)
+    for position, node in ends {
       invariant has_shifted(old board, board, large, small) and board.size(large) >= goal
+      invariant has_all_ends(board, ends, large, small)
+      invariant board.size(large) < before.size(large)
+        or (identical(board, before) and (position <= sure or longest < board.loads.size))
 
       if board.size(large) > goal and starts_uneven_chain(board, node, large, small, longest) {
         _ = chains.swap_chain(edit board, node, large, small)
@@ -103,18 +121,35 @@ fn starts_uneven_chain(
   small: Round,
   longest: Size,
 ) -> Bool {
+  proved require large < board.rounds.size and small < board.rounds.size
+  claim result
+    == (is_uneven(board, start, large, small) and length(board, start, large, small) < 2 * longest)
   claim if result {
     board.is_free(start, small) and not board.is_free(start, large)
   }
 
   if not board.is_free(start, small) { return false }
   var node = start
-  for _ in 0..longest {
+  for turn in 0..longest {
+    invariant walk(board, start, large, small, 2 * turn) == node
+    invariant 2 * turn <= length(board, start, large, small)
+    invariant turn == 0 or not board.is_free(start, large)
+
+    proof chain_ends(board, start, large, small, 2 * turn + 1)
+    proof chain_ends(board, start, large, small, 2 * turn + 2)
     node = board.partner(node, large) else return false
+    prove walk(board, start, large, small, 2 * turn + 1) == node
     node = board.partner(node, small) else return true
   }
 
   false
+}
+
+// Whether the list has every node that's busy in the large round and free in the small one.
+spec fn has_all_ends(board: Board, ends: [NodeId], large: Round, small: Round) -> Bool {
+  large < board.rounds.size and small < board.rounds.size and every node: NodeId {
+    if board.is_free(node, small) and not board.is_free(node, large) { ends.has(node) }
+  }
 }
 
 // Whether the only change is that pairs have moved between two rounds.

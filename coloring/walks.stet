@@ -74,6 +74,76 @@ pub proof fn chain_ends(board: Board, start: NodeId, busy: Round, free: Round, s
   }
 }
 
+// Whether a chain from this node has one pair more in `large` than in `small`.
+pub spec fn is_uneven(board: Board, start: NodeId, large: Round, small: Round) -> Bool {
+  starts_chain(board, start, large, small) and length(board, start, large, small) % 2 == 1
+}
+
+// More nodes are busy in just the larger round than in just the smaller. If all their chains were
+// even, each of the first kind would lead to one of the second, and no two to the same one.
+pub proof fn has_an_uneven_chain(board: Board, large: Round, small: Round) {
+  require large < board.rounds.size, small < board.rounds.size
+  require board.size(large) > board.size(small)
+  claim any node in board.rounds[large].keys() { is_uneven(board, node, large, small) }
+
+  nodes = board.rounds[large].keys()
+  if not nodes.any(node => is_uneven(board, node, large, small)) {
+    prove every node in nodes {
+      board.rounds[small].has(counterpart(board, node, large, small))
+    } by {
+      even_chain_crosses_over(board, node, large, small)
+    }
+
+    prove every later in 0..nodes.size {
+      every at in 0..later {
+        counterpart(board, nodes[at], large, small)
+          != counterpart(board, nodes[later], large, small)
+      }
+    } by {
+      (a, b) = (nodes[at], nodes[later])
+      even_chain_crosses_over(board, a, large, small)
+      even_chain_crosses_over(board, b, large, small)
+      if board.is_free(a, small) and board.is_free(b, small) {
+        chains_never_merge(
+          board,
+          a,
+          b,
+          large,
+          small,
+          length(board, a, large, small),
+          length(board, b, large, small),
+        )
+      }
+    }
+
+    pigeonhole(nodes, node => counterpart(board, node, large, small), board.rounds[small].keys())
+  }
+}
+
+// The other end of a node's chain, or the node itself if it's busy in both rounds.
+spec fn counterpart(board: Board, node: NodeId, large: Round, small: Round) -> NodeId {
+  if not starts_chain(board, node, large, small) { return node }
+  walk(board, node, large, small, length(board, node, large, small)) else node
+}
+
+proof fn even_chain_crosses_over(board: Board, start: NodeId, large: Round, small: Round) {
+  require large < board.rounds.size, small < board.rounds.size
+  require not board.is_free(start, large), not is_uneven(board, start, large, small)
+  claim if board.is_free(start, small) {
+    walk(board, start, large, small, length(board, start, large, small)) is some(end)
+      and board.is_free(end, large)
+      and not board.is_free(end, small)
+  }
+
+  if board.is_free(start, small) {
+    steps = length(board, start, large, small)
+    chain_ends(board, start, large, small, steps)
+    chain_ends(board, start, large, small, steps + 1)
+    meeting_is_mutual(board, walk(board, start, large, small, steps) else 0, large)
+    meeting_is_mutual(board, walk(board, start, large, small, steps - 1) else 0, small)
+  }
+}
+
 proof fn steps_are_reached(
   board: Board,
   start: NodeId,
