@@ -8,6 +8,10 @@
 
 pub module
 
+must be proved
+must not panic
+must terminate
+
 import ./coloring/balance
 import ./coloring/board as boards {
   Board, NodeId, Pair, are_moves, are_numbered, busiest_load_is_right, load_of, splits,

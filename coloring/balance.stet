@@ -85,7 +85,7 @@ fn transfer(edit board: Board, large: Round, small: Round, count: Size) {
 
   // A swap leaves every other chain as it was, so the ends of the longer ones only have to be found
   // once.
-  ends = board.rounds[large].keys().filter(node => board.is_free(node, small))
+  ends = ends_in(board, large, small)
   var longest: Size = 1
   while board.size(large) > goal {
     decreases (board.size(large), board.loads.size - longest)
@@ -110,6 +110,14 @@ fn transfer(edit board: Board, large: Round, small: Round, count: Size) {
       }
     }
   }
+}
+
+// Returns the nodes that are busy in the large round and free in the small one.
+fn ends_in(board: Board, large: Round, small: Round) -> List<NodeId> {
+  proved require large < board.rounds.size and small < board.rounds.size
+  claim has_all_ends(board, result, large, small)
+
+  board.rounds[large].keys().filter(node => not board.rounds[small].has(node))
 }
 
 // Whether a chain begins at this node with a pair in the large round and ends with one too, and has
@@ -148,7 +156,7 @@ fn starts_uneven_chain(
 // Whether the list has every node that's busy in the large round and free in the small one.
 spec fn has_all_ends(board: Board, ends: [NodeId], large: Round, small: Round) -> Bool {
   large < board.rounds.size and small < board.rounds.size and every node: NodeId {
-    if board.is_free(node, small) and not board.is_free(node, large) { ends.has(node) }
+    if board.rounds[large].has(node) and not board.rounds[small].has(node) { ends.has(node) }
   }
 }
 

@@ -62,37 +62,60 @@ pub type Board {
   // So a round has two bookings for each of its pairs.
   claim every round, bookings in @rounds { bookings.size == 2 * @round_of.count_of(round) }
   claim @rounds.sum(bookings => bookings.size / 2) == @round_of.count(round => round is not none)
+  claim every id in @lifted { id < @settled.size }
   // A settled pair that hasn't been lifted is where it was.
   claim every id, round in @settled { @lifted.has(id) or @round_of[id] == round }
 
 pub fn Board.new() -> Board { Board {} }
 
 // How many pairs a round has.
-pub fn Board.size(self, round: Round) -> Size { @rounds[round].size / 2 }
+pub fn Board.size(self, round: Round) -> Size {
+  proved require round < @rounds.size
+
+  @rounds[round].size / 2
+}
 
 pub fn Board.placed_round(self, id: PairId) -> Round {
+  proved require id < @pairs.size and not @is_waiting(id)
+
   @round_of[id] else panic("the pair isn't waiting")
 }
 
-pub fn Board.is_free(self, node: NodeId, round: Round) -> Bool { not @rounds[round].has(node) }
+pub fn Board.is_free(self, node: NodeId, round: Round) -> Bool {
+  proved require round < @rounds.size
 
-pub fn Board.pair_at(self, node: NodeId, round: Round) -> PairId? { @rounds[round].get(node) }
+  not @rounds[round].has(node)
+}
+
+pub fn Board.pair_at(self, node: NodeId, round: Round) -> PairId? {
+  proved require round < @rounds.size
+
+  @rounds[round].get(node)
+}
 
 // Returns the node that this one meets in a round.
 pub fn Board.partner(self, node: NodeId, round: Round) -> NodeId? {
+  proved require round < @rounds.size
+
   @pairs[try @pair_at(node, round)].other(node)
 }
 
 // Returns the first round in which a node is free. It's for a node that has a waiting pair.
 pub fn Board.spare_round(self, node: NodeId) -> Round {
+  proved require any id, pair in @pairs { pair.has(node) and @is_waiting(id) }
   claim result < @rounds.size and @is_free(node, result)
 
+  proof free_rounds_add_up(self, node)
+  proof busiest_load_is_right(self)
+  prove @free_round_count(node) > 0
   @rounds.find_where(round => not round.has(node))
     else panic("there's a round for each of a node's pairs")
 }
 
 // Whether both of a pair's nodes are free in a round.
 pub fn Board.fits(self, id: PairId, round: Round) -> Bool {
+  proved require id < @pairs.size and round < @rounds.size
+
   @is_free(@pairs[id].first, round) and @is_free(@pairs[id].second, round)
 }
 

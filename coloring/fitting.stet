@@ -7,7 +7,7 @@ import ./fans
 // Places a waiting pair, and opens a new round only if nothing else works. The search for a round
 // that already has room begins at `start`.
 fn fit(edit board: Board, id: PairId, start: Round) {
-  proved require board.is_waiting(id)
+  proved require board.is_waiting(id) and start <= board.rounds.size
   claim board.has_placed(old board, [id])
   claim board.rounds.size <= max(old board.rounds.size, board.pairs.size)
   claim if (old board).has_few_rounds() { board.has_few_rounds() }
@@ -33,6 +33,7 @@ pub fn fit_all(edit board: Board) {
   var start: Round = 0, is_crowded = false
   for id in 0..board.pairs.size {
     invariant every other in 0..board.pairs.size { board.is_waiting(other) == (other >= id) }
+    invariant start <= board.rounds.size
 
     fit(edit board, id, start)
     start = board.placed_round(id) + 1
@@ -64,7 +65,7 @@ pub fn fit_late(edit board: Board, id: PairId) {
 }
 
 fn round_with_room(board: Board, id: PairId, start: Round) -> Round? {
-  proved require id < board.pairs.size
+  proved require id < board.pairs.size and start <= board.rounds.size
   claim if result is some(round) {
     round < board.rounds.size and board.fits(id, round)
   } else {
