@@ -5,12 +5,14 @@
 //
 // The calls that choose rounds say `uses nothing`, so that no clock or random number can make the
 // same calls give another schedule.
+//
+// Give every public call `claim never panics` and `claim terminates`. A `must not panic` line would
+// say the same here, but would fail the release of each program that imports this
+// (slow/importer.sh).
 
 pub module
 
 must be proved
-must not panic
-must terminate
 
 import ./coloring/balance
 import ./coloring/board as boards {
@@ -49,6 +51,8 @@ SelfPair is Shown {
 
 // Schedules all the pairs. A pair that's listed twice meets twice.
 pub fn Schedule.of(pairs: [(Node, Node)]) -> Schedule<Node> fails SelfPair uses nothing {
+  claim never panics
+  claim terminates
   claim fails == pairs.any(pair => pair.0 == pair.1)
   claim if succeeds { result.listed() == pairs }
 
@@ -72,6 +76,8 @@ pub fn Schedule.of(pairs: [(Node, Node)]) -> Schedule<Node> fails SelfPair uses 
 // Fits in one more pair. Afterward the rounds are as few and as even as `of` guarantees, and to
 // keep them so, it may move other pairs or add a round at the end.
 pub fn Schedule.add(edit self, first: Node, second: Node) -> Addition fails SelfPair uses nothing {
+  claim never panics
+  claim terminates
   claim fails == (first == second)
   claim if fails { identical(self, old self) }
   claim if succeeds {
@@ -92,12 +98,16 @@ pub fn Schedule.add(edit self, first: Node, second: Node) -> Addition fails Self
 }
 
 pub fn Schedule.pair_count(self) -> Size {
+  claim never panics
+  claim terminates
   claim result == @listed().size
 
   @board.pairs.size
 }
 
 pub fn Schedule.round_count(self) -> Size {
+  claim never panics
+  claim terminates
   claim result >= @busiest_load()
 
   // If the nodes can be split so that each pair has one on the left, there's no extra round.
@@ -126,6 +136,8 @@ pub fn Schedule.round_count(self) -> Size {
 
 // How many pairs the busiest node is in. No schedule can have fewer rounds than this.
 pub fn Schedule.busiest_load(self) -> Size {
+  claim never panics
+  claim terminates
   claim every node: Node { @load(node) <= result }
   claim result == 0 or any node: Node { @load(node) == result }
 
@@ -138,6 +150,8 @@ pub fn Schedule.busiest_load(self) -> Size {
 // Whether the nodes fall into two groups that only meet each other, as candidates and interviewers
 // do. If so, `round_count()` equals `busiest_load()`. It looks at every pair.
 pub fn Schedule.is_two_sided(self) -> Bool {
+  claim never panics
+  claim terminates
   claim result == any left: List<Node> { is_split_by(@listed(), left) }
   claim if result { @round_count() == @busiest_load() }
 
@@ -164,6 +178,8 @@ pub fn Schedule.is_two_sided(self) -> Bool {
 // Returns the nodes of the pair with this number.
 pub fn Schedule.meeting(self, pair: Size) -> Meeting<Node> {
   require pair < @pair_count()
+  claim never panics
+  claim terminates
   claim result.pair == pair and (result.first, result.second) == @listed()[pair]
 
   ids = @board.pairs[pair]
@@ -173,6 +189,8 @@ pub fn Schedule.meeting(self, pair: Size) -> Meeting<Node> {
 // Returns the round of the pair with this number.
 pub fn Schedule.round_of(self, pair: Size) -> Size {
   require pair < @pair_count()
+  claim never panics
+  claim terminates
   claim result == @assignment()[pair] and result < @round_count()
 
   // No other pair in this round has either of this pair's nodes.
@@ -185,6 +203,8 @@ pub fn Schedule.round_of(self, pair: Size) -> Size {
 
 // Returns each round's meetings, in the order that their pairs were given.
 pub fn Schedule.rounds(self) -> List<List<Meeting<Node>>> {
+  claim never panics
+  claim terminates
   claim result.size == @round_count()
   claim @are_rounds_up_to(result, @pair_count())
 

@@ -72,13 +72,10 @@ fn transfer(edit board: Board, large: Round, small: Round, count: Size) {
     decreases board.rounds[large].size - at
     invariant has_shifted(old board, board, large, small) and board.size(large) >= goal
 
+    // If a pair moves, its nodes leave the round, and one that's yet to be seen takes this
+    // position.
     node = board.rounds[large].key_at(at)
-    if starts_uneven_chain(board, node, large, small, 1) {
-      // The pair's nodes leave the round, and one that's yet to be seen takes this position.
-      _ = chains.swap_chain(edit board, node, large, small)
-    } else {
-      at += 1
-    }
+    if not swap_if_uneven(edit board, node, large, small, 1) { at += 1 }
   }
 
   if board.size(large) == goal { return }
@@ -92,24 +89,64 @@ fn transfer(edit board: Board, large: Round, small: Round, count: Size) {
     invariant has_shifted(old board, board, large, small) and board.size(large) >= goal
     invariant has_all_ends(board, ends, large, small) and longest >= 1
 
-    // No chain has more pairs than there are nodes, so a pass with that limit finds this one.
-    spec before = board
-    proof has_an_uneven_chain(board, large, small)
-    spec sure = ends.find_where(node => is_uneven(board, node, large, small)) else 0
-    prove sure < ends.size and is_uneven(board, ends[sure], large, small)
-
     longest = min(2 * longest, board.loads.size)
-    for position, node in ends {
-      invariant has_shifted(old board, board, large, small) and board.size(large) >= goal
-      invariant has_all_ends(board, ends, large, small)
-      invariant board.size(large) < before.size(large)
-        or (identical(board, before) and (position <= sure or longest < board.loads.size))
-
-      if board.size(large) > goal and starts_uneven_chain(board, node, large, small, longest) {
-        _ = chains.swap_chain(edit board, node, large, small)
-      }
-    }
+    swap_chains(edit board, ends, large, small, longest, goal)
   }
+}
+
+// Swaps the uneven chains that aren't too long, until the large round is down to its goal.
+fn swap_chains(
+  edit board: Board,
+  ends: [NodeId],
+  large: Round,
+  small: Round,
+  longest: Size,
+  goal: Size,
+) {
+  proved require has_all_ends(board, ends, large, small)
+  proved require board.size(large) > goal and board.size(large) > board.size(small)
+  claim has_shifted(old board, board, large, small) and has_all_ends(board, ends, large, small)
+  claim goal <= board.size(large) <= (old board).size(large)
+
+  // A limit of the number of nodes lets any chain through, so then at least one is swapped.
+  claim if longest >= board.loads.size { board.size(large) < (old board).size(large) }
+
+  proof has_an_uneven_chain(board, large, small)
+  spec sure = ends.find_where(node => is_uneven(board, node, large, small)) else 0
+  prove sure < ends.size and is_uneven(board, ends[sure], large, small)
+  for at, node in ends {
+    invariant has_shifted(old board, board, large, small) and board.size(large) >= goal
+    invariant has_all_ends(board, ends, large, small)
+    invariant board.size(large) < (old board).size(large)
+      or (identical(board, old board) and (at <= sure or longest < board.loads.size))
+
+    if board.size(large) == goal { return }
+    _ = swap_if_uneven(edit board, node, large, small, longest)
+  }
+}
+
+// Swaps the chain from this node if it's uneven and isn't too long, and says whether it did.
+fn swap_if_uneven(
+  edit board: Board,
+  start: NodeId,
+  large: Round,
+  small: Round,
+  longest: Size,
+) -> Bool {
+  proved require large < board.rounds.size and small < board.rounds.size
+  claim result
+    == (is_uneven(old board, start, large, small)
+      and length(old board, start, large, small) < 2 * longest)
+  claim result or identical(board, old board)
+  claim has_shifted(old board, board, large, small)
+  claim board.size(large) == (old board).size(large) - Int(result)
+  claim every node: NodeId {
+    if is_end(board, node, large, small) { is_end(old board, node, large, small) }
+  }
+
+  if not starts_uneven_chain(board, start, large, small, longest) { return false }
+  _ = chains.swap_chain(edit board, start, large, small)
+  true
 }
 
 // Returns the nodes that are busy in the large round and free in the small one.
@@ -153,10 +190,16 @@ fn starts_uneven_chain(
   false
 }
 
-// Whether the list has every node that's busy in the large round and free in the small one.
+spec fn is_end(board: Board, node: NodeId, large: Round, small: Round) -> Bool {
+  board.rounds.get(large) is some(in_large)
+    and board.rounds.get(small) is some(in_small)
+    and in_large.has(node)
+    and not in_small.has(node)
+}
+
 spec fn has_all_ends(board: Board, ends: [NodeId], large: Round, small: Round) -> Bool {
   large < board.rounds.size and small < board.rounds.size and every node: NodeId {
-    if board.rounds[large].has(node) and not board.rounds[small].has(node) { ends.has(node) }
+    if is_end(board, node, large, small) { ends.has(node) }
   }
 }
 
@@ -166,7 +209,7 @@ spec fn has_shifted(before: Board, after: Board, a: Round, b: Round) -> Bool {
     and after.keeps_rounds_except(before, a, b)
     and a < before.rounds.size
     and b < before.rounds.size
-    and after.rounds[a].size + after.rounds[b].size == before.rounds[a].size + before.rounds[b].size
+    and after.size(a) + after.size(b) == before.size(a) + before.size(b)
 }
 
 // The rounds can't all be on one side of the average.
