@@ -54,6 +54,7 @@ pub fn Schedule.of(pairs: [(Node, Node)]) -> Schedule<Node> fails SelfPair uses 
   claim never panics
   claim terminates
   claim fails == pairs.any(pair => pair.0 == pair.1)
+  claim if fails refused { pairs.find_where(pair => pair.0 == pair.1) == refused.pair }
   claim if succeeds { result.listed() == pairs }
 
   var nodes = Set<Node>(), board = Board.new()
@@ -80,6 +81,7 @@ pub fn Schedule.add(edit self, first: Node, second: Node) -> Addition fails Self
   claim terminates
   claim fails == (first == second)
   claim if fails { identical(self, old self) }
+  claim if fails refused { refused.pair == @pair_count() }
   claim if succeeds {
     @listed() == (old self).listed() + [(first, second)]
       and result.pair == (old self).pair_count()
