@@ -14,9 +14,12 @@ pub module
 
 must be proved
 
+part rounds_proofs
+
 import ./coloring/balance
 import ./coloring/board as boards {
-  Board, NodeId, Pair, are_moves, are_numbered, busiest_load_is_right, load_of, splits,
+  Board, NodeId, Pair, are_moves, are_numbered, booking_is_right, busiest_load_is_right,
+  free_rounds_add_up, load_of, settled_size_is_right, splits,
 }
 import ./coloring/fitting
 import ./coloring/repeats { listings }
@@ -92,10 +95,23 @@ pub fn Schedule.add(edit self, first: Node, second: Node) -> Addition fails Self
     are_moves(result.moves, (old self).assignment(), @assignment())
   }
 
+  // If one of the smallest rounds has room, the pair goes in the first such, and nothing moves.
+  claim if succeeds and (old self).easy_round(first, second) is some(round) {
+    result.round == round and result.moves.is_empty()
+  }
+
   pair = enter(edit @nodes, edit @board, first, second)
+  proof easy_round_is_the_boards(old self, @nodes, @board, first, second)
+  spec easy = (old self).easy_round(first, second)
   fitting.fit_late(edit @board, pair)
+  prove if easy is some(round) {
+    @board.is_level() and @board.round_of == old @board.round_of + [some(Size(round))]
+  }
+
   balance.even_out(edit @board)
   moves = @board.settle()
+  prove if easy is some(round) { @assignment() == (old self).assignment() + [Size(round)] }
+  prove if easy is not none and moves.size > 0 { moves[0].from == moves[0].to }
   Addition { pair, round: @round_of(pair), moves }
 }
 
@@ -251,6 +267,11 @@ fn enter<Node: Key + Copy + Owned>(
     named(board.pairs, nodes) == named(old board.pairs, old nodes) + [(first, second)]
   }
 
+  claim (old nodes).keys().is_prefix_of(nodes.keys())
+  claim if succeeds {
+    result == old board.pairs.size and board.has_added(old board)
+  }
+
   if first == second { fail SelfPair { pair: board.pairs.size } }
 
   first_id = number(edit nodes, first)
@@ -302,6 +323,20 @@ pub spec fn Schedule.times_listed(self, pair: (Node, Node)) -> Int {
   @listed().count(other => other == pair or other == (pair.1, pair.0))
 }
 
+// The first round that no other is smaller than, and in which neither of these nodes has a pair.
+pub spec fn Schedule.easy_round(self, first: Node, second: Node) -> Int? {
+  range_list(0, @board.rounds.size).find_where(round => @is_easy(round, first, second))
+}
+
+spec fn Schedule.is_easy(self, round: Int, first: Node, second: Node) -> Bool {
+  (every other in 0..@board.rounds.size { @size(round) <= @size(other) })
+    and every id, pair in @listed() {
+      if @assignment().get(id) == round { are_apart(pair, (first, second)) }
+    }
+}
+
+spec fn Schedule.size(self, round: Int) -> Int { @assignment().count(other => other == round) }
+
 // Whether each pair has exactly one node on the left.
 pub spec fn is_split_by<Node: Key + Copy + Owned>(pairs: [(Node, Node)], left: [Node]) -> Bool {
   every pair in pairs { left.has(pair.0) != left.has(pair.1) }
@@ -320,20 +355,4 @@ spec fn are_apart<Node: Key + Copy + Owned>(a: (Node, Node), b: (Node, Node)) ->
 
 spec fn named<Node: Key + Copy + Owned>(pairs: [Pair], nodes: Set<Node>) -> [(Node, Node)] {
   pairs.map(pair => (nodes.keys()[pair.first], nodes.keys()[pair.second]))
-}
-
-proof fn numbers_split_as_names_do<Node: Key + Copy + Owned>(
-  pairs: [Pair],
-  nodes: Set<Node>,
-  left: [Node],
-  is_left: [Bool],
-) {
-  require are_numbered(pairs, nodes.size), is_left.size == nodes.size
-  require every id, node in nodes.keys() { is_left[id] == left.has(node) }
-  claim splits(pairs, is_left) == is_split_by(named(pairs, nodes), left)
-
-  prove every id, pair in pairs {
-    is_left[pair.first] == left.has(named(pairs, nodes)[id].0)
-      and is_left[pair.second] == left.has(named(pairs, nodes)[id].1)
-  }
 }

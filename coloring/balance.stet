@@ -8,6 +8,7 @@ pub fn even_out(edit board: Board) {
   proved require board.is_complete()
   claim board.has_placed(old board, []) and board.rounds.size == old board.rounds.size
   claim board.is_even()
+  claim if (old board).is_level() { identical(board, old board) }
   claim terminates
 
   if board.rounds.is_empty() { return }
@@ -29,6 +30,7 @@ pub fn even_out(edit board: Board) {
 fn level(edit board: Board, ceiling: Size, floor: Size) {
   proved require floor <= ceiling
   claim board.has_placed(old board, []) and board.rounds.size == old board.rounds.size
+  claim if (old board).is_level() { identical(board, old board) }
   claim (every round in 0..board.rounds.size { board.size(round) <= ceiling })
     or every round in 0..board.rounds.size { board.size(round) >= floor }
   claim every round in 0..board.rounds.size {
@@ -38,6 +40,7 @@ fn level(edit board: Board, ceiling: Size, floor: Size) {
   var large: Round = 0, small: Round = 0
   while large < board.rounds.size and small < board.rounds.size {
     decreases (2 * board.rounds.size - large - small, board.size(large))
+    invariant if (old board).is_level() { identical(board, old board) }
     invariant every round in 0..board.rounds.size {
       (round >= large or board.size(round) <= ceiling)
         and (round >= small or board.size(round) >= floor)

@@ -122,7 +122,7 @@ pub fn Board.fits(self, id: PairId, round: Round) -> Bool {
 // Adds a pair, which waits to be placed, and makes sure that there's a round for each of the
 // busiest node's pairs.
 pub fn Board.add_pair(edit self, pair: Pair) -> PairId {
-  claim @pairs == old @pairs + [pair]
+  claim @pairs == old @pairs + [pair] and @has_added(old self)
   claim if (old self).has_few_rounds() { @has_few_rounds() }
 
   @loads.grow_to(max(pair.first, pair.second) + 1, 0)

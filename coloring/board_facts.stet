@@ -36,6 +36,38 @@ pub spec fn Board.is_even(self) -> Bool {
   }
 }
 
+// Whether no round has two pairs more than another.
+pub spec fn Board.is_level(self) -> Bool {
+  every a in 0..@rounds.size {
+    every b in 0..@rounds.size { @size(a) <= @size(b) + 1 }
+  }
+}
+
+// Whether a round is one of the smallest, and has room for a pair.
+pub spec fn Board.is_easy(self, pair: Pair, round: Int) -> Bool {
+  0 <= round < @rounds.size
+    and @is_free(pair.first, round)
+    and @is_free(pair.second, round)
+    and every other in 0..@rounds.size { @size(round) <= @size(other) }
+}
+
+pub spec fn Board.is_first_easy(self, id: Int, round: Int) -> Bool {
+  @pairs.get(id) is some(pair)
+    and @is_easy(pair, round)
+    and every earlier in 0..round { not @is_easy(pair, earlier) }
+}
+
+// Whether one more pair is waiting, and the rounds are as they were if its nodes had any to spare.
+pub spec fn Board.has_added(self, before: Board) -> Bool {
+  @pairs.last() is some(pair)
+    and @pairs == before.pairs + [pair]
+    and @round_of == before.round_of + [none]
+    and if max(load_of(before.pairs, pair.first), load_of(before.pairs, pair.second))
+        < before.rounds.size {
+          identical(@rounds, before.rounds)
+        }
+}
+
 // The bounds of König's and Vizing's theorems.
 pub spec fn Board.has_few_rounds(self) -> Bool {
   (every is_left: List<Bool> {
@@ -84,4 +116,11 @@ pub proof fn busiest_load_is_right(board: Board) {
   claim every node: NodeId { load_of(board.pairs, node) <= board.busiest_load }
   claim board.busiest_load == 0
     or any node: NodeId { load_of(board.pairs, node) == board.busiest_load }
+}
+
+pub proof fn settled_size_is_right(board: Board, round: Round) {
+  require board.is_settled(), round < board.rounds.size
+  claim board.settled.count(other => other == round) == board.size(round)
+
+  prove board.round_of == board.settled.map(other => some(other))
 }

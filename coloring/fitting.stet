@@ -11,6 +11,9 @@ fn fit(edit board: Board, id: PairId, start: Round) {
   claim board.has_placed(old board, [id])
   claim board.rounds.size <= max(old board.rounds.size, board.pairs.size)
   claim if (old board).has_few_rounds() { board.has_few_rounds() }
+  claim if start < old board.rounds.size and (old board).fits(id, start) {
+    has_only_placed(old board, board, id, start)
+  }
 
   if (round_with_room(board, id, start) else chains.make_room(edit board, id)) is some(round) {
     board.place(id, round)
@@ -54,9 +57,21 @@ pub fn fit_late(edit board: Board, id: PairId) {
   claim board.has_placed(old board, [id])
   claim board.rounds.size <= max(old board.rounds.size, board.pairs.size)
   claim if (old board).has_few_rounds() { board.has_few_rounds() }
+  claim every round: Round {
+    if (old board).is_first_easy(id, round) and (old board).is_level() {
+      board.round_of == (old board.round_of).with_item_at(id, round) and board.is_level()
+    }
+  }
 
   var best: Round? = none
   for round in 0..board.rounds.size {
+    invariant if best is some(other) { other < round and board.fits(id, other) }
+    invariant every earlier in 0..round {
+      if board.fits(id, earlier) {
+        best is some(other) and board.size(other) + Int(earlier < other) <= board.size(earlier)
+      }
+    }
+
     is_smaller = best is not some(other) or board.size(round) < board.size(other)
     if is_smaller and board.fits(id, round) { best = round }
   }
@@ -72,6 +87,8 @@ fn round_with_room(board: Board, id: PairId, start: Round) -> Round? {
     every round in 0..board.rounds.size { not board.fits(id, round) }
   }
 
+  claim if start < board.rounds.size and board.fits(id, start) { result == start }
+
   for round in start..board.rounds.size {
     if board.fits(id, round) { return round }
   }
@@ -81,6 +98,15 @@ fn round_with_room(board: Board, id: PairId, start: Round) -> Round? {
   }
 
   none
+}
+
+// Whether the only change is that this pair has gone in this round.
+spec fn has_only_placed(before: Board, after: Board, id: PairId, round: Round) -> Bool {
+  id < before.pairs.size
+    and round < before.rounds.size
+    and after.round_of == before.round_of.with_item_at(id, round)
+    and after.keeps_rounds_except(before, round, round)
+    and after.size(round) == before.size(round) + 1
 }
 
 // If no round has room for a waiting pair, none is empty, so there are more pairs than rounds.
