@@ -62,10 +62,11 @@ pub fn Schedule.of(pairs: [(Node, Node)]) -> Schedule<Node> fails SelfPair uses 
 
   var nodes = Set<Node>(), board = Board.new()
   for at, (first, second) in pairs {
+    // The board holds the pairs so far, by their nodes' numbers, and they're all waiting.
     invariant are_numbered(board.pairs, nodes.size)
-    invariant every id in 0..board.pairs.size { board.is_waiting(id) }
+      and named(board.pairs, nodes) == pairs[..at]
+      and every id in 0..board.pairs.size { board.is_waiting(id) }
     invariant board.rounds.size <= board.pairs.size and board.has_few_rounds()
-    invariant named(board.pairs, nodes) == pairs[..at]
     invariant every pair in pairs[..at] { pair.0 != pair.1 }
 
     _ = enter(edit nodes, edit board, first, second)
@@ -111,6 +112,8 @@ pub fn Schedule.add(edit self, first: Node, second: Node) -> Addition fails Self
   balance.even_out(edit @board)
   moves = @board.settle()
   prove if easy is some(round) { @assignment() == (old self).assignment() + [Size(round)] }
+
+  // So a first move would go nowhere, and no such move is reported.
   prove if easy is not none and moves.size > 0 { moves[0].from == moves[0].to }
   Addition { pair, round: @round_of(pair), moves }
 }
@@ -173,12 +176,11 @@ pub fn Schedule.is_two_sided(self) -> Bool {
   claim result == any left: List<Node> { is_split_by(@listed(), left) }
   claim if result { @round_count() == @busiest_load() }
 
+  // A split of the names gives one of their numbers, and the other way round.
   prove every left: List<Node> {
     if is_split_by(@listed(), left) {
       splits(@board.pairs, @nodes.keys().map(node => left.has(node)))
     }
-  } by {
-    numbers_split_as_names_do(@board.pairs, @nodes, left, @nodes.keys().map(node => left.has(node)))
   }
 
   prove every is_left: List<Bool> {

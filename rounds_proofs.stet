@@ -12,11 +12,6 @@ proof fn numbers_split_as_names_do<Node: Key + Copy + Owned>(
   require are_numbered(pairs, nodes.size), is_left.size == nodes.size
   require every id, node in nodes.keys() { is_left[id] == left.has(node) }
   claim splits(pairs, is_left) == is_split_by(named(pairs, nodes), left)
-
-  prove every id, pair in pairs {
-    is_left[pair.first] == left.has(named(pairs, nodes)[id].0)
-      and is_left[pair.second] == left.has(named(pairs, nodes)[id].1)
-  }
 }
 
 // A late pair that has an easy round by its nodes' names has the same one on the board.

@@ -40,7 +40,6 @@ fn level(edit board: Board, ceiling: Size, floor: Size) {
   var large: Round = 0, small: Round = 0
   while large < board.rounds.size and small < board.rounds.size {
     decreases (2 * board.rounds.size - large - small, board.size(large))
-    invariant if (old board).is_level() { identical(board, old board) }
     invariant every round in 0..board.rounds.size {
       (round >= large or board.size(round) <= ceiling)
         and (round >= small or board.size(round) >= floor)
@@ -92,6 +91,7 @@ fn transfer(edit board: Board, large: Round, small: Round, count: Size) {
     invariant has_shifted(old board, board, large, small) and board.size(large) >= goal
     invariant has_all_ends(board, ends, large, small) and longest >= 1
 
+    // A chain can't have more of the large round's pairs than there are nodes.
     longest = min(2 * longest, board.loads.size)
     swap_chains(edit board, ends, large, small, longest, goal)
   }
@@ -118,8 +118,6 @@ fn swap_chains(
   spec sure = ends.find_where(node => is_uneven(board, node, large, small)) else 0
   prove sure < ends.size and is_uneven(board, ends[sure], large, small)
   for at, node in ends {
-    invariant has_shifted(old board, board, large, small) and board.size(large) >= goal
-    invariant has_all_ends(board, ends, large, small)
     invariant board.size(large) < (old board).size(large)
       or (identical(board, old board) and (at <= sure or longest < board.loads.size))
 
@@ -180,7 +178,6 @@ fn starts_uneven_chain(
   var node = start
   for turn in 0..longest {
     invariant walk(board, start, large, small, 2 * turn) == node
-    invariant 2 * turn <= length(board, start, large, small)
     invariant turn == 0 or not board.is_free(start, large)
 
     proof chain_ends(board, start, large, small, 2 * turn + 1)

@@ -105,9 +105,8 @@ pub fn Board.spare_round(self, node: NodeId) -> Round {
   proved require any id, pair in @pairs { pair.has(node) and @is_waiting(id) }
   claim result < @rounds.size and @is_free(node, result)
 
+  // There's a round for each of the node's pairs, and the waiting one isn't using its own.
   proof free_rounds_add_up(self, node)
-  proof busiest_load_is_right(self)
-  prove @free_round_count(node) > 0
   @rounds.find_where(round => not round.has(node))
     else panic("there's a round for each of a node's pairs")
 }

@@ -121,6 +121,4 @@ pub proof fn busiest_load_is_right(board: Board) {
 pub proof fn settled_size_is_right(board: Board, round: Round) {
   require board.is_settled(), round < board.rounds.size
   claim board.settled.count(other => other == round) == board.size(round)
-
-  prove board.round_of == board.settled.map(other => some(other))
 }

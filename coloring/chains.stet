@@ -91,7 +91,6 @@ pub fn swap_chain(edit board: Board, start: NodeId, busy: Round, free: Round) ->
     prove next != held and is_either((old board).round_of[next], busy, free)
     spec beyond = board.pairs[next].other(node)
     prove not passed.has(beyond) and not board.is_free(beyond, to)
-    prove not (old board).is_free(beyond, to)
     _ = board.lift(next)
     board.place(held, to)
     (held, from, to) = (next, to, from)

@@ -81,7 +81,6 @@ proof fn group_is_within_bound(board: Board, group: [NodeId], rounds: Int) {
     prove 2 * pairs_within(board.pairs, group)
       <= mentions(board.pairs, rest) + board.pairs.count(pair => joins_any(pair, group[0], rest))
     prove 2 * pairs_within(board.pairs, group) <= rest.size * (rounds - 1)
-    scaling_keeps_order(rest.size, 2 * (group.size / 2), rounds - 1)
   }
 }
 
@@ -91,7 +90,6 @@ proof fn few_mention_a_group(board: Board, group: [NodeId]) {
 
   if group.size > 0 {
     few_mention_a_group(board, group[1..])
-    busiest_load_is_right(board)
     prove every node: NodeId {
       group.has(node) == (node == group[0] or group[1..].has(node))
     }

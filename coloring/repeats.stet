@@ -28,21 +28,10 @@ pub proof fn few_join_a_group(pairs: [Pair], node: Int, group: [NodeId], times: 
   if group.size > 0 {
     few_join_a_group(pairs, node, group[1..], times)
     few_join_a_node(pairs, node, group[0], times)
-    prove every pair in pairs {
-      joins_any(pair, node, group)
-        == (joins(pair, node, group[0]) or joins_any(pair, node, group[1..]))
-    }
-
-    prove pairs.count(pair => joins_any(pair, node, group))
-      <= listings(pairs, node, group[0]) + pairs.count(pair => joins_any(pair, node, group[1..]))
   }
 }
 
 proof fn few_join_a_node(pairs: [Pair], a: Int, b: Int, times: Int) {
   require times >= 0, not has_listings(pairs, times + 1)
   claim listings(pairs, a, b) <= times
-
-  if pairs.first_where(pair => joins(pair, a, b)) is some(found) {
-    count_same(pairs, pair => joins(pair, a, b), pair => joins(pair, found.first, found.second))
-  }
 }

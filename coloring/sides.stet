@@ -53,11 +53,9 @@ fn link_to_root(edit links: [Link], start: NodeId) -> Link {
   var node = start, is_across = false
   while links[node].to != node {
     decreases node
-    invariant is_forest(links) and node < links.size
-    invariant every other, link in old links {
-      if link.to == other { links[other].to == other }
-    }
 
+    // A shortcut allows the same splits, and `is_across` compares this node's side with the
+    // start's.
     invariant every is_left: List<Bool> {
       if is_left.size == links.size {
         obeys(is_left, links) == obeys(is_left, old links)

@@ -52,9 +52,7 @@ pub proof fn chain_ends(board: Board, start: NodeId, busy: Round, free: Round, s
     prove every turn in 0..turns.size {
       walk(board, start, busy, free, 2 * turn) is some(node) and node < board.loads.size
     } by {
-      earlier_steps_are_reached(board, start, busy, free, 2 * turn, steps)
       earlier_steps_are_reached(board, start, busy, free, 2 * turn + 1, steps)
-      is_on_board(board, walk(board, start, busy, free, 2 * turn) else 0, busy)
     }
 
     prove every later in 0..turns.size {
@@ -137,10 +135,8 @@ proof fn even_chain_crosses_over(board: Board, start: NodeId, large: Round, smal
 
   if board.is_free(start, small) {
     steps = length(board, start, large, small)
-    chain_ends(board, start, large, small, steps)
     chain_ends(board, start, large, small, steps + 1)
     meeting_is_mutual(board, walk(board, start, large, small, steps) else 0, large)
-    meeting_is_mutual(board, walk(board, start, large, small, steps - 1) else 0, small)
   }
 }
 
@@ -158,7 +154,6 @@ proof fn steps_are_reached(
       == (steps <= steps_within(board, start, busy, free, limit))
   }
 
-  earlier_steps_are_reached(board, start, busy, free, steps, limit)
   if limit > 0 {
     steps_are_reached(board, start, busy, free, steps, limit - 1)
   }
@@ -202,7 +197,6 @@ proof fn chains_never_merge(
 
   round = if a_steps % 2 == 1 { busy } else { free }
   meeting_is_mutual(board, walk(board, a, busy, free, a_steps - 1) else 0, round)
-  meeting_is_mutual(board, walk(board, b, busy, free, b_steps - 1) else 0, round)
   if a_steps > 0 and b_steps > 0 {
     chains_never_merge(board, a, b, busy, free, a_steps - 1, b_steps - 1)
   }
@@ -214,13 +208,4 @@ proof fn meeting_is_mutual(board: Board, node: NodeId, round: Round) {
   claim if across(board, node, round) is some(partner) {
     across(board, partner, round) == node and not board.is_free(partner, round)
   }
-
-  booking_is_right(board, node, round)
-}
-
-proof fn is_on_board(board: Board, node: NodeId, round: Round) {
-  require round < board.rounds.size
-  claim across(board, node, round) is none or node < board.loads.size
-
-  booking_is_right(board, node, round)
 }
