@@ -14,13 +14,15 @@
 1. Nobody has two meetings in the same round.
 2. Every pair that I list is scheduled exactly once, and nothing else is.
 3. If my pairs are two-sided, they take exactly as many rounds as the busiest node has pairs.
-4. Any other list without repeated pairs takes at most one round more than that.
+4. Any other list without repeated pairs takes at most one round more than that. With repeats, the
+   extra rounds are at most the most times that I list one pair.
 5. No round has two pairs more than another, and none is empty.
 6. When I add a late pair, I'm told of every pair that moved, and of none that didn't.
-7. Only a node that's paired with itself is refused, and a refusal changes nothing.
+7. Only a node that's paired with itself is refused, and a refusal changes nothing. Any other list
+   gets a schedule, with no crash and no endless wait.
+8. I'm told that my pairs are two-sided exactly when they are.
+9. The same calls always give me the same schedule.
 
 ## Other rules
 - (a, b) and (b, a) count as repeats of one pair. Each is handed back the way round that it was given.
-- If one of the smallest rounds has room for a late pair, it goes in the first such round, and
-  nothing moves.
 - A pair that's moved and then moved back during one addition isn't reported.

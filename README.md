@@ -54,38 +54,61 @@ move more pairs than it strictly has to.
 
 ## Speed
 
-On one core, a million pairs with few or no repeats took 0.2 to 16 seconds and about 300 MB,
-depending on their shape (slow/million.stet). Late pairs among them took up to 0.1 seconds each, on
-average. No limit on the time is proved.
+On one core, a million pairs with few or no repeats took 0.2 to 20 seconds and under 350 MB,
+depending on their shape (slow/million.stet). A late pair among them took 0.1 seconds on average for
+the slowest shape.
 
 Hundreds of repeats among few nodes can be much slower, in any order, as the time can grow with the
 square of their number. Shuffling helps some lists and harms others:
 
 | The pairs | With the repeats together | Shuffled |
 |-|-|-|
-| Five nodes, each pair 10,000 times | 16 to 24 s | 0.2 s |
-| 21 nodes, each pair 500 times | 15 s | 1.3 s |
+| Five nodes, each pair 10,000 times | about 20 s | 0.2 s |
+| 21 nodes, each pair 500 times | about 15 s | about 1 s |
 | Two separate triangles, each pair 10,000 times | under 0.1 s | about 20 s for most shuffles, and 0.1 s for the rest |
 
 ## What's proved
+
+Any list without a self-pair gets a schedule, and any late pair of two different nodes gets a round.
+Every call in the table above ends, and none panics, unless `round_of` or `meeting` is given a
+number that no pair has.
 
 These hold after `of` and after every `add`, for any pairs:
 
 - No node is in a round twice.
 - The rounds hold each listed pair exactly once, and nothing else.
-- `is_two_sided()` is true exactly when the nodes can be split in two with every pair across.
-- `busiest_load()` is the most pairs that any node is in. Two-sided pairs take exactly that many
-  rounds, and any others without repeats take at most one more. With repeats, the extra rounds
-  are at most the most times that one pair is listed.
+- `busiest_load()` is the most pairs that any node is in.
+- `is_two_sided()` is true exactly when the nodes can be split in two with every pair across, and
+  then there are exactly `busiest_load()` rounds.
+- Otherwise the extra rounds are no more than the most times that one pair is listed, so there's at
+  most one without repeats.
 - No round is empty, or has two pairs more than another.
 - `add` reports exactly the pairs whose round changed, each with its old round and its new one.
-- A call fails only if a pair names one node twice, and then `add` changes nothing.
+- If one of the smallest rounds has room for a late pair, it goes in the first such round, and
+  nothing moves.
+- A call fails only if a pair names one node twice. `SelfPair` has the number of the first such
+  pair, and `add` then changes nothing.
 
-The proofs are checked for Int and Text nodes, and they cover calls that return. That every call
-does return, with no panic or endless loop, is only tested. In particular, that a node with a pair
-still to place has a free round, and that a larger round always has pairs that it can hand to a
-smaller one, are checked on every call.
+### Where the proofs stop
 
-Also only tested: which pair `SelfPair` names, and that nothing moves when one of the smallest rounds has
-room for a late pair. The tests work the rules out from the list of pairs alone, for every graph on
-six nodes, for generated ones, and for large ones of awkward shapes.
+- They're checked for Int and Text nodes, and they assume that Stet's standard library is right.
+- They don't limit time or memory, and a program that runs out of memory still stops.
+- `stet add` still counts calls of `panic`, unproved guards and loops that may not end, because it
+  doesn't read the claims that rule those out. The guards stay in the built code. For the same
+  reason, a program with its own `must not panic` or `must terminate` line is refused. To have the
+  same proved for your own nodes, put `claim never panics` and `claim terminates` on your function
+  that makes the calls, as slow/importer.sh does for records.
+
+### What's only tested
+
+- That the same calls give the same schedule. The compiler checks that `of` and `add` use no clock,
+  random numbers or other outside input. Tests compare repeated calls, the same calls with the nodes
+  renamed, and two recorded schedules.
+- How few pairs a late pair moves when no smallest round has room, which only has examples.
+- The wording of `SelfPair`'s message.
+
+The times under Speed are measured by hand, and no test fails if they grow.
+
+The tests also work out the rules from the list of pairs alone, without the proofs' definitions, for
+every graph on six nodes, for generated ones, and for large ones of awkward shapes. The scripts in
+slow/ take minutes, so CI doesn't run them.
