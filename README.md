@@ -70,8 +70,8 @@ square of their number. Shuffling helps some lists and harms others:
 ## What's proved
 
 Any list without a self-pair gets a schedule, and any late pair of two different nodes gets a round.
-Every call in the table above ends, and none panics, unless `round_of` or `meeting` is given a
-number that no pair has.
+Each of `Schedule`'s calls ends, and none panics, unless `round_of` or `meeting` is given a number
+that no pair has.
 
 These hold after `of` and after every `add`, for any pairs:
 
