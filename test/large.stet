@@ -2,9 +2,9 @@
 import random
 import rounds { Schedule }
 
-type Pairs = List<(Int, Int)>
+pub type Pairs = List<(Int, Int)>
 
-data Broken { graph: Text, rule: Text }
+pub data Broken { graph: Text, rule: Text }
 
 // Each node on the left has `load` pairs, and so does each on the right. Some pairs repeat.
 fn regular_two_sided(side_size: Size, load: Size) -> Pairs {
@@ -61,7 +61,7 @@ fn shuffled(take pairs: Pairs, seed: Int = 2) -> Pairs {
 }
 
 // Returns a rule that the schedule breaks, if there is one.
-fn broken_rule(schedule: Schedule<Int>, pairs: Pairs, extra_rounds: Size) -> Str? {
+pub fn broken_rule(schedule: Schedule<Int>, pairs: Pairs, extra_rounds: Size) -> Str? {
   var is_seen = List.filled(pairs.size, false), loads = Map<Int, Int>()
   rounds = schedule.rounds()
   for meetings in rounds {
