@@ -1,6 +1,7 @@
 // Schedules lists that have tens of thousands of rounds, and fails if one takes too long. Each
 // should take a fraction of a second, while a search of all the rounds for each pair takes a
 // minute.
+import random
 import rounds { Schedule }
 import tasks
 import ./large { Broken, Pairs, broken_rule }
@@ -31,4 +32,47 @@ fn two_batches_then_turns() -> Pairs {
   List.filled_by(size, i => (if i < size / 2 { i / (size / 4) } else { i % 2 }, 2 + i))
 }
 
-fn main() { run("two batches, then turns", two_batches_then_turns(), 0) }
+// Merges the streams in batches. In each, some of them take turns for a while.
+fn in_batches(edit rng: random.Rng, take streams: List<Pairs>) -> Pairs {
+  var pairs = Pairs()
+  while not streams.is_empty() {
+    rng.shuffle(edit streams)
+    active = 1 + rng.below(min(streams.size, 3))
+    for _ in 0..1 + rng.below(size / 4) {
+      for edit stream in streams[..active] {
+        if stream.pop() is some(pair) { pairs.push(pair) }
+      }
+    }
+
+    streams.retain(stream => not stream.is_empty())
+  }
+
+  pairs
+}
+
+// A stream for each of a few servers, whose clients may or may not be shared. No pair repeats.
+fn servers(edit rng: random.Rng) -> List<Pairs> {
+  count = 2 + rng.below(4)
+  load = size / count
+  stride = rng.below(2) * load
+  List.filled_by(count, server => List.filled_by(load, i => (server, count + server * stride + i)))
+}
+
+// A stream for each of a few pairs between two sides, which it keeps repeating.
+fn repeats_across(edit rng: random.Rng) -> List<Pairs> {
+  count = 4 + rng.below(8)
+  List.filled_by(count, _ => List.filled(size / count, (rng.below(4), 4 + rng.below(4))))
+}
+
+fn main() {
+  run("two batches, then turns", two_batches_then_turns(), 0)
+  for seed in 0..10 {
+    var rng = random.new(seed)
+    run("servers, seed {seed}", in_batches(edit rng, servers(edit rng)), 0)
+    run("repeats across, seed {seed}", in_batches(edit rng, repeats_across(edit rng)), 0)
+
+    // The first two servers meet a client that they share, and each other.
+    triangle: Pairs = [(0, -1), (1, -1), (0, 1)]
+    run("servers that meet, seed {seed}", in_batches(edit rng, servers(edit rng) + [triangle]), 1)
+  }
+}
