@@ -100,10 +100,15 @@ pub fn Board.partner(self, node: NodeId, round: Round) -> NodeId? {
   @pairs[try @pair_at(node, round)].other(node)
 }
 
-// Returns the first round in which a node is free. It's for a node that has a waiting pair.
-pub fn Board.spare_round(self, node: NodeId) -> Round {
+// Returns the first round from `start` on in which a node is free, or else the first of all. It's
+// for a node that has a waiting pair.
+pub fn Board.spare_round(self, node: NodeId, start: Round = 0) -> Round {
   proved require any id, pair in @pairs { pair.has(node) and @is_waiting(id) }
   claim result < @rounds.size and @is_free(node, result)
+
+  for round in start..@rounds.size {
+    if @is_free(node, round) { return round }
+  }
 
   // There's a round for each of the node's pairs, and the waiting one isn't using its own.
   proof free_rounds_add_up(self, node)

@@ -102,19 +102,24 @@ pub fn swap_chain(edit board: Board, start: NodeId, busy: Round, free: Round) ->
   node
 }
 
-// Makes room for a waiting pair that no round has room for, and returns the round. It always works
-// on a two-sided graph. Elsewhere the chain may join the pair's nodes, and then nothing changes.
-pub fn make_room(edit board: Board, id: PairId) -> Round? {
-  proved require board.is_waiting(id)
-  proved require every round in 0..board.rounds.size { not board.fits(id, round) }
+// Given a free round for each of a waiting pair's nodes, makes room for the pair in one of them,
+// and returns it. It always works on a two-sided graph. Elsewhere the chain may join the pair's
+// nodes, and then nothing changes.
+pub fn make_room(edit board: Board, id: PairId, first_spare: Round, second_spare: Round) -> Round? {
+  proved require board.is_waiting(id) and max(first_spare, second_spare) < board.rounds.size
+  proved require board.is_free(board.pairs[id].first, first_spare)
+  proved require board.is_free(board.pairs[id].second, second_spare)
   claim board.has_placed(old board, []) and board.rounds.size == old board.rounds.size
   claim if result is some(round) { round < board.rounds.size and board.fits(id, round) }
   claim every is_left: List<Bool> {
     if splits(board.pairs, is_left) { result is not none }
   }
 
+  if board.fits(id, first_spare) { return first_spare }
+  if board.fits(id, second_spare) { return second_spare }
+
   var node = board.pairs[id].first, partner = board.pairs[id].second
-  var free = board.spare_round(node), busy = board.spare_round(partner)
+  var free = first_spare, busy = second_spare
   if not has_shorter_chain(board, node, partner, busy, free) {
     (node, partner, free, busy) = (partner, node, busy, free)
   }

@@ -9,14 +9,16 @@ test "a swap follows the chain to its end, and leaves other pairs alone" {
 
 test "the shorter chain is the one that's swapped" {
   var board = board_of([[(0, 1), (2, 3)], [(1, 2), (4, 5)]])
-  late = board.add_pair(each(Pair { first: 0, second: 4 }, Pair { first: 4, second: 0 }))
-  expect make_room(edit board, late) == 1
+  pair = each(Pair { first: 0, second: 4 }, Pair { first: 4, second: 0 })
+  late = board.add_pair(pair)
+  expect make_room(edit board, late, board.spare_round(pair.first), board.spare_round(pair.second))
+    == 1
   expect board.round_of == [0, 0, 1, 0, none]
 }
 
 test "no chain makes room for the third side of a triangle" {
   var board = board_of([[(0, 1)], [(1, 2)]])
   late = board.add_pair(Pair { first: 0, second: 2 })
-  expect make_room(edit board, late) is none
+  expect make_room(edit board, late, 1, 0) is none
   expect board.round_of == [0, 1, none]
 }

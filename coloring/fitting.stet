@@ -2,6 +2,7 @@
 import ./board { Board, PairId, Round }
 import ./chains
 import ./crowding
+import ./cursors { find_room }
 import ./fans
 
 // Places a waiting pair, and opens a new round only if nothing else works. The search for a round
@@ -15,7 +16,14 @@ fn fit(edit board: Board, id: PairId, start: Round) {
     has_only_placed(old board, board, id, start)
   }
 
-  if (round_with_room(board, id, start) else chains.make_room(edit board, id)) is some(round) {
+  pair = board.pairs[id]
+  room = round_with_room(board, id, start) else chains.make_room(
+    edit board,
+    id,
+    board.spare_round(pair.first),
+    board.spare_round(pair.second),
+  )
+  if room is some(round) {
     board.place(id, round)
   } else if not fans.place_by_fan(edit board, id) {
     proof has_a_pair_for_each_round(old board, id)
@@ -31,14 +39,18 @@ pub fn fit_all(edit board: Board) {
   claim board.rounds.size <= max(old board.rounds.size, board.pairs.size)
   claim if (old board).has_few_rounds() { board.has_few_rounds() }
 
-  // Each search starts where the last one ended. That fills the rounds evenly, and doesn't go back
-  // over those that a busy node has used up.
+  // Each search starts where the last one ended, which fills the rounds evenly.
   var start: Round = 0, is_crowded = false
+  var cursors: List<Round> = List.filled(board.loads.size, 0)
   for id in 0..board.pairs.size {
     invariant every other in 0..board.pairs.size { board.is_waiting(other) == (other >= id) }
     invariant start <= board.rounds.size
 
-    fit(edit board, id, start)
+    match find_room(edit board, id, start, edit cursors) {
+      some(round) => board.place(id, round)
+      none => fit(edit board, id, start)
+    }
+
     start = board.placed_round(id) + 1
 
     // Only repeated pairs take this many rounds, and they may need thousands more. Opening those

@@ -1,0 +1,32 @@
+import ./board { Pair }
+import ./samples { board_of }
+
+fn new_cursors(board: Board) -> List<Round> { List.filled(board.loads.size, 0) }
+
+test "a cursor finds room that's out of reach, and goes on from there next time" {
+  var board = board_of([])
+  for client in 1..=200 { _ = board.add_pair(Pair { first: 0, second: client }) }
+  for id in 0..198 { board.place(id, id) }
+
+  var cursors = new_cursors(board)
+  expect find_room(edit board, 198, 0, edit cursors) == 198
+  expect find_room(edit board, 198, 0, edit cursors) == 199
+  expect find_room(edit board, 198, 0, edit cursors) == 198
+}
+
+test "a chain is swapped when the two nodes are never free together" {
+  var board = board_of(List.filled_by(200, round => [(round % 2, 2 + round)]))
+  id = board.add_pair(Pair { first: 0, second: 1 })
+  var cursors = new_cursors(board)
+  round = find_room(edit board, id, 0, edit cursors) else panic("the graph is two-sided")
+  expect board.fits(id, round)
+}
+
+test "the search gives up when every chain closes a triangle" {
+  var board = board_of(List.filled_by(200, round => [(round % 2, 2)]))
+  id = board.add_pair(Pair { first: 0, second: 1 })
+  before = board.round_of
+  var cursors = new_cursors(board)
+  expect find_room(edit board, id, 0, edit cursors) is none
+  expect board.round_of == before
+}
