@@ -49,12 +49,12 @@ fn ring(size: Size) -> Pairs { List.filled_by(size, i => (i, (i + 1) % size)) }
 fn wheel(size: Size) -> Pairs { ring(size) + List.filled_by(size, i => (i, size)) }
 
 // Two triangles that share no node.
-fn two_triangles(times: Size) -> Pairs {
+pub fn two_triangles(times: Size) -> Pairs {
   triangle = round_robin(3, times)
   triangle + triangle.map(((a, b)) => (a + 3, b + 3))
 }
 
-fn shuffled(take pairs: Pairs, seed: Int = 2) -> Pairs {
+pub fn shuffled(take pairs: Pairs, seed: Int = 2) -> Pairs {
   var rng = random.new(seed)
   rng.shuffle(edit pairs)
   pairs

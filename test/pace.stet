@@ -4,7 +4,7 @@
 import random
 import rounds { Schedule }
 import tasks
-import ./large { Broken, Pairs, broken_rule }
+import ./large { Broken, Pairs, broken_rule, shuffled, two_triangles }
 
 const size = 200_000
 
@@ -66,6 +66,7 @@ fn repeats_across(edit rng: random.Rng) -> List<Pairs> {
 
 fn main() {
   run("two batches, then turns", two_batches_then_turns(), 0)
+  run("two triangles", shuffled(two_triangles(size / 6), 3), size / 6)
   for seed in 0..10 {
     var rng = random.new(seed)
     run("servers, seed {seed}", in_batches(edit rng, servers(edit rng)), 0)
