@@ -21,7 +21,7 @@ fn all_across(left: Size, right: Size) -> Pairs {
   List.filled_by(left * right, i => (i / right, left + i % right))
 }
 
-fn round_robin(size: Size, times: Size = 1) -> Pairs {
+pub fn round_robin(size: Size, times: Size = 1) -> Pairs {
   var pairs = Pairs()
   for a in 0..size {
     for b in a + 1..size { pairs.grow_by(times, (a, b)) }
@@ -43,7 +43,7 @@ fn torus(width: Size) -> Pairs {
   pairs
 }
 
-fn ring(size: Size) -> Pairs { List.filled_by(size, i => (i, (i + 1) % size)) }
+pub fn ring(size: Size) -> Pairs { List.filled_by(size, i => (i, (i + 1) % size)) }
 
 // A ring, and a hub that meets all of it.
 fn wheel(size: Size) -> Pairs { ring(size) + List.filled_by(size, i => (i, size)) }

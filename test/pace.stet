@@ -4,7 +4,7 @@
 import random
 import rounds { Schedule }
 import tasks
-import ./large { Broken, Pairs, broken_rule, shuffled, two_triangles }
+import ./large { Broken, Pairs, broken_rule, ring, round_robin, shuffled, two_triangles }
 
 const size = 200_000
 
@@ -64,6 +64,23 @@ fn repeats_across(edit rng: random.Rng) -> List<Pairs> {
   List.filled_by(count, _ => List.filled(size / count, (rng.below(4), 4 + rng.below(4))))
 }
 
+// A few odd groups that keep meeting among themselves, and so need extra rounds. A server that's
+// busier than any of their members has a pair with each.
+fn crowded_groups(edit rng: random.Rng) -> Pairs {
+  count = 1 + rng.below(3)
+  var pairs = Pairs(), busiest = 0
+  for group in 0..count {
+    members = 3 + 2 * rng.below(3)
+    kinds = if rng.chance(0.5) { ring(members) } else { round_robin(members) }
+    times = size / count / kinds.size / 2 - rng.below(100)
+    for (a, b) in kinds { pairs.grow_by(times, (10 * group + a, 10 * group + b)) }
+    for member in 0..members { pairs.push((10 * group + member, -1)) }
+    busiest = max(busiest, 2 * kinds.size * times / members)
+  }
+
+  pairs + List.filled_by(busiest, i => (-1, 100 + i))
+}
+
 fn main() {
   run("two batches, then turns", two_batches_then_turns(), 0)
   run("two triangles", shuffled(two_triangles(size / 6), 3), size / 6)
@@ -75,5 +92,6 @@ fn main() {
     // The first two servers meet a client that they share, and each other.
     triangle: Pairs = [(0, -1), (1, -1), (0, 1)]
     run("servers that meet, seed {seed}", in_batches(edit rng, servers(edit rng) + [triangle]), 1)
+    run("crowded groups, seed {seed}", shuffled(crowded_groups(edit rng), seed), size / 6)
   }
 }
