@@ -3,36 +3,87 @@ import ./board { Board, NodeId, Pair, busiest_load_is_right, load_of }
 import ./repeats { few_join_a_group, has_listings, joins_any }
 
 // A round can't hold more of a group's own pairs than half the group's size, rounded down. So three
-// nodes that each have 20 pairs with the other two need 30 rounds. This tries the busiest two nodes
-// as the group, then the busiest three, and so on, and returns the most rounds that any needs.
-pub fn rounds_needed(board: Board) -> Size {
+// nodes that each have 20 pairs with the other two need 30 rounds. This tries groups of the busiest
+// nodes, and groups around a node that has run out of room, and returns the most that any needs.
+pub fn rounds_needed(board: Board, stuck: NodeId) -> Size {
+  proved require stuck < board.loads.size
   claim result <= board.pairs.size
 
   // It never asks for more than Vizing's bound.
+  claim has_listings(board.pairs, result - board.busiest_load)
+
+  max(needed_by_best(board, board.loads), needed_by_best(board, closeness(board, stuck)))
+}
+
+// Grows a group from one node, by always adding whoever has the most pairs with it. Returns a score
+// for each node, which is higher the sooner it joined, and 0 if it never did.
+fn closeness(board: Board, start: NodeId) -> List<Size> {
+  proved require start < board.loads.size
+  claim result.size == board.loads.size
+
+  var partners = List.filled(board.loads.size, List<NodeId>())
+  for pair in board.pairs {
+    invariant partners.size == board.loads.size
+    invariant every others in partners {
+      every other in others { other < board.loads.size }
+    }
+
+    partners[pair.first].push(pair.second)
+    partners[pair.second].push(pair.first)
+  }
+
+  // A node is queued again for each pair that it has with the group, so each pair is queued once.
+  var scores: List<Size> = List.filled(board.loads.size, 0), ties = List.filled(board.loads.size, 0)
+  var queue = Heap<(Int, NodeId)>()
+  queue.push((0, start), (a, b) => a > b)
+  for score in reverse 1..board.pairs.size + 2 {
+    invariant every entry in queue.items() { entry.1 < board.loads.size }
+    invariant every count in ties { count + score <= queue.size + board.pairs.size + 2 }
+
+    (_, node) = queue.pop((a, b) => a > b) else break
+    if scores[node] > 0 { continue }
+    scores[node] = score
+    for partner in partners[node] {
+      invariant every entry in queue.items() { entry.1 < board.loads.size }
+      invariant every count in ties { count + score <= queue.size + board.pairs.size + 2 }
+
+      if scores[partner] > 0 { continue }
+      ties[partner] += 1
+      queue.push((ties[partner], partner), (a, b) => a > b)
+    }
+  }
+
+  scores
+}
+
+// Tries the two nodes with the best scores as the group, then the best three, and so on.
+fn needed_by_best(board: Board, scores: [Size]) -> Size {
+  proved require scores.size == board.loads.size
+  claim result <= board.pairs.size
   claim has_listings(board.pairs, result - board.busiest_load)
 
   // The size of the first group that has each node, and then of the first that has each pair.
   var joins_at = List.filled(board.loads.size, 0)
   nodes: List<NodeId> = List.filled_by(board.loads.size, node => node)
   prove every node in 0..board.loads.size { nodes[node] == node and nodes.has(node) }
-  busiest_first = nodes.sorted_by(node => -board.loads[node])
-  prove every node in 0..board.loads.size { busiest_first.has(node) }
-  for rank, node in busiest_first {
+  best_first = nodes.sorted_by(node => -scores[node])
+  prove every node in 0..board.loads.size { best_first.has(node) }
+  for rank, node in best_first {
     invariant joins_at.size == board.loads.size
-    invariant every other in busiest_first[..rank] { is_ranked(busiest_first, joins_at, other) }
+    invariant every other in best_first[..rank] { is_ranked(best_first, joins_at, other) }
 
     joins_at[node] = rank + 1
   }
 
-  prove every node in 0..board.loads.size { is_ranked(busiest_first, joins_at, node) }
+  prove every node in 0..board.loads.size { is_ranked(best_first, joins_at, node) }
   group_sizes = board.pairs.map(pair => max(joins_at[pair.first], joins_at[pair.second])).sorted()
-  prove every size in group_sizes { 2 <= size <= busiest_first.size }
+  prove every size in group_sizes { 2 <= size <= best_first.size }
 
   var needed: Size = 0
   for earlier, size in group_sizes {
     invariant has_listings(board.pairs, needed - board.busiest_load)
 
-    spec group = busiest_first[..size]
+    spec group = best_first[..size]
     prove earlier + 1 <= group_sizes.count(other => other <= size) by {
       count_join(group_sizes[..earlier + 1], group_sizes[earlier + 1..], other => other <= size)
     }

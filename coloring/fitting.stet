@@ -40,24 +40,28 @@ pub fn fit_all(edit board: Board) {
   claim if (old board).has_few_rounds() { board.has_few_rounds() }
 
   // Each search starts where the last one ended, which fills the rounds evenly.
-  var start: Round = 0, is_crowded = false
+  var start: Round = 0, opened = 0
   var cursors: List<Round> = List.filled(board.loads.size, 0)
   for id in 0..board.pairs.size {
     invariant every other in 0..board.pairs.size { board.is_waiting(other) == (other >= id) }
     invariant start <= board.rounds.size
 
+    rounds_before = board.rounds.size
     match find_room(edit board, id, start, edit cursors) {
       some(round) => board.place(id, round)
       none => fit(edit board, id, start)
     }
 
     start = board.placed_round(id) + 1
+    if board.rounds.size == rounds_before { continue }
 
-    // Only repeated pairs take this many rounds, and they may need thousands more. Opening those
-    // one at a time would take a failed search of all the others for each.
-    if not is_crowded and board.rounds.size > board.busiest_load + 1 {
-      is_crowded = true
-      for _ in board.rounds.size..crowding.rounds_needed(board) { _ = board.open_round() }
+    // Only repeated pairs take a second extra round, and they may need thousands more. Opening
+    // those one at a time would take a failed search of all the others for each. Another group may
+    // run out of room later, so this is asked again, but less and less often.
+    opened += 1
+    if opened >= 2 and opened.is_power_of_two() {
+      needed = crowding.rounds_needed(board, board.pairs[id].first)
+      for _ in board.rounds.size..needed { _ = board.open_round() }
     }
   }
 }

@@ -126,9 +126,6 @@ pub fn run_repeats(repeats: Size) {
   run("21 nodes with fewer repeats", round_robin(21, fewer), fewer)
   run("21 nodes with fewer repeats, shuffled", shuffled(round_robin(21, fewer)), fewer)
   run("two triangles", two_triangles(repeats), repeats)
-
-  // Most shuffles are slow. Unless `crowding.rounds_needed` happens to rank one triangle's nodes
-  // ahead of the other's, it finds neither, and the extra rounds are opened one at a time.
   for seed in 1..=3 {
     run("two triangles, shuffle {seed}", shuffled(two_triangles(repeats), seed), repeats)
   }
