@@ -84,6 +84,7 @@ fn crowded_groups(edit rng: random.Rng) -> Pairs {
 fn main() {
   run("two batches, then turns", two_batches_then_turns(), 0)
   run("two triangles", shuffled(two_triangles(size / 6), 3), size / 6)
+  run("21 nodes, with the repeats together", round_robin(21, size / 210), size / 210)
   for seed in 0..10 {
     var rng = random.new(seed)
     run("servers, seed {seed}", in_batches(edit rng, servers(edit rng)), 0)
