@@ -81,6 +81,14 @@ fn crowded_groups(edit rng: random.Rng) -> Pairs {
   pairs + List.filled_by(busiest, i => (-1, 100 + i))
 }
 
+// A stream for each pair of a few nodes, which it keeps repeating. Some are longer than others.
+fn repeats_among_few(edit rng: random.Rng) -> List<Pairs> {
+  kinds = round_robin(4 + rng.below(9))
+  mean = size / kinds.size
+  spread = 1 + rng.below(mean)
+  kinds.map(pair => List.filled(mean - spread / 2 + rng.below(spread), pair))
+}
+
 fn main() {
   run("two batches, then turns", two_batches_then_turns(), 0)
   run("two triangles", shuffled(two_triangles(size / 6), 3), size / 6)
@@ -94,5 +102,10 @@ fn main() {
     triangle: Pairs = [(0, -1), (1, -1), (0, 1)]
     run("servers that meet, seed {seed}", in_batches(edit rng, servers(edit rng) + [triangle]), 1)
     run("crowded groups, seed {seed}", shuffled(crowded_groups(edit rng), seed), size / 6)
+    run(
+      "repeats among few, seed {seed}",
+      in_batches(edit rng, repeats_among_few(edit rng)),
+      size / 4,
+    )
   }
 }
