@@ -4,6 +4,7 @@ import ./chains
 import ./crowding
 import ./cursors { find_room }
 import ./fans
+import ./turns { in_turns }
 
 // Places a waiting pair, and opens a new round only if nothing else works. The search for a round
 // that already has room begins at `start`.
@@ -42,8 +43,12 @@ pub fn fit_all(edit board: Board) {
   // Each search starts where the last one ended, which fills the rounds evenly.
   var start: Round = 0, opened = 0
   var cursors: List<Round> = List.filled(board.loads.size, 0)
-  for id in 0..board.pairs.size {
-    invariant every other in 0..board.pairs.size { board.is_waiting(other) == (other >= id) }
+  order = in_turns(board.pairs)
+  for at, id in order {
+    invariant every other in 0..board.pairs.size {
+      board.is_waiting(other) == not order[..at].has(other)
+    }
+
     invariant start <= board.rounds.size
 
     rounds_before = board.rounds.size

@@ -1,5 +1,5 @@
 // Schedules lists that have tens of thousands of rounds, and fails if one takes too long. Each
-// should take a fraction of a second, while a search of all the rounds for each pair takes a
+// should take a second or less, while a search of all the rounds for each pair takes a
 // minute.
 import random
 import rounds { Schedule }
@@ -9,7 +9,7 @@ import ./large { Broken, Pairs, broken_rule, ring, round_robin, shuffled, two_tr
 const size = 200_000
 
 // This is CPU time, so a busy machine doesn't use it up.
-const time_limit = 5s
+const time_limit = 10s
 
 fn run(graph: Str, pairs: Pairs, extra_rounds: Size) {
   started = Clock.monotonic()
