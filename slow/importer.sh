@@ -1,6 +1,6 @@
 #!/bin/sh
-# Releases a program that imports the package, which the package's own proofs don't try. Its nodes
-# are records, and it proves for itself that its calls return.
+# Releases a program that imports the package, which the package's own proofs don't try. It proves
+# for itself that its calls return, with each kind of node, as the proofs are made again for each.
 set -eu
 
 package=$(cd "$(dirname "$0")/.." && pwd)
@@ -14,21 +14,32 @@ cat > src/main.stet <<'END'
 import local/rounds { Schedule }
 
 data Server { rack: Text, slot: Int }
+type Guest = named(Text) | seat(Int)
 
-fn rounds_for(pairs: [(Server, Server)], late: (Server, Server)) -> Size {
+fn rounds_for<Node: Key + Copy + Owned>(pairs: [(Node, Node)], late: (Node, Node)) -> Size {
   claim never panics
   claim terminates
 
-  var schedule = Schedule<Server>.of(pairs)
+  var schedule = Schedule<Node>.of(pairs)
   _ = schedule.add(late.0, late.1)
   if schedule.is_two_sided() { schedule.busiest_load() } else { schedule.rounds().size }
 }
 
-fn main() {
-  (a, b, c) =
-    (Server { rack: "a", slot: 1 }, Server { rack: "a", slot: 2 }, Server { rack: "b", slot: 1 })
+fn print_triangle<Node: Key + Copy + Owned>(a: Node, b: Node, c: Node) {
   Console.print("{rounds_for([(a, b), (b, c)], (c, a))}")
+}
+
+fn main() {
+  print_triangle(1, 2, 3)
+  print_triangle<Text>("a", "b", "c")
+  print_triangle<(Int, Text)>((1, "a"), (2, "a"), (1, "b"))
+  print_triangle(Guest.named("a"), Guest.seat(1), Guest.seat(2))
+  print_triangle(
+    Server { rack: "a", slot: 1 },
+    Server { rack: "a", slot: 2 },
+    Server { rack: "b", slot: 1 },
+  )
 }
 END
 stet release
-test "$(out/main)" = 3
+test "$(out/main | tr -d '\n')" = 33333
