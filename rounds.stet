@@ -103,19 +103,10 @@ pub fn Schedule.add(edit self, first: Node, second: Node) -> Addition fails Self
 
   pair = enter(edit @nodes, edit @board, first, second)
   proof easy_round_is_the_boards(old self, @nodes, @board, first, second)
-  spec easy = (old self).easy_round(first, second)
-  fitting.fit_late(edit @board, pair)
-  prove if easy is some(round) {
-    @board.is_level() and @board.round_of == old @board.round_of + [some(Size(round))]
-  }
+  moves = settle_late(edit @board, pair)
 
-  balance.even_out(edit @board)
-  moves = @board.settle()
-  prove if easy is some(round) { @assignment() == (old self).assignment() + [Size(round)] }
-
-  // So a first move would go nowhere, and no such move is reported.
-  prove if easy is not none and moves.size > 0 { moves[0].from == moves[0].to }
-  Addition { pair, round: @round_of(pair), moves }
+  // An importer's proof that `add` returns fails for some nodes if this calls `round_of`.
+  Addition { pair, round: @board.settled[pair], moves }
 }
 
 pub fn Schedule.pair_count(self) -> Size {
@@ -254,6 +245,37 @@ pub fn Schedule.rounds(self) -> List<List<Meeting<Node>>> {
   prove every round, meetings in rounds { meetings.size == @board.rounds[round].size / 2 }
 
   rounds
+}
+
+// Places the one pair that's waiting, evens out the rounds, and returns the moves. It's apart from
+// `add` so that an importer, who proves `add` again for each type of node, has little left to
+// prove.
+fn settle_late(edit board: Board, pair: Size) -> List<Move> {
+  proved require pair == board.settled.size and board.pairs.size == pair + 1
+  proved require board.is_waiting(pair)
+  proved require every id, round in board.settled { board.round_of[id] == round }
+  claim board.pairs == old board.pairs and board.is_settled() and board.is_even()
+  claim board.rounds.size <= max(old board.rounds.size, board.pairs.size)
+  claim if (old board).has_few_rounds() { board.has_few_rounds() }
+  claim are_moves(result, old board.settled, board.settled)
+  claim every round: Size {
+    if (old board).is_first_easy(pair, round) and (old board).is_level() {
+      board.settled[pair] == round and result.is_empty()
+    }
+  }
+
+  fitting.fit_late(edit board, pair)
+  balance.even_out(edit board)
+  moves = board.settle()
+
+  // In an easy round's case, a first move would go nowhere, and no such move is reported.
+  prove every round: Size {
+    if (old board).is_first_easy(pair, round) and (old board).is_level() and moves.size > 0 {
+      moves[0].from == moves[0].to
+    }
+  }
+
+  moves
 }
 
 // Adds a pair to the board, where it waits to be placed.
