@@ -117,8 +117,7 @@ pub fn run_all(size: Size) {
 }
 
 // Runs each shape in which pairs are listed up to this many times. There are then nearly as many
-// rounds as pairs, so each search is a long one, and the time can grow with the square of
-// `repeats`.
+// rounds as pairs, so a search of all the rounds is a long one.
 pub fn run_repeats(repeats: Size) {
   run("five nodes with many repeats", round_robin(5, repeats), repeats)
   run("five nodes with many repeats, shuffled", shuffled(round_robin(5, repeats)), repeats)
