@@ -17,14 +17,7 @@ fn fit(edit board: Board, id: PairId, start: Round) {
     has_only_placed(old board, board, id, start)
   }
 
-  pair = board.pairs[id]
-  room = round_with_room(board, id, start) else chains.make_room(
-    edit board,
-    id,
-    board.spare_round(pair.first),
-    board.spare_round(pair.second),
-  )
-  if room is some(round) {
+  if room_without_fan(edit board, id, start) is some(round) {
     board.place(id, round)
   } else if not fans.place_by_fan(edit board, id) {
     proof has_a_pair_for_each_round(old board, id)
@@ -40,10 +33,13 @@ pub fn fit_all(edit board: Board) {
   claim board.rounds.size <= max(old board.rounds.size, board.pairs.size)
   claim if (old board).has_few_rounds() { board.has_few_rounds() }
 
+  // Some lists with repeats fit best as they're listed, and it's quick to find out.
+  order = in_turns(board.pairs)
+  if not order.is_sorted() and fit_as_listed(edit board) { return }
+
   // Each search starts where the last one ended, which fills the rounds evenly.
   var start: Round = 0, opened = 0
   var cursors: List<Round> = List.filled(board.loads.size, 0)
-  order = in_turns(board.pairs)
   for at, id in order {
     invariant every other in 0..board.pairs.size {
       board.is_waiting(other) == not order[..at].has(other)
@@ -69,6 +65,40 @@ pub fn fit_all(edit board: Board) {
       for _ in board.rounds.size..needed { _ = board.open_round() }
     }
   }
+}
+
+// Places all the pairs in order, with no extra round. If one would need a fan, it leaves them all
+// waiting and returns false.
+fn fit_as_listed(edit board: Board) -> Bool {
+  proved require every id in 0..board.pairs.size { board.is_waiting(id) }
+  claim board.pairs == old board.pairs and board.rounds.size == old board.rounds.size
+  claim every id in 0..board.pairs.size { board.is_waiting(id) != result }
+
+  var start: Round = 0
+  var cursors: List<Round> = List.filled(board.loads.size, 0)
+  for id in 0..board.pairs.size {
+    invariant every other in 0..board.pairs.size { board.is_waiting(other) == (other >= id) }
+    invariant start <= board.rounds.size
+
+    room =
+      find_room(edit board, id, start, edit cursors) else room_without_fan(edit board, id, start)
+    round = room else {
+      for placed in 0..id {
+        invariant every other in 0..board.pairs.size {
+          board.is_waiting(other) == (other < placed or other >= id)
+        }
+
+        _ = board.lift(placed)
+      }
+
+      return false
+    }
+
+    board.place(id, round)
+    start = round + 1
+  }
+
+  true
 }
 
 // Places a pair among those that are settled. It tries the smallest round that has room for it,
@@ -98,6 +128,15 @@ pub fn fit_late(edit board: Board, id: PairId) {
   }
 
   fit(edit board, id, best else 0)
+}
+
+// Searches all the rounds for room, and then tries to make some by swapping a chain.
+fn room_without_fan(edit board: Board, id: PairId, start: Round) -> Round? {
+  proved require board.is_waiting(id) and start <= board.rounds.size
+
+  if round_with_room(board, id, start) is some(round) { return round }
+  pair = board.pairs[id]
+  chains.make_room(edit board, id, board.spare_round(pair.first), board.spare_round(pair.second))
 }
 
 fn round_with_room(board: Board, id: PairId, start: Round) -> Round? {

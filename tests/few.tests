@@ -41,3 +41,9 @@ test "repeats among a few nodes take within 2% of the fewest possible rounds, in
     }
   }
 }
+
+// Taking turns would cost most of these a round.
+test "a league in which each match is listed with its return has no extra round" {
+  teams = 2 * each(2..=12)
+  expect Schedule<Int>.of(repeated(round_robin(teams), 2)).round_count() == 2 * (teams - 1)
+}

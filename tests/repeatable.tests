@@ -39,7 +39,7 @@ test "a schedule is the same on every run" {
   expect history(round_robin(7)).rounds
     == [0, 1, 5, 3, 4, 6, 2, 3, 4, 6, 1, 4, 5, 0, 3, 6, 1, 2, 2, 0, 5]
   expect history(repeated(round_robin(5), 3)).rounds == [
-    0, 7, 3, 1, 8, 5, 2, 9, 6, 4, 10, 11, 4, 11, 9, 14, 13, 10, 6, 12, 8, 12, 3, 7, 2, 14, 13, 1, 0,
-    5,
+    0, 1, 2, 3, 4, 5, 13, 14, 8, 12, 10, 11, 6, 7, 8, 9, 10, 11, 3, 4, 5, 12, 1, 2, 9, 14, 13, 6, 0,
+    7,
   ]
 }
