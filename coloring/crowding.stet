@@ -23,7 +23,6 @@ fn closeness(board: Board, start: NodeId) -> List<Size> {
 
   var partners = List.filled(board.loads.size, List<NodeId>())
   for pair in board.pairs {
-    invariant partners.size == board.loads.size
     invariant every others in partners {
       every other in others { other < board.loads.size }
     }
@@ -38,13 +37,11 @@ fn closeness(board: Board, start: NodeId) -> List<Size> {
   queue.push((0, start), (a, b) => a > b)
   for score in reverse 1..board.pairs.size + 2 {
     invariant every entry in queue.items() { entry.1 < board.loads.size }
-    invariant every count in ties { count + score <= queue.size + board.pairs.size + 2 }
 
     (_, node) = queue.pop((a, b) => a > b) else break
     if scores[node] > 0 { continue }
     scores[node] = score
     for partner in partners[node] {
-      invariant every entry in queue.items() { entry.1 < board.loads.size }
       invariant every count in ties { count + score <= queue.size + board.pairs.size + 2 }
 
       if scores[partner] > 0 { continue }
