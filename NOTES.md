@@ -5,10 +5,22 @@
   repeats are taken to be allowed. Each listing is a meeting of its own, and none is merged or
   refused.
 - **How many rounds may a graph take that has repeats and isn't two-sided?** The spec doesn't say,
-  and one extra round isn't always enough. It gets Vizing's bound: the busiest node's count, plus the
-  most times that one pair is listed.
-- **Are the rounds evened out again after a late pair?** Taken as yes, so that every rule holds at all
-  times. The price is that a late pair that opens a new round moves enough pairs to fill it.
+  and one extra round isn't always enough. It gets Vizing's bound: the busiest node's count, plus
+  the most times that one pair is listed. In practice it's mostly within 2% of the fewest possible,
+  but can be about 10% over. Getting closer would take a much larger algorithm than Misra-Gries,
+  which might also help the lists of this kind that are slow (README.md, Speed).
+- **Are the rounds evened out again after a late pair?** Taken as yes, so that every rule holds at
+  all times. The price is that a late pair that opens a new round moves enough pairs to fill it.
+- **Should a late pair move as few others as it can?** The spec only asks that moves are reported,
+  so the first chain that works is used. On one two-sided list of 1,190 pairs that moved 200, where
+  another chain would have moved 8. Comparing more chains would move fewer, and make `add` slower.
+- **Will callers build a large schedule by `add` alone?** Taken as no, since the spec speaks of "a
+  late pair". Each `add` looks at every round, so 100,000 for one node take about a minute. An index
+  of the rounds by size would be needed to avoid that.
+- **Does a schedule have to outlive the program?** Taken as no. It can't be saved or given its
+  rounds, and `of` on the longer list may reshuffle the rounds without reporting any moves. A caller
+  has to repeat the same calls, with the same version. The alternative is a call that takes each
+  pair's round and checks it.
 
 ## Rules that must always hold
 1. Nobody has two meetings in the same round.
@@ -24,5 +36,6 @@
 9. The same calls always give me the same schedule.
 
 ## Other rules
-- (a, b) and (b, a) count as repeats of one pair. Each is handed back the way round that it was given.
+- (a, b) and (b, a) count as repeats of one pair. Each is handed back the way round that it was
+  given.
 - A pair that's moved and then moved back during one addition isn't reported.

@@ -24,7 +24,9 @@ fn main() {
 
 demo/main.stet is a longer example. A node can be any key, such as a name or an id. Pairs are
 numbered from 0 in the order that they're given, and so are rounds. A pair that's listed twice meets
-twice. The same calls always give the same schedule.
+twice. The same calls always give the same schedule, in the same version of this package. Giving
+`of` a pair isn't the same as adding it later, so to get a schedule back, repeat the calls as they
+were made.
 
 | Call | What it does |
 |-|-|
@@ -46,26 +48,28 @@ twice. The same calls always give the same schedule.
 
 Round sizes differ by at most one. All of this also holds after each late pair.
 
-A pair goes in a round where both its nodes are free. If there's none, two rounds are swapped along
+A pair goes in a round where both its nodes are free. If none turns up, two rounds are swapped along
 an alternating path, which always works on a two-sided graph. If the path closes an odd cycle, the
 Misra-Gries method takes over, and if that fails too, a round is added. So a graph that isn't
 two-sided may take the extra round even when some schedule could do without it, and a late pair may
 move more pairs than it strictly has to.
 
+With many repeats, the third bound is loose, and the number of rounds depends on the order of the
+list. Most lists that were tried came within 2% of the fewest possible, and the worst took about 10%
+more. Adding the pairs one at a time can take more rounds than giving them to `of`.
+
 ## Speed
 
-On one core, a million pairs with few or no repeats took 0.2 to 20 seconds and under 350 MB,
-depending on their shape (slow/million.stet). A late pair among them took 0.1 seconds on average for
-the slowest shape.
+On one core, `of` took 0.2 to 6 seconds and under 350 MB for a million pairs, with or without
+repeats, depending on their shape (slow/million.stet).
 
-Hundreds of repeats among few nodes can be much slower, in any order, as the time can grow with the
-square of their number. Shuffling helps some lists and harms others:
+Two things can be much slower, as their time grows with the square of the size:
 
-| The pairs | With the repeats together | Shuffled |
-|-|-|-|
-| Five nodes, each pair 10,000 times | about 20 s | 0.2 s |
-| 21 nodes, each pair 500 times | about 15 s | about 1 s |
-| Two separate triangles, each pair 10,000 times | under 0.1 s | about 20 s for most shuffles, and 0.1 s for the rest |
+- **Adding most of the pairs late.** Each `add` looks at every round, and took up to 0.1 seconds
+  among a million pairs. Adding 100,000 pairs of one node took about a minute, while `of` takes a
+  fraction of a second for them.
+- **Some lists that aren't two-sided and have thousands of repeats,** where odd rings of pairs leave
+  almost no room to spare. The worst that was found took 35 seconds for 200,000 pairs.
 
 ## What's proved
 
@@ -97,7 +101,7 @@ These hold after `of` and after every `add`, for any pairs:
   doesn't read the claims that rule those out. The guards stay in the built code. For the same
   reason, a program with its own `must not panic` or `must terminate` line is refused. To have the
   same proved for your own nodes, put `claim never panics` and `claim terminates` on your function
-  that makes the calls, as slow/importer.sh does for records.
+  that makes the calls, as slow/importer.sh does for five kinds of node.
 
 ### What's only tested
 
@@ -105,9 +109,10 @@ These hold after `of` and after every `add`, for any pairs:
   random numbers or other outside input. Tests compare repeated calls, the same calls with the nodes
   renamed, and two recorded schedules.
 - How few pairs a late pair moves when no smallest round has room, which only has examples.
+- That lists with repeats come near the fewest possible rounds, for drawn rings and round robins.
+- That `of` takes no more than 10 seconds for 200,000 pairs, for drawn lists of busy servers,
+  repeats and crowded groups (test/pace.stet). The times under Speed are measured by hand.
 - The wording of `SelfPair`'s message.
-
-The times under Speed are measured by hand, and no test fails if they grow.
 
 The tests also work out the rules from the list of pairs alone, without the proofs' definitions, for
 every graph on six nodes, for generated ones, and for large ones of awkward shapes. The scripts in

@@ -1,6 +1,5 @@
 // Schedules lists that have tens of thousands of rounds, and fails if one takes too long. Each
-// should take a second or less, while a search of all the rounds for each pair takes a
-// minute.
+// should take a second or less, while a search of all the rounds for each pair takes a minute.
 import random
 import rounds { Schedule }
 import tasks
