@@ -1,41 +1,36 @@
 # Notes
 
 ## Open questions about the spec
-- **May a pair be listed twice?** The spec sets a bound for graphs "without repeated pairs", so
-  repeats are taken to be allowed. Each listing is a meeting of its own, and none is merged or
-  refused.
-- **How many rounds may a graph take that has repeats and isn't two-sided?** The spec doesn't say,
-  and one extra round isn't always enough. It gets Vizing's bound: the busiest node's count, plus
-  the most times that one pair is listed. In practice it's mostly within 2% of the fewest possible,
-  but can be about 10% over. Getting closer would take a much larger algorithm than Misra-Gries,
-  which might also help the lists of this kind that are slow (README.md, Speed).
-- **Are the rounds evened out again after a late pair?** Taken as yes, so that every rule holds at
-  all times. The price is that a late pair that opens a new round moves enough pairs to fill it.
-- **Should a late pair move as few others as it can?** The spec only asks that moves are reported,
-  so the first chain that works is used. On one two-sided list of 1,190 pairs that moved 200, where
-  another chain would have moved 8. Comparing more chains would move fewer, and make `add` slower.
-- **Will callers build a large schedule by `add` alone?** Taken as no, since the spec speaks of "a
-  late pair". Each `add` looks at every round, so 100,000 for one node take about a minute. An index
-  of the rounds by size would be needed to avoid that.
-- **Does a schedule have to outlive the program?** Taken as no. It can't be saved or given its
-  rounds, and `of` on the longer list may reshuffle the rounds without reporting any moves. A caller
-  has to repeat the same calls, with the same version. The alternative is a call that takes each
-  pair's round and checks it.
+- **What should resuming say to a negative round, or a negative number played?** None of the six
+  reasons fits, and no schedule can give one. So both are a `Size`, like the numbers that are read
+  out, and a program that reads its records from a file has to convert them with `Size.of`. The
+  alternative is to take any Int, and add a seventh reason.
 
 ## Rules that must always hold
+A round is open until I say that it has been played, and so are its pairs. The open load is the most
+open pairs that any node is in. Being two-sided and the times that a pair is listed go by my whole
+list, played pairs included.
+
 1. Nobody has two meetings in the same round.
-2. Every pair that I list is scheduled exactly once, and nothing else is.
-3. If my pairs are two-sided, they take exactly as many rounds as the busiest node has pairs.
-4. Any other list without repeated pairs takes at most one round more than that. With repeats, the
-   extra rounds are at most the most times that I list one pair.
-5. No round has two pairs more than another, and none is empty.
+2. Every pair that I list is scheduled exactly once, and nothing else is. Each repeat of a pair is a
+   meeting of its own.
+3. If my pairs are two-sided, there are exactly as many open rounds as the open load.
+4. Otherwise there are at most the open load plus the most times that I list one pair.
+5. No open round has two pairs more than another, and no round is empty.
 6. When I add a late pair, I'm told of every pair that moved, and of none that didn't.
-7. Only a node that's paired with itself is refused, and a refusal changes nothing. Any other list
-   gets a schedule, with no crash and no endless wait.
+7. A list or a late pair is only refused if a node is paired with itself. Any other gets its rounds,
+   with no crash and no endless wait.
 8. I'm told that my pairs are two-sided exactly when they are.
 9. The same calls always give me the same schedule.
+10. Once a round is played, it never gains or loses a pair.
+11. Saying how many rounds have been played moves nothing. It's refused only if the number is below
+    those already played, or above the number of rounds.
+12. Any schedule that I read out resumes exactly as it was, and so do handmade records that keep
+    these rules. Records that break one are refused, never repaired.
+13. A refusal changes nothing.
 
 ## Other rules
 - (a, b) and (b, a) count as repeats of one pair. Each is handed back the way round that it was
   given.
 - A pair that's moved and then moved back during one addition isn't reported.
+- Saying that a negative number of rounds has been played is refused, like any other that's too low.
