@@ -140,7 +140,7 @@ pub fn Board.add_pair(edit self, pair: Pair) -> PairId {
 }
 
 // Adds an empty round after the others.
-pub fn Board.open_round(edit self) -> Round {
+pub fn Board.add_round(edit self) -> Round {
   @rounds.push(Map())
   @rounds.size - 1
 }

@@ -21,7 +21,7 @@ fn fit(edit board: Board, id: PairId, start: Round) {
     board.place(id, round)
   } else if not fans.place_by_fan(edit board, id) {
     proof has_a_pair_for_each_round(old board, id)
-    round = board.open_round()
+    round = board.add_round()
     board.place(id, round)
   }
 }
@@ -62,7 +62,7 @@ pub fn fit_all(edit board: Board) {
     opened += 1
     if opened >= 2 and opened.is_power_of_two() {
       needed = crowding.rounds_needed(board, board.pairs[id].first)
-      for _ in board.rounds.size..needed { _ = board.open_round() }
+      for _ in board.rounds.size..needed { _ = board.add_round() }
     }
   }
 }

@@ -4,7 +4,7 @@ import ./board { Board, NodeId, Pair }
 pub fn board_of(rounds: [List<(NodeId, NodeId)>]) -> Board {
   var board = Board.new()
   for pairs in rounds {
-    round = board.open_round()
+    round = board.add_round()
     for (first, second) in pairs {
       id = board.add_pair(Pair { first, second })
       board.place(id, round)
