@@ -32,7 +32,7 @@ pub type Schedule<Node: Key + Copy + Owned> {
   board: Board,
 }
   claim are_numbered(@board.pairs, @nodes.size)
-  claim @board.is_settled() and @board.is_even() and @board.rounds.size <= @board.pairs.size
+  claim @board.is_settled() and @board.is_level() and @board.has_no_empty_round()
   claim @board.has_few_rounds()
 
 // A pair, as it was given, and its number.
@@ -254,8 +254,8 @@ fn settle_late(edit board: Board, pair: Size) -> List<Move> {
   proved require pair == board.settled.size and board.pairs.size == pair + 1
   proved require board.is_waiting(pair)
   proved require every id, round in board.settled { board.round_of[id] == round }
-  claim board.pairs == old board.pairs and board.is_settled() and board.is_even()
-  claim board.rounds.size <= max(old board.rounds.size, board.pairs.size)
+  claim board.pairs == old board.pairs and board.is_settled() and board.is_level()
+  claim if (old board).open_round_count() <= board.open_pair_count() { board.has_no_empty_round() }
   claim if (old board).has_few_rounds() { board.has_few_rounds() }
   claim are_moves(result, old board.settled, board.settled)
   claim every round: Size {

@@ -1,18 +1,19 @@
-// Evens out the sizes of the rounds.
-import ./board { Board, NodeId, Round }
+// Evens out the sizes of the open rounds.
+import ./board { Board, NodeId, Round, open_pairs_add_up }
 import ./chains
 import ./walks { chain_ends, has_an_uneven_chain, is_uneven, length, walk }
 
-// Moves pairs until no round has two more than another. Every pair has to be placed.
+// Moves pairs until no open round has two more than another. Every pair has to be placed.
 pub fn even_out(edit board: Board) {
   proved require board.is_complete()
   claim board.has_placed(old board, []) and board.rounds.size == old board.rounds.size
-  claim board.is_even()
+  claim board.is_level()
+  claim if board.open_round_count() <= board.open_pair_count() { board.has_no_empty_round() }
   claim if (old board).is_level() { identical(board, old board) }
   claim terminates
 
-  if board.rounds.is_empty() { return }
-  low = board.pairs.size / board.rounds.size
+  if board.open_round_count() == 0 { return }
+  low = board.open_pair_count() / board.open_round_count()
 
   // The last two steps would be enough. The first saves moves, as each of its own mends two rounds.
   level(edit board, low + 1, low)
@@ -20,7 +21,7 @@ pub fn even_out(edit board: Board) {
   proof sizes_add_up(board, low)
 
   // If no round is over the average rounded down, none can be under it either.
-  prove every round in 0..board.rounds.size { board.size(round) >= low }
+  prove every round in board.played..board.rounds.size { board.size(round) >= low }
   level(edit board, low + 1, low + 1)
   proof sizes_add_up(board, low + 1)
 }
@@ -31,16 +32,17 @@ fn level(edit board: Board, ceiling: Size, floor: Size) {
   proved require floor <= ceiling
   claim board.has_placed(old board, []) and board.rounds.size == old board.rounds.size
   claim if (old board).is_level() { identical(board, old board) }
-  claim (every round in 0..board.rounds.size { board.size(round) <= ceiling })
-    or every round in 0..board.rounds.size { board.size(round) >= floor }
-  claim every round in 0..board.rounds.size {
+  claim (every round in board.played..board.rounds.size { board.size(round) <= ceiling })
+    or every round in board.played..board.rounds.size { board.size(round) >= floor }
+  claim every round in board.played..board.rounds.size {
     board.size(round) >= min((old board).size(round), ceiling)
   }
 
-  var large: Round = 0, small: Round = 0
+  var large = board.played, small = board.played
   while large < board.rounds.size and small < board.rounds.size {
     decreases (2 * board.rounds.size - large - small, board.size(large))
-    invariant every round in 0..board.rounds.size {
+    invariant large >= board.played and small >= board.played
+    invariant every round in board.played..board.rounds.size {
       (round >= large or board.size(round) <= ceiling)
         and (round >= small or board.size(round) >= floor)
         and board.size(round) >= min((old board).size(round), ceiling)
@@ -61,7 +63,7 @@ fn level(edit board: Board, ceiling: Size, floor: Size) {
 // Makes one round smaller by `count` pairs, and another larger, by swapping chains that have one
 // pair more in the first. There's such a chain for as long as that round is the larger.
 fn transfer(edit board: Board, large: Round, small: Round, count: Size) {
-  proved require large < board.rounds.size and small < board.rounds.size and large != small
+  proved require board.is_open(large) and board.is_open(small) and large != small
   proved require board.size(large) - count >= board.size(small) + count
   claim has_shifted(old board, board, large, small)
   claim board.size(large) == (old board).size(large) - count
@@ -106,6 +108,7 @@ fn swap_chains(
   longest: Size,
   goal: Size,
 ) {
+  proved require board.is_open(large) and board.is_open(small)
   proved require has_all_ends(board, ends, large, small)
   proved require board.size(large) > goal and board.size(large) > board.size(small)
   claim has_shifted(old board, board, large, small) and has_all_ends(board, ends, large, small)
@@ -134,7 +137,7 @@ fn swap_if_uneven(
   small: Round,
   longest: Size,
 ) -> Bool {
-  proved require large < board.rounds.size and small < board.rounds.size
+  proved require board.is_open(large) and board.is_open(small)
   claim result
     == (is_uneven(old board, start, large, small)
       and length(old board, start, large, small) < 2 * longest)
@@ -212,17 +215,17 @@ spec fn has_shifted(before: Board, after: Board, a: Round, b: Round) -> Bool {
     and after.size(a) + after.size(b) == before.size(a) + before.size(b)
 }
 
-// The rounds can't all be on one side of the average.
+// The open rounds can't all be on one side of the average.
 proof fn sizes_add_up(board: Board, size: Int) {
   require board.is_complete()
-  claim if (every round in 0..board.rounds.size { board.size(round) >= size }) {
-    board.pairs.size >= size * board.rounds.size
+  claim if (every round in board.played..board.rounds.size { board.size(round) >= size }) {
+    board.open_pair_count() >= size * board.open_round_count()
   }
 
-  claim if (every round in 0..board.rounds.size { board.size(round) <= size })
-      and board.pairs.size >= size * board.rounds.size {
-    every round in 0..board.rounds.size { board.size(round) == size }
+  claim if (every round in board.played..board.rounds.size { board.size(round) <= size })
+      and board.open_pair_count() >= size * board.open_round_count() {
+    every round in board.played..board.rounds.size { board.size(round) == size }
   }
 
-  prove board.rounds.sum(bookings => bookings.size / 2) == board.pairs.size
+  open_pairs_add_up(board)
 }

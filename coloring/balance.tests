@@ -1,4 +1,4 @@
-import ./samples { board_of }
+import ./samples { board_after_a_round, board_of }
 
 fn sizes(board: Board) -> List<Size> {
   List.filled_by(board.rounds.size, round => board.size(round))
@@ -32,4 +32,11 @@ test "the largest round gives to the smallest, and one between them is left alon
   var board = board_of([[(0, 1), (2, 3), (4, 5)], [(6, 7), (8, 9), (10, 11), (12, 13)], [(14, 15)]])
   even_out(edit board)
   expect board.round_of == [0, 0, 0, 2, 1, 1, 1, 2]
+}
+
+test "a played round is left as it is, and doesn't count toward the average" {
+  played = List.filled_by<(NodeId, NodeId)>(each(1, 9), i => (2 * i, 2 * i + 1))
+  var board = board_after_a_round([played, [(0, 1), (2, 3), (4, 5)], [(6, 7)]])
+  even_out(edit board)
+  expect sizes(board) == [played.size, 2, 2]
 }

@@ -1,11 +1,12 @@
 // The pairs and the rounds that they're in, with everything known by its number.
 //
 // `place` and `lift` are the only ways to change a pair's round, so the methods that choose rounds
-// can't book a node twice.
+// can't book a node twice, or change a round that has been played.
 
 part board_counts, board_facts
 
 import ./repeats { has_listings }
+import ./tally { Tally }
 
 pub type NodeId = Size
 pub type PairId = Size
@@ -37,6 +38,12 @@ pub type Board {
   // The settled pairs that have been lifted since, so that finding the moves needn't visit the
   // rest.
   lifted: Set<PairId> = Set(),
+  // How many rounds have been played, and how many pairs they have. The other rounds are open, and
+  // so are the other pairs, including those that are waiting.
+  pub readonly played: Size = 0,
+  pub readonly played_pair_count: Size = 0,
+  // How many open pairs each node is in.
+  pub readonly open_loads: Tally = Tally.new(),
 }
   claim @round_of.size == @pairs.size and @settled.size <= @pairs.size
   claim every pair in @pairs { pair.first < @loads.size and pair.second < @loads.size }
@@ -65,6 +72,19 @@ pub type Board {
   claim every id in @lifted { id < @settled.size }
   // A settled pair that hasn't been lifted is where it was.
   claim every id, round in @settled { @lifted.has(id) or @round_of[id] == round }
+  // There's an open round for each of a node's open pairs.
+  claim @played + @open_loads.highest <= @rounds.size and @open_loads.counts.size == @loads.size
+  claim every node, load in @open_loads.counts {
+    load == @loads[node] - @rounds[..@played].count(bookings => bookings.has(node))
+  }
+  claim @played_pair_count == @rounds[..@played].sum(bookings => bookings.size / 2)
+  claim @played_pair_count <= @pairs.size
+  claim every round in 0..@played { @rounds[round].size >= 2 }
+  // A played round has the same pairs as when it was last settled.
+  claim every id in @lifted { @settled[id] >= @played }
+  claim every id, placed in @round_of {
+    if placed is some(round) and round < @played { @settled.get(id) == round }
+  }
 
 pub fn Board.new() -> Board { Board {} }
 
@@ -74,6 +94,13 @@ pub fn Board.size(self, round: Round) -> Size {
 
   @rounds[round].size / 2
 }
+
+pub fn Board.open_round_count(self) -> Size { @rounds.size - @played }
+
+pub fn Board.open_pair_count(self) -> Size { @pairs.size - @played_pair_count }
+
+// The most open pairs that any node is in.
+pub fn Board.open_load(self) -> Size { @open_loads.highest }
 
 pub fn Board.placed_round(self, id: PairId) -> Round {
   proved require id < @pairs.size and not @is_waiting(id)
@@ -100,20 +127,22 @@ pub fn Board.partner(self, node: NodeId, round: Round) -> NodeId? {
   @pairs[try @pair_at(node, round)].other(node)
 }
 
-// Returns the first round from `start` on in which a node is free, or else the first of all. It's
-// for a node that has a waiting pair.
+// Returns the first open round from `start` on in which a node is free, or else the first of all
+// the open ones. It's for a node that has a waiting pair.
 pub fn Board.spare_round(self, node: NodeId, start: Round = 0) -> Round {
   proved require any id, pair in @pairs { pair.has(node) and @is_waiting(id) }
-  claim result < @rounds.size and @is_free(node, result)
+  claim @is_open(result) and @is_free(node, result)
 
-  for round in start..@rounds.size {
+  for round in max(start, @played)..@rounds.size {
     if @is_free(node, round) { return round }
   }
 
-  // There's a round for each of the node's pairs, and the waiting one isn't using its own.
+  // There's an open round for each of the node's open pairs, and the waiting one isn't using its
+  // own.
   proof free_rounds_add_up(self, node)
-  @rounds.find_where(round => not round.has(node))
-    else panic("there's a round for each of a node's pairs")
+  skipped = @rounds[@played..].find_where(round => not round.has(node))
+    else panic("there's an open round for each of a node's open pairs")
+  @played + skipped
 }
 
 // Whether both of a pair's nodes are free in a round.
@@ -123,8 +152,8 @@ pub fn Board.fits(self, id: PairId, round: Round) -> Bool {
   @is_free(@pairs[id].first, round) and @is_free(@pairs[id].second, round)
 }
 
-// Adds a pair, which waits to be placed, and makes sure that there's a round for each of the
-// busiest node's pairs.
+// Adds a pair, which waits to be placed, and makes sure that there's an open round for each of a
+// node's open pairs.
 pub fn Board.add_pair(edit self, pair: Pair) -> PairId {
   claim @pairs == old @pairs + [pair] and @has_added(old self)
   claim if (old self).has_few_rounds() { @has_few_rounds() }
@@ -133,7 +162,10 @@ pub fn Board.add_pair(edit self, pair: Pair) -> PairId {
   @loads[pair.first] += 1
   @loads[pair.second] += 1
   @busiest_load = max(@busiest_load, max(@loads[pair.first], @loads[pair.second]))
-  if @rounds.size < @busiest_load { @rounds.push(Map()) }
+  @open_loads.grow_to(@loads.size)
+  @open_loads.raise(pair.first)
+  @open_loads.raise(pair.second)
+  if @rounds.size < @played + @open_loads.highest { @rounds.push(Map()) }
   @pairs.push(pair)
   @round_of.push(none)
   @pairs.size - 1
@@ -146,7 +178,7 @@ pub fn Board.add_round(edit self) -> Round {
 }
 
 pub fn Board.place(edit self, id: PairId, round: Round) {
-  proved require @is_waiting(id) and round < @rounds.size and @fits(id, round)
+  proved require @is_waiting(id) and @is_open(round) and @fits(id, round)
   claim @round_of == (old @round_of).with_item_at(id, round)
   claim @keeps_rounds_except(old self, round, round) and @size(round) == (old self).size(round) + 1
   claim every node: NodeId {
@@ -160,9 +192,9 @@ pub fn Board.place(edit self, id: PairId, round: Round) {
 
 // Takes a pair out of its round, and returns that round.
 pub fn Board.lift(edit self, id: PairId) -> Round {
-  proved require id < @pairs.size and not @is_waiting(id)
+  proved require id < @pairs.size and @round_of[id] is some(round) and @is_open(round)
   claim (old @round_of)[id] == result and @round_of == (old @round_of).with_item_at(id, none)
-  claim result < @rounds.size and @keeps_rounds_except(old self, result, result)
+  claim @is_open(result) and @keeps_rounds_except(old self, result, result)
   claim @size(result) == (old self).size(result) - 1
   claim every node: NodeId {
     @is_free(node, result) == ((old self).is_free(node, result) or @pairs[id].has(node))
@@ -182,6 +214,7 @@ pub fn Board.settle(edit self) -> List<Move> {
   proved require @is_complete()
   claim @is_settled()
   claim are_moves(result, old @settled, @settled)
+  claim keeps_played(old @settled, @settled, @played)
 
   var moves = List<Move>()
   ids = @lifted.keys().sorted()
@@ -206,4 +239,28 @@ pub fn Board.settle(edit self) -> List<Move> {
   }
 
   moves
+}
+
+// Marks the open rounds before this one as played.
+pub fn Board.play_up_to(edit self, end: Round) {
+  proved require @is_settled() and @played <= end <= @rounds.size and @has_no_empty_round()
+  claim @played == end
+  claim if (old self).has_few_rounds() { @has_few_rounds() }
+
+  for round in @played..end {
+    invariant @played == round
+    invariant if (old self).has_few_rounds() { @has_few_rounds() }
+
+    @play_next()
+  }
+}
+
+fn Board.play_next(edit self) {
+  proved require @is_settled() and @played < @rounds.size and @size(@played) > 0
+  claim @played == old @played + 1
+  claim if (old self).has_few_rounds() { @has_few_rounds() }
+
+  for node, _ in @rounds[@played] { @open_loads.lower(node) }
+  @played_pair_count += @rounds[@played].size / 2
+  @played += 1
 }

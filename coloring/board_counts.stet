@@ -2,14 +2,15 @@
 
 part of board
 
+// How many open rounds a node is free in.
 pub spec fn Board.free_round_count(self, node: NodeId) -> Int {
-  range_list(0, @rounds.size).count(round => not @rounds[round].has(node))
+  range_list(@played, @rounds.size).count(round => not @rounds[round].has(node))
 }
 
-// A node is free in all but one round for each of its placed pairs.
+// A node is free in all but one open round for each of its open pairs that's placed.
 pub proof fn free_rounds_add_up(board: Board, node: NodeId) {
-  claim board.free_round_count(node) >= board.rounds.size - load_of(board.pairs, node)
-  claim (board.free_round_count(node) == board.rounds.size - load_of(board.pairs, node))
+  claim board.free_round_count(node) >= board.open_round_count() - board.open_load_of(node)
+  claim (board.free_round_count(node) == board.open_round_count() - board.open_load_of(node))
     == every id, pair in board.pairs {
       if pair.has(node) { board.round_of[id] is not none }
     }
@@ -95,4 +96,14 @@ spec fn column(board: Board, node: NodeId, passes: [Bool], id: Int) -> Int {
 proof fn has_one_term(size: Int, at: Int, term: fn(Int) -> Int) {
   require every other in 0..size { other == at or term(other) == 0 }
   claim range_list(0, size).sum(term) == if 0 <= at < size { term(at) } else { 0 }
+}
+
+// The open rounds hold the open pairs that are placed.
+pub proof fn open_pairs_add_up(board: Board) {
+  spec placed = board.rounds[board.played..].sum(bookings => bookings.size / 2)
+  claim placed <= board.open_pair_count()
+  claim (placed == board.open_pair_count()) == board.is_complete()
+  claim if (every round in board.played..board.rounds.size { board.size(round) > 0 }) {
+    board.open_round_count() <= placed
+  }
 }

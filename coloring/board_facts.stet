@@ -7,6 +7,8 @@ pub spec fn Board.is_settled(self) -> Bool {
   @settled.size == @pairs.size and every id, round in @settled { @round_of[id] == round }
 }
 
+pub spec fn Board.is_open(self, round: Int) -> Bool { @played <= round < @rounds.size }
+
 pub spec fn Board.is_waiting(self, id: PairId) -> Bool {
   id < @pairs.size and @round_of[id] is none
 }
@@ -29,26 +31,23 @@ pub spec fn Board.keeps_rounds_except(self, before: Board, a: Round, b: Round) -
   }
 }
 
-// Whether each round has the average number of pairs, rounded down, or one more.
-pub spec fn Board.is_even(self) -> Bool {
-  every bookings in @rounds {
-    @pairs.size / @rounds.size <= bookings.size / 2 <= @pairs.size / @rounds.size + 1
-  }
+pub spec fn Board.has_no_empty_round(self) -> Bool {
+  every round in 0..@rounds.size { @size(round) > 0 }
 }
 
-// Whether no round has two pairs more than another.
+// Whether no open round has two pairs more than another.
 pub spec fn Board.is_level(self) -> Bool {
-  every a in 0..@rounds.size {
-    every b in 0..@rounds.size { @size(a) <= @size(b) + 1 }
+  every a in @played..@rounds.size {
+    every b in @played..@rounds.size { @size(a) <= @size(b) + 1 }
   }
 }
 
-// Whether a round is one of the smallest, and has room for a pair.
+// Whether a round is one of the smallest open ones, and has room for a pair.
 pub spec fn Board.is_easy(self, pair: Pair, round: Int) -> Bool {
-  0 <= round < @rounds.size
+  @is_open(round)
     and @is_free(pair.first, round)
     and @is_free(pair.second, round)
-    and every other in 0..@rounds.size { @size(round) <= @size(other) }
+    and every other in @played..@rounds.size { @size(round) <= @size(other) }
 }
 
 pub spec fn Board.is_first_easy(self, id: Int, round: Int) -> Bool {
@@ -62,17 +61,18 @@ pub spec fn Board.has_added(self, before: Board) -> Bool {
   @pairs.last() is some(pair)
     and @pairs == before.pairs + [pair]
     and @round_of == before.round_of + [none]
-    and if max(load_of(before.pairs, pair.first), load_of(before.pairs, pair.second))
-        < before.rounds.size {
+    and @played == before.played
+    and if max(before.open_load_of(pair.first), before.open_load_of(pair.second))
+        < before.open_round_count() {
           identical(@rounds, before.rounds)
         }
 }
 
-// The bounds of König's and Vizing's theorems.
+// The bounds of König's and Vizing's theorems, for the open rounds.
 pub spec fn Board.has_few_rounds(self) -> Bool {
   (every is_left: List<Bool> {
-    if splits(@pairs, is_left) { @rounds.size == @busiest_load }
-  }) and has_listings(@pairs, @rounds.size - @busiest_load)
+    if splits(@pairs, is_left) { @open_round_count() == @open_load() }
+  }) and has_listings(@pairs, @open_round_count() - @open_load())
 }
 
 // Whether the moves are exactly the differences between two lists of each pair's round, in order.
@@ -90,12 +90,27 @@ pub spec fn are_moves(moves: [Move], before: [Round], after: [Round]) -> Bool {
     and every at in 1..moves.size { moves[at - 1].pair < moves[at].pair }
 }
 
+// Whether the first `played` rounds have the same pairs in two lists of each pair's round.
+pub spec fn keeps_played(before: [Round], after: [Round], played: Int) -> Bool {
+  (every id, round in before {
+    if round < played { after.get(id) == round }
+  })
+    and every id, round in after {
+      if round < played { before.get(id) == round }
+    }
+}
+
 pub spec fn are_numbered(pairs: [Pair], node_count: Int) -> Bool {
   every pair in pairs { pair.first < node_count and pair.second < node_count }
 }
 
 pub spec fn load_of(pairs: [Pair], node: Int) -> Int {
   pairs.count(pair => pair.first == node or pair.second == node)
+}
+
+// How many open pairs a node is in.
+pub spec fn Board.open_load_of(self, node: NodeId) -> Int {
+  load_of(@pairs, node) - @rounds[..@played].count(bookings => bookings.has(node))
 }
 
 // Whether each pair has a node on each side.
@@ -116,6 +131,12 @@ pub proof fn busiest_load_is_right(board: Board) {
   claim every node: NodeId { load_of(board.pairs, node) <= board.busiest_load }
   claim board.busiest_load == 0
     or any node: NodeId { load_of(board.pairs, node) == board.busiest_load }
+}
+
+pub proof fn open_load_is_right(board: Board) {
+  claim every node: NodeId { board.open_load_of(node) <= board.open_load() }
+  claim board.open_load() == 0 or any node: NodeId { board.open_load_of(node) == board.open_load() }
+  claim if board.played == 0 { board.open_load() == board.busiest_load }
 }
 
 pub proof fn settled_size_is_right(board: Board, round: Round) {

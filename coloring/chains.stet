@@ -9,7 +9,7 @@ import ./walks { across, chain_ends, length, starts_chain, walk }
 // Swaps two rounds along the chain from `start`, so that it's free in `busy` and not in `free`.
 // Returns the node at the chain's other end.
 pub fn swap_chain(edit board: Board, start: NodeId, busy: Round, free: Round) -> NodeId {
-  proved require busy < board.rounds.size and free < board.rounds.size
+  proved require board.is_open(busy) and board.is_open(free)
   proved require board.is_free(start, free) and not board.is_free(start, busy)
   claim result != start and is_swap(old board, board, start, result, busy, free)
   claim board.keeps_rounds_except(old board, busy, free)
@@ -106,11 +106,11 @@ pub fn swap_chain(edit board: Board, start: NodeId, busy: Round, free: Round) ->
 // and returns it. It always works on a two-sided graph. Elsewhere the chain may join the pair's
 // nodes, and then nothing changes.
 pub fn make_room(edit board: Board, id: PairId, first_spare: Round, second_spare: Round) -> Round? {
-  proved require board.is_waiting(id) and max(first_spare, second_spare) < board.rounds.size
+  proved require board.is_waiting(id) and board.is_open(first_spare) and board.is_open(second_spare)
   proved require board.is_free(board.pairs[id].first, first_spare)
   proved require board.is_free(board.pairs[id].second, second_spare)
   claim board.has_placed(old board, []) and board.rounds.size == old board.rounds.size
-  claim if result is some(round) { round < board.rounds.size and board.fits(id, round) }
+  claim if result is some(round) { board.is_open(round) and board.fits(id, round) }
   claim every is_left: List<Bool> {
     if splits(board.pairs, is_left) { result is not none }
   }

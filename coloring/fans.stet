@@ -1,14 +1,14 @@
 // The Misra-Gries method, for when an odd cycle keeps a single chain from making room.
 //
 // A fan is a list of pairs that share one node, its center. The other node of each is its tip. The
-// first pair is waiting, and each of the others is in a round that an earlier tip is free in. So if
-// one of them can be put somewhere else, that earlier pair can take its round, and so on back to
-// the first.
+// first pair is waiting, and each of the others is in an open round that an earlier tip is free in.
+// So if one of them can be put somewhere else, that earlier pair can take its round, and so on back
+// to the first.
 //
 // Misra and Gries follow one free round from each tip. Following all of them moves fewer pairs, and
 // copes with repeated pairs, which lead back to a tip that's already there.
 import ./board {
-  Board, NodeId, PairId, Round, bookings_add_up, busiest_load_is_right, free_rounds_add_up,
+  Board, NodeId, PairId, Round, bookings_add_up, free_rounds_add_up, open_load_is_right,
 }
 import ./chains
 import ./repeats { few_join_a_group, has_listings, joins_any }
@@ -22,7 +22,7 @@ pub fn place_by_fan(edit board: Board, id: PairId) -> Bool {
   proved require board.is_waiting(id)
   claim if result { board.has_placed(old board, [id]) } else { identical(board, old board) }
   claim board.rounds.size == old board.rounds.size
-  claim result or has_listings(board.pairs, board.rounds.size - board.busiest_load + 1)
+  claim result or has_listings(board.pairs, board.open_round_count() - board.open_load() + 1)
 
   center = board.pairs[id].first
   var fan: List<Blade> = [Blade { pair: id, tip: board.pairs[id].second, heir: 0 }]
@@ -46,7 +46,7 @@ pub fn place_by_fan(edit board: Board, id: PairId) -> Bool {
     // No node is a tip twice.
     proof pigeonhole_in_range(fan, blade => blade.tip, 0, board.loads.size)
 
-    for round in 0..board.rounds.size {
+    for round in board.played..board.rounds.size {
       invariant identical(board, old board)
       invariant at < fan.size and is_fan(board, fan, fan.size - 1) and fan[0].pair == id
       invariant every blade in fan { tips.has(blade.tip) }
@@ -90,15 +90,13 @@ pub fn place_by_fan(edit board: Board, id: PairId) -> Bool {
 // to its heir, until the waiting pair has one.
 fn rotate(edit board: Board, fan: [Blade], last: Size, room: Round) {
   proved require is_fan(board, fan, last)
-    and room < board.rounds.size
+    and board.is_open(room)
     and board.fits(fan[last].pair, room)
   claim board.has_placed(old board, [fan[0].pair]) and board.rounds.size == old board.rounds.size
 
   var at = last, round = room
   while at > 0 {
-    invariant is_fan(board, fan, at)
-      and round < board.rounds.size
-      and board.fits(fan[at].pair, round)
+    invariant is_fan(board, fan, at) and board.is_open(round) and board.fits(fan[at].pair, round)
     invariant board.has_placed(old board, []) and board.rounds.size == old board.rounds.size
 
     left = board.lift(fan[at].pair)
@@ -120,6 +118,7 @@ spec fn is_fan(board: Board, fan: [Blade], last: Int) -> Bool {
     and every at in 1..last + 1 {
       fan[at].heir < at
         and board.round_of[fan[at].pair] is some(round)
+        and board.is_open(round)
         and board.is_free(fan[fan[at].heir].tip, round)
     }
 }
@@ -140,7 +139,7 @@ spec fn are_offers(
     if offered_by.get(offer) is some(blade) {
       blade < fan.size
         and (blade < at or (blade == at and offer < round))
-        and offer < board.rounds.size
+        and board.is_open(offer)
         and board.is_free(fan[blade].tip, offer)
     }
   })
@@ -162,7 +161,7 @@ spec fn are_followed(
   round: Int,
 ) -> Bool {
   every position, blade in fan {
-    every offer in 0..board.rounds.size {
+    every offer in board.played..board.rounds.size {
       if (position < at or (position == at and offer < round)) and board.is_free(blade.tip, offer) {
         offered_by.get(offer) == position
           and board.partner(center, offer) is some(partner)
@@ -183,17 +182,17 @@ proof fn stuck_fan_has_repeats(
   require board.is_waiting(id), tips.has(board.pairs[id].second)
   require are_offered_once(board, tips, offered_by)
   require every tip in tips {
-    every round in 0..board.rounds.size {
+    every round in board.played..board.rounds.size {
       if board.is_free(tip, round) {
         board.partner(board.pairs[id].first, round) is some(partner) and tips.has(partner)
       }
     }
   }
 
-  claim has_listings(board.pairs, board.rounds.size - board.busiest_load + 1)
+  claim has_listings(board.pairs, board.open_round_count() - board.open_load() + 1)
 
   center = board.pairs[id].first
-  spare = board.rounds.size - board.busiest_load
+  spare = board.open_round_count() - board.open_load()
   if not has_listings(board.pairs, spare + 1) {
     few_join_a_group(board.pairs, center, tips, spare)
     offers_add_up(board, tips, offered_by)
@@ -205,27 +204,28 @@ proof fn stuck_fan_has_repeats(
 
 spec fn are_offered_once(board: Board, tips: [NodeId], offered_by: Map<Round, Size>) -> Bool {
   every position, tip in tips {
-    every round in 0..board.rounds.size {
+    every round in board.played..board.rounds.size {
       if board.is_free(tip, round) { offered_by.get(round) == position }
     }
   }
 }
 
-// How many rounds at least one of the tips is free in.
+// How many open rounds at least one of the tips is free in.
 spec fn offer_count(board: Board, tips: [NodeId]) -> Int {
-  range_list(0, board.rounds.size).count(round => tips.any(tip => not board.rounds[round].has(tip)))
+  range_list(board.played, board.rounds.size)
+    .count(round => tips.any(tip => not board.rounds[round].has(tip)))
 }
 
 proof fn offers_add_up(board: Board, tips: [NodeId], offered_by: Map<Round, Size>) {
   require are_offered_once(board, tips, offered_by)
   decreases tips.size
-  claim offer_count(board, tips) >= tips.size * (board.rounds.size - board.busiest_load)
+  claim offer_count(board, tips) >= tips.size * (board.open_round_count() - board.open_load())
 
   if tips.last() is some(last) {
     others = tips[..tips.size - 1]
     offers_add_up(board, others, offered_by)
     free_rounds_add_up(board, last)
-    busiest_load_is_right(board)
+    open_load_is_right(board)
     prove offer_count(board, tips) == offer_count(board, others) + board.free_round_count(last)
   }
 }

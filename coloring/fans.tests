@@ -1,5 +1,5 @@
 import ./board { Pair }
-import ./samples { board_of }
+import ./samples { board_after_a_round, board_of }
 
 // In these tests the center is node 0, and the waiting pair is (0, 1).
 const waiting = Pair { first: 0, second: 1 }
@@ -30,4 +30,11 @@ test "a fan with no round to spare gives up, and changes nothing" {
   id = board.add_pair(waiting)
   expect not place_by_fan(edit board, id)
   expect board.round_of == [0, 1, none]
+}
+
+test "a fan doesn't use a played round, even if it has room" {
+  var board = board_after_a_round([[(3, 4)], [(0, 2)], [(1, 2)]])
+  id = board.add_pair(waiting)
+  expect not place_by_fan(edit board, id)
+  expect board.round_of == [0, 1, 2, none]
 }

@@ -1,17 +1,17 @@
-// Finds rounds for waiting pairs.
-import ./board { Board, PairId, Round }
+// Finds open rounds for waiting pairs.
+import ./board { Board, PairId, Round, open_load_is_right, open_pairs_add_up }
 import ./chains
 import ./crowding
 import ./cursors { find_room }
 import ./fans
 import ./turns { in_turns }
 
-// Places a waiting pair, and opens a new round only if nothing else works. The search for a round
+// Places a waiting pair, and adds a round only if nothing else works. The search for a round
 // that already has room begins at `start`.
 fn fit(edit board: Board, id: PairId, start: Round) {
-  proved require board.is_waiting(id) and start <= board.rounds.size
+  proved require board.is_waiting(id) and board.played <= start <= board.rounds.size
   claim board.has_placed(old board, [id])
-  claim board.rounds.size <= max(old board.rounds.size, board.pairs.size)
+  claim board.open_round_count() <= max((old board).open_round_count(), board.open_pair_count())
   claim if (old board).has_few_rounds() { board.has_few_rounds() }
   claim if start < old board.rounds.size and (old board).fits(id, start) {
     has_only_placed(old board, board, id, start)
@@ -28,9 +28,9 @@ fn fit(edit board: Board, id: PairId, start: Round) {
 
 // Places all the pairs of a board on which none has a round yet.
 pub fn fit_all(edit board: Board) {
-  proved require every id in 0..board.pairs.size { board.is_waiting(id) }
+  proved require board.played == 0 and every id in 0..board.pairs.size { board.is_waiting(id) }
   claim board.is_complete()
-  claim board.rounds.size <= max(old board.rounds.size, board.pairs.size)
+  claim board.open_round_count() <= max((old board).open_round_count(), board.open_pair_count())
   claim if (old board).has_few_rounds() { board.has_few_rounds() }
 
   // Some lists with repeats fit best as they're listed, and it's quick to find out.
@@ -62,6 +62,7 @@ pub fn fit_all(edit board: Board) {
     opened += 1
     if opened >= 2 and opened.is_power_of_two() {
       needed = crowding.rounds_needed(board, board.pairs[id].first)
+      proof open_load_is_right(board)
       for _ in board.rounds.size..needed { _ = board.add_round() }
     }
   }
@@ -70,7 +71,7 @@ pub fn fit_all(edit board: Board) {
 // Places all the pairs in order, with no extra round. If one would need a fan, it leaves them all
 // waiting and returns false.
 fn fit_as_listed(edit board: Board) -> Bool {
-  proved require every id in 0..board.pairs.size { board.is_waiting(id) }
+  proved require board.played == 0 and every id in 0..board.pairs.size { board.is_waiting(id) }
   claim board.pairs == old board.pairs and board.rounds.size == old board.rounds.size
   claim every id in 0..board.pairs.size { board.is_waiting(id) != result }
 
@@ -101,12 +102,12 @@ fn fit_as_listed(edit board: Board) -> Bool {
   true
 }
 
-// Places a pair among those that are settled. It tries the smallest round that has room for it,
-// since any other may have to give up a pair to stay even.
+// Places a pair among those that are settled. It tries the smallest open round that has room for
+// it, since any other may have to give up a pair to stay even.
 pub fn fit_late(edit board: Board, id: PairId) {
   proved require board.is_waiting(id)
   claim board.has_placed(old board, [id])
-  claim board.rounds.size <= max(old board.rounds.size, board.pairs.size)
+  claim board.open_round_count() <= max((old board).open_round_count(), board.open_pair_count())
   claim if (old board).has_few_rounds() { board.has_few_rounds() }
   claim every round: Round {
     if (old board).is_first_easy(id, round) and (old board).is_level() {
@@ -115,9 +116,9 @@ pub fn fit_late(edit board: Board, id: PairId) {
   }
 
   var best: Round? = none
-  for round in 0..board.rounds.size {
-    invariant if best is some(other) { other < round and board.fits(id, other) }
-    invariant every earlier in 0..round {
+  for round in board.played..board.rounds.size {
+    invariant if best is some(other) { board.played <= other < round and board.fits(id, other) }
+    invariant every earlier in board.played..round {
       if board.fits(id, earlier) {
         best is some(other) and board.size(other) + Int(earlier < other) <= board.size(earlier)
       }
@@ -127,12 +128,12 @@ pub fn fit_late(edit board: Board, id: PairId) {
     if is_smaller and board.fits(id, round) { best = round }
   }
 
-  fit(edit board, id, best else 0)
+  fit(edit board, id, best else board.played)
 }
 
-// Searches all the rounds for room, and then tries to make some by swapping a chain.
+// Searches all the open rounds for room, and then tries to make some by swapping a chain.
 fn room_without_fan(edit board: Board, id: PairId, start: Round) -> Round? {
-  proved require board.is_waiting(id) and start <= board.rounds.size
+  proved require board.is_waiting(id) and board.played <= start <= board.rounds.size
 
   if round_with_room(board, id, start) is some(round) { return round }
   pair = board.pairs[id]
@@ -140,11 +141,11 @@ fn room_without_fan(edit board: Board, id: PairId, start: Round) -> Round? {
 }
 
 fn round_with_room(board: Board, id: PairId, start: Round) -> Round? {
-  proved require id < board.pairs.size and start <= board.rounds.size
+  proved require id < board.pairs.size and board.played <= start <= board.rounds.size
   claim if result is some(round) {
-    round < board.rounds.size and board.fits(id, round)
+    board.is_open(round) and board.fits(id, round)
   } else {
-    every round in 0..board.rounds.size { not board.fits(id, round) }
+    every round in board.played..board.rounds.size { not board.fits(id, round) }
   }
 
   claim if start < board.rounds.size and board.fits(id, start) { result == start }
@@ -153,7 +154,7 @@ fn round_with_room(board: Board, id: PairId, start: Round) -> Round? {
     if board.fits(id, round) { return round }
   }
 
-  for round in 0..start {
+  for round in board.played..start {
     if board.fits(id, round) { return round }
   }
 
@@ -169,10 +170,11 @@ spec fn has_only_placed(before: Board, after: Board, id: PairId, round: Round) -
     and after.size(round) == before.size(round) + 1
 }
 
-// If no round has room for a waiting pair, none is empty, so there are more pairs than rounds.
+// If no open round has room for a waiting pair, none is empty, so the open pairs outnumber them.
 proof fn has_a_pair_for_each_round(board: Board, id: PairId) {
-  require board.is_waiting(id), every round in 0..board.rounds.size { not board.fits(id, round) }
-  claim board.rounds.size < board.pairs.size
+  require board.is_waiting(id),
+    every round in board.played..board.rounds.size { not board.fits(id, round) }
+  claim board.open_round_count() < board.open_pair_count()
 
-  prove board.rounds.sum(bookings => bookings.size / 2) >= board.rounds.size
+  open_pairs_add_up(board)
 }

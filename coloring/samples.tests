@@ -13,3 +13,11 @@ pub fn board_of(rounds: [List<(NodeId, NodeId)>]) -> Board {
 
   board
 }
+
+// The same, with the first round played.
+pub fn board_after_a_round(rounds: [List<(NodeId, NodeId)>]) -> Board {
+  var board = board_of(rounds)
+  _ = board.settle()
+  board.play_up_to(1)
+  board
+}

@@ -1,0 +1,13 @@
+import ./samples { board_after_a_round }
+
+test "a played round's pairs don't count as open" {
+  board = board_after_a_round([[(0, 1), (2, 3)], [(0, 2)], [(0, 3)]])
+  expect board.open_round_count() == 2 and board.open_pair_count() == 2
+  expect board.open_loads.counts == [2, 0, 1, 1] and board.busiest_load == 3
+}
+
+test "a node's spare round is an open one, which is added if it has none" {
+  var board = board_after_a_round([[(0, 1)], [(2, 3)]])
+  _ = board.add_pair(Pair { first: 2, second: 4 })
+  expect board.spare_round(2) == 2 and board.spare_round(4, start: each(0, 1, 3)) == 1
+}
