@@ -2,6 +2,7 @@
 // once. In graph terms, the pairs are edges and the rounds are their colors.
 //
 // Pairs are numbered from 0 in the order that they were given, and rounds are numbered from 0 too.
+// The first few rounds may have been played. The others are open, and so are their pairs.
 //
 // The calls that choose rounds say `uses nothing`, so that no clock or random number can make the
 // same calls give another schedule.
@@ -19,7 +20,8 @@ part rounds_proofs
 import ./coloring/balance
 import ./coloring/board as boards {
   Board, NodeId, Pair, are_moves, are_numbered, booking_is_right, busiest_load_is_right,
-  free_rounds_add_up, load_of, settled_size_is_right, splits,
+  free_rounds_add_up, keeps_played, load_of, open_load_is_right, open_pairs_add_up,
+  settled_size_is_right, splits,
 }
 import ./coloring/fitting
 import ./coloring/repeats { listings }
@@ -34,6 +36,11 @@ pub type Schedule<Node: Key + Copy + Owned> {
   claim are_numbered(@board.pairs, @nodes.size)
   claim @board.is_settled() and @board.is_level() and @board.has_no_empty_round()
   claim @board.has_few_rounds()
+  // Once a round is played, it stays so, and never gains or loses a pair.
+  claim every method {
+    @board.played >= old @board.played
+      and keeps_played((old self).assignment(), @assignment(), old @board.played)
+  }
 
 // A pair, as it was given, and its number.
 pub data Meeting<Node: Key + Copy + Owned> { pair: Size, first: Node, second: Node }
@@ -52,13 +59,22 @@ SelfPair is Shown {
   fn text(self) -> Text { "pair {@pair} has the same node on both sides" }
 }
 
+// The number of rounds played can't be `asked`, as it has to be from `played` to `round_count`.
+pub data BadPlayedCount { asked: Int, played: Size, round_count: Size }
+
+BadPlayedCount is Shown {
+  fn text(self) -> Text {
+    "the number of rounds played has to be from {@played} to {@round_count}, and not {@asked}"
+  }
+}
+
 // Schedules all the pairs. A pair that's listed twice meets twice.
 pub fn Schedule.of(pairs: [(Node, Node)]) -> Schedule<Node> fails SelfPair uses nothing {
   claim never panics
   claim terminates
   claim fails == pairs.any(pair => pair.0 == pair.1)
   claim if fails refused { pairs.find_where(pair => pair.0 == pair.1) == refused.pair }
-  claim if succeeds { result.listed() == pairs }
+  claim if succeeds { result.listed() == pairs and result.played_count() == 0 }
 
   var nodes = Set<Node>(), board = Board.new()
   for at, (first, second) in pairs {
@@ -78,8 +94,8 @@ pub fn Schedule.of(pairs: [(Node, Node)]) -> Schedule<Node> fails SelfPair uses 
   Schedule { nodes, board }
 }
 
-// Fits in one more pair. Afterward the rounds are as few and as even as `of` guarantees, and to
-// keep them so, it may move other pairs or add a round at the end.
+// Fits one more pair in an open round. Afterward the open rounds are as few and as even as `of`
+// guarantees, and to keep them so, it may move other open pairs or add a round at the end.
 pub fn Schedule.add(edit self, first: Node, second: Node) -> Addition fails SelfPair uses nothing {
   claim never panics
   claim terminates
@@ -96,17 +112,58 @@ pub fn Schedule.add(edit self, first: Node, second: Node) -> Addition fails Self
     are_moves(result.moves, (old self).assignment(), @assignment())
   }
 
-  // If one of the smallest rounds has room, the pair goes in the first such, and nothing moves.
+  // The pair goes in an open round, and the others only move between open rounds.
+  claim @played_count() == (old self).played_count()
+  claim if succeeds {
+    result.round >= @played_count()
+      and every move in result.moves { min(move.from, move.to) >= @played_count() }
+  }
+
+  // If one of the smallest open rounds has room, the pair goes in the first such, and nothing
+  // moves.
   claim if succeeds and (old self).easy_round(first, second) is some(round) {
     result.round == round and result.moves.is_empty()
   }
 
+  proof open_pairs_add_up(@board)
   pair = enter(edit @nodes, edit @board, first, second)
   proof easy_round_is_the_boards(old self, @nodes, @board, first, second)
   moves = settle_late(edit @board, pair)
 
   // An importer's proof that `add` returns fails for some nodes if this calls `round_of`.
   Addition { pair, round: @board.settled[pair], moves }
+}
+
+// Says that the first `count` rounds have been played, so that they never change again. It fails if
+// more have been played already, or there aren't that many.
+pub fn Schedule.mark_played(edit self, count: Int) fails BadPlayedCount {
+  claim never panics
+  claim terminates
+  claim fails == (count < (old self).played_count() or count > (old self).round_count())
+  claim if fails { identical(self, old self) } else { @played_count() == count }
+  claim if fails refused {
+    refused.asked == count
+      and refused.played == @played_count()
+      and refused.round_count == @round_count()
+  }
+
+  // Nothing moves.
+  claim @listed() == (old self).listed() and @assignment() == (old self).assignment()
+  claim @round_count() == (old self).round_count()
+
+  if count < @board.played or count > @board.rounds.size {
+    fail BadPlayedCount { asked: count, played: @board.played, round_count: @board.rounds.size }
+  }
+
+  @board.play_up_to(count)
+}
+
+// How many rounds have been played.
+pub fn Schedule.played_count(self) -> Size {
+  claim never panics
+  claim terminates
+
+  @board.played
 }
 
 pub fn Schedule.pair_count(self) -> Size {
@@ -122,22 +179,25 @@ pub fn Schedule.round_count(self) -> Size {
   claim terminates
   claim result >= @busiest_load()
 
+  // The played rounds, and an open one for each pair of the open load.
+  spec fewest = @played_count() + @open_load()
+  claim result >= fewest
+
   // If the nodes can be split so that each pair has one on the left, there's no extra round.
   claim every left: Set<Node> {
-    if @listed().all(pair => left.has(pair.0) != left.has(pair.1)) { result == @busiest_load() }
+    if @listed().all(pair => left.has(pair.0) != left.has(pair.1)) { result == fewest }
   } by {
     is_left = @nodes.keys().map(node => left.has(node))
     numbers_split_as_names_do(@board.pairs, @nodes, left.keys(), is_left)
   }
 
   // Without repeated pairs, there's at most one.
-  claim if are_different(@listed()) { result <= @busiest_load() + 1 } by {
+  claim if are_different(@listed()) { result <= fewest + 1 } by {
     prove every id, pair in @board.pairs { listings(@board.pairs, pair.first, pair.second) <= 1 }
   }
 
   // With them, the extra rounds are no more than the times that some pair is listed.
-  claim result == @busiest_load()
-      or any pair in @listed() { result <= @busiest_load() + @times_listed(pair) } by {
+  claim result == fewest or any pair in @listed() { result <= fewest + @times_listed(pair) } by {
     prove every id, pair in @board.pairs {
       listings(@board.pairs, pair.first, pair.second) == @times_listed(@listed()[id])
     }
@@ -159,13 +219,31 @@ pub fn Schedule.busiest_load(self) -> Size {
   @board.busiest_load
 }
 
+// The most open pairs that any node is in, or 0. There can't be fewer open rounds than this.
+pub fn Schedule.open_load(self) -> Size {
+  claim never panics
+  claim terminates
+  claim every node: Node {
+    load_from(@listed(), @assignment(), @played_count(), node) <= result
+  }
+
+  claim result == 0 or any node: Node {
+    load_from(@listed(), @assignment(), @played_count(), node) == result
+  }
+
+  claim if @played_count() == 0 { result == @busiest_load() }
+
+  proof open_load_is_right(@board)
+  @board.open_load()
+}
+
 // Whether the nodes fall into two groups that only meet each other, as candidates and interviewers
-// do. If so, `round_count()` equals `busiest_load()`. It looks at every pair.
+// do. If so, the number of open rounds is `open_load()`. It looks at every pair, played or not.
 pub fn Schedule.is_two_sided(self) -> Bool {
   claim never panics
   claim terminates
   claim result == any left: List<Node> { is_split_by(@listed(), left) }
-  claim if result { @round_count() == @busiest_load() }
+  claim if result { @round_count() == @played_count() + @open_load() }
 
   // A split of the names gives one of their numbers, and the other way round.
   prove every left: List<Node> {
@@ -226,9 +304,10 @@ pub fn Schedule.rounds(self) -> List<List<Meeting<Node>>> {
     }
   }
 
-  // No round is empty, or has two meetings more than another.
-  claim every meetings in result {
-    meetings.size >= 1 and every others in result { others.size <= meetings.size + 1 }
+  // No round is empty, and no open round has two meetings more than another.
+  claim every meetings in result { meetings.size >= 1 }
+  claim every a in @played_count()..result.size {
+    every b in @played_count()..result.size { result[a].size <= result[b].size + 1 }
   }
 
   var rounds = List.filled(@round_count(), List<Meeting<Node>>())
@@ -247,8 +326,8 @@ pub fn Schedule.rounds(self) -> List<List<Meeting<Node>>> {
   rounds
 }
 
-// Places the one pair that's waiting, evens out the rounds, and returns the moves. It's apart from
-// `add` so that an importer, who proves `add` again for each type of node, has little left to
+// Places the one pair that's waiting, evens out the open rounds, and returns the moves. It's apart
+// from `add` so that an importer, who proves `add` again for each type of node, has little left to
 // prove.
 fn settle_late(edit board: Board, pair: Size) -> List<Move> {
   proved require pair == board.settled.size and board.pairs.size == pair + 1
@@ -258,6 +337,7 @@ fn settle_late(edit board: Board, pair: Size) -> List<Move> {
   claim if (old board).open_round_count() <= board.open_pair_count() { board.has_no_empty_round() }
   claim if (old board).has_few_rounds() { board.has_few_rounds() }
   claim are_moves(result, old board.settled, board.settled)
+  claim keeps_played(old board.settled, board.settled, board.played)
   claim every round: Size {
     if (old board).is_first_easy(pair, round) and (old board).is_level() {
       board.settled[pair] == round and result.is_empty()
@@ -342,18 +422,34 @@ pub spec fn Schedule.load(self, node: Node) -> Int {
   @listed().count(pair => pair.0 == node or pair.1 == node)
 }
 
+// How many pairs a node is in, from this round on.
+pub spec fn load_from<Node: Key + Copy + Owned>(
+  pairs: [(Node, Node)],
+  rounds: [Size],
+  start: Int,
+  node: Node,
+) -> Int {
+  range_list(0, pairs.size).count(id => {
+    pairs.get(id) is some(pair)
+      and (pair.0 == node or pair.1 == node)
+      and rounds.get(id) is some(round)
+      and round >= start
+  })
+}
+
 // How many times a pair is listed, either way round.
 pub spec fn Schedule.times_listed(self, pair: (Node, Node)) -> Int {
   @listed().count(other => other == pair or other == (pair.1, pair.0))
 }
 
-// The first round that no other is smaller than, and in which neither of these nodes has a pair.
+// The first of the smallest open rounds in which neither of these nodes has a pair.
 pub spec fn Schedule.easy_round(self, first: Node, second: Node) -> Int? {
   range_list(0, @board.rounds.size).find_where(round => @is_easy(round, first, second))
 }
 
 spec fn Schedule.is_easy(self, round: Int, first: Node, second: Node) -> Bool {
-  (every other in 0..@board.rounds.size { @size(round) <= @size(other) })
+  round >= @board.played
+    and (every other in @board.played..@board.rounds.size { @size(round) <= @size(other) })
     and every id, pair in @listed() {
       if @assignment().get(id) == round { are_apart(pair, (first, second)) }
     }

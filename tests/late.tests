@@ -1,41 +1,12 @@
 import random
 import rounds { Addition, Move, Schedule, SelfPair }
 import ./graphs { all_across, repeated, round_robin, shuffled }
-import ./rules { SmallNode, expect_rules, without_self_pairs }
+import ./rules { SmallNode, assignment, expect_late_pair_fits, expect_rules, without_self_pairs }
 
-fn assignment(schedule: Schedule<Int>) -> List<Size> {
-  List.filled_by(schedule.pair_count(), pair => schedule.round_of(pair))
-}
-
-// Schedules the first few pairs together and adds the rest one at a time. After each, it checks the
-// rules, and compares the report with what really changed.
+// Schedules the first few pairs together and adds the rest one at a time.
 fn expect_late_pairs_fit(pairs: [(Int, Int)], early_count: Size) {
   var schedule = Schedule<Int>.of(pairs[..early_count])
-  for late in early_count..pairs.size {
-    (first, second) = pairs[late]
-    before = assignment(schedule)
-    easy_round = smallest_round_with_room(schedule, first, second)
-    addition = schedule.add(first, second)
-    after = assignment(schedule)
-
-    var moves = List<Move>()
-    for pair, from in before {
-      if after[pair] != from { moves.push(Move { pair, from, to: after[pair] }) }
-    }
-
-    expect addition == Addition { pair: late, round: after[late], moves }
-    if easy_round is some(round) { expect addition.round == round and moves.is_empty() }
-    expect_rules(schedule, pairs[..late + 1])
-  }
-}
-
-// Returns the first round that no other is smaller than, and that has both nodes free.
-fn smallest_round_with_room(schedule: Schedule<Int>, first: Int, second: Int) -> Size? {
-  rounds = schedule.rounds()
-  rounds.find_where(round => {
-    busy = round.flat_map(meeting => [meeting.first, meeting.second])
-    rounds.all(other => other.size >= round.size) and not busy.has(first) and not busy.has(second)
-  })
+  for late in early_count..pairs.size { expect_late_pair_fits(edit schedule, pairs[..late + 1]) }
 }
 
 test "a late pair moves another out of its way, and says so" {

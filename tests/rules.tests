@@ -1,5 +1,5 @@
 // The rules in NOTES.md, worked out from the list of pairs alone, as a user could.
-import rounds { Schedule }
+import rounds { Addition, Move, Schedule }
 
 // There are few nodes, so that generated pairs often share one.
 pub type SmallNode = Int where 0 <= it < 9
@@ -63,18 +63,61 @@ fn expect_valid(schedule: Schedule<Int>, pairs: [(Int, Int)]) {
   expect schedule.pair_count() == pairs.size and schedule.round_count() == rounds.size
 }
 
-fn expect_even(schedule: Schedule<Int>) {
+fn expect_even(schedule: Schedule<Int>, played: Size) {
   sizes = schedule.rounds().map(round => round.size)
-  smallest = sizes.min() else return
-  expect smallest >= 1 and sizes.all(size => size <= smallest + 1)
+  expect not sizes.has(0)
+  smallest = sizes[played..].min() else return
+  expect sizes[played..].all(size => size <= smallest + 1)
 }
 
-pub fn expect_rules(schedule: Schedule<Int>, pairs: [(Int, Int)]) {
+pub fn expect_rules(schedule: Schedule<Int>, pairs: [(Int, Int)], played: Size = 0) {
+  expect schedule.played_count() == played
   expect_valid(schedule, pairs)
-  expect_even(schedule)
-  busiest = busiest_load(pairs)
-  expect schedule.busiest_load() == busiest
-  expect busiest <= schedule.round_count() <= busiest + most_listings(pairs)
+  expect_even(schedule, played)
+  expect schedule.busiest_load() == busiest_load(pairs)
+
+  open = schedule.rounds()[played..]
+  open_load = busiest_load(open.flat_map(round => round.map(meeting => pairs[meeting.pair])))
+  expect schedule.open_load() == open_load
+  expect open_load <= open.size <= open_load + most_listings(pairs)
   expect schedule.is_two_sided() == is_two_sided(pairs)
-  if schedule.is_two_sided() { expect schedule.round_count() == busiest }
+  if schedule.is_two_sided() { expect open.size == open_load }
+}
+
+pub fn assignment<Node: Key + Copy + Owned>(schedule: Schedule<Node>) -> List<Size> {
+  List.filled_by(schedule.pair_count(), pair => schedule.round_of(pair))
+}
+
+// Adds the last of the pairs to a schedule of the others. It checks the rules, and compares the
+// report with what really changed.
+pub fn expect_late_pair_fits(edit schedule: Schedule<Int>, pairs: [(Int, Int)]) {
+  late = pairs.size - 1
+  (first, second) = pairs[late]
+  played = schedule.played_count()
+  past = schedule.rounds()[..played]
+  before = assignment(schedule)
+  easy_round = smallest_open_round_with_room(schedule, first, second)
+  addition = schedule.add(first, second)
+  after = assignment(schedule)
+
+  var moves = List<Move>()
+  for pair, from in before {
+    if after[pair] != from { moves.push(Move { pair, from, to: after[pair] }) }
+  }
+
+  expect addition == Addition { pair: late, round: after[late], moves }
+  if easy_round is some(round) { expect addition.round == round and moves.is_empty() }
+  expect schedule.rounds()[..played] == past
+  expect_rules(schedule, pairs, played)
+}
+
+// Returns the first open round that no other is smaller than, and that has both nodes free.
+fn smallest_open_round_with_room(schedule: Schedule<Int>, first: Int, second: Int) -> Size? {
+  open = schedule.rounds()[schedule.played_count()..]
+  skipped = try open.find_where(round => {
+    busy = round.flat_map(meeting => [meeting.first, meeting.second])
+    open.all(other => other.size >= round.size) and not busy.has(first) and not busy.has(second)
+  })
+
+  schedule.played_count() + skipped
 }
