@@ -25,6 +25,7 @@ import ./coloring/board as boards {
 }
 import ./coloring/fitting
 import ./coloring/repeats { listings }
+import ./coloring/restoring
 import ./coloring/sides
 
 // A round for each pair. A node can be any key, such as a name or an id.
@@ -68,6 +69,16 @@ BadPlayedCount is Shown {
   }
 }
 
+// Why `resume` refused some records. It's the first of these that applies:
+// - `:self_pair(pair)`: this is the first pair that names the same node twice.
+// - `:clash(pair, earlier)`: this is the first pair that shares a round and a node with an earlier
+//   one, and the first of those.
+// - `:empty_round(round)`: this is the first round before the last that has no pair.
+// - `:too_many_played`: more rounds have been played than there are.
+// - `:uneven`: one open round has at least two pairs more than another.
+// - `:too_many_open_rounds`: there are more than `round_count` allows.
+pub type BadRecords = restoring.BadRecords
+
 // Schedules all the pairs. A pair that's listed twice meets twice.
 pub fn Schedule.of(pairs: [(Node, Node)]) -> Schedule<Node> fails SelfPair uses nothing {
   claim never panics
@@ -76,21 +87,33 @@ pub fn Schedule.of(pairs: [(Node, Node)]) -> Schedule<Node> fails SelfPair uses 
   claim if fails refused { pairs.find_where(pair => pair.0 == pair.1) == refused.pair }
   claim if succeeds { result.listed() == pairs and result.played_count() == 0 }
 
-  var nodes = Set<Node>(), board = Board.new()
-  for at, (first, second) in pairs {
-    // The board holds the pairs so far, by their nodes' numbers, and they're all waiting.
-    invariant are_numbered(board.pairs, nodes.size)
-      and named(board.pairs, nodes) == pairs[..at]
-      and every id in 0..board.pairs.size { board.is_waiting(id) }
-    invariant board.rounds.size <= board.pairs.size and board.has_few_rounds()
-    invariant every pair in pairs[..at] { pair.0 != pair.1 }
-
-    _ = enter(edit nodes, edit board, first, second)
-  }
-
+  var nodes = Set<Node>()
+  var board = enter_all(edit nodes, pairs)
   fitting.fit_all(edit board)
   balance.even_out(edit board)
   _ = board.settle()
+  Schedule { nodes, board }
+}
+
+// Makes a schedule from a caller's records, with nothing moved. They have each pair's two nodes and
+// its round, in the order of the pairs' numbers. The last round is the highest that they name, and
+// the first `played` have been played.
+pub fn Schedule.resume(records: [(Node, Node, Size)], played: Size) -> Schedule<Node>
+    fails BadRecords uses nothing {
+  claim never panics
+  claim terminates
+  claim if succeeds {
+    result.listed() == records.map(record => (record.0, record.1))
+      and result.assignment() == records.map(record => record.2)
+      and result.played_count() == played
+  }
+
+  var nodes = Set<Node>()
+  var board = enter_all(edit nodes, records.map(record => (record.0, record.1))) catch refused {
+    fail BadRecords.self_pair(refused.pair)
+  }
+
+  restoring.restore(edit board, records.map(record => record.2), played)
   Schedule { nodes, board }
 }
 
@@ -356,6 +379,29 @@ fn settle_late(edit board: Board, pair: Size) -> List<Move> {
   }
 
   moves
+}
+
+// Numbers the pairs' nodes, and returns a board on which all the pairs wait to be placed.
+fn enter_all<Node: Key + Copy + Owned>(edit nodes: Set<Node>, pairs: [(Node, Node)]) -> Board
+    fails SelfPair {
+  claim fails == pairs.any(pair => pair.0 == pair.1)
+  claim if fails refused { pairs.find_where(pair => pair.0 == pair.1) == refused.pair }
+  claim if succeeds {
+    are_numbered(result.pairs, nodes.size) and named(result.pairs, nodes) == pairs
+  }
+
+  claim if succeeds { result.is_new() and result.rounds.size <= result.pairs.size }
+
+  var board = Board.new()
+  for at, (first, second) in pairs {
+    invariant are_numbered(board.pairs, nodes.size) and named(board.pairs, nodes) == pairs[..at]
+    invariant board.is_new() and board.rounds.size <= board.pairs.size
+    invariant every pair in pairs[..at] { pair.0 != pair.1 }
+
+    _ = enter(edit nodes, edit board, first, second)
+  }
+
+  board
 }
 
 // Adds a pair to the board, where it waits to be placed.

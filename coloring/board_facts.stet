@@ -7,6 +7,14 @@ pub spec fn Board.is_settled(self) -> Bool {
   @settled.size == @pairs.size and every id, round in @settled { @round_of[id] == round }
 }
 
+// Whether pairs have only been added, so that they're all waiting and there's no extra round.
+pub spec fn Board.is_new(self) -> Bool {
+  @played == 0
+    and @settled.is_empty()
+    and @rounds.size == @open_load()
+    and every id in 0..@pairs.size { @is_waiting(id) }
+}
+
 pub spec fn Board.is_open(self, round: Int) -> Bool { @played <= round < @rounds.size }
 
 pub spec fn Board.is_waiting(self, id: PairId) -> Bool {

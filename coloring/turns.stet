@@ -28,6 +28,7 @@ pub fn in_turns(pairs: [Pair]) -> List<PairId> {
   ids.sorted_by(id => turns[id])
 }
 
-fn either_way(pair: Pair) -> (NodeId, NodeId) {
+// The same for a pair and its repeats, whichever way round they're given.
+pub fn either_way(pair: Pair) -> (NodeId, NodeId) {
   (min(pair.first, pair.second), max(pair.first, pair.second))
 }

@@ -1,0 +1,93 @@
+import rounds { BadRecords, Move, Schedule }
+import ./rules { assignment }
+
+// Reads records as the ticket writes them: "AB 2" is the pair of A and B, in round 2.
+fn resume(records: Str, played: Size) -> Schedule<Text> {
+  parsed = records.split(',').filter(record => not record.is_blank()).map(record => {
+    written = record.trim()
+    round: Size = written[3..].to_int() else panic("a record ends with its round")
+    (copy written[..1], copy written[1..2], round)
+  })
+
+  Schedule<Text>.resume(parsed, played)
+}
+
+test "a late pair swaps open pairs, though a played round has room for it" {
+  var schedule = resume("CZ 0, CU 1, CV 2, AX 1, BY 2", played: 1)
+  before = assignment(schedule)
+  expect before == [0, 1, 2, 1, 2]
+
+  addition = schedule.add("A", "Y")
+  after = assignment(schedule)
+  expect schedule.round_count() == 3 and after[0] == 0 and not after[1..].has(0)
+  expect after[3] == after[4] and addition.round == after[5] and after[5] == 3 - after[3]
+
+  changed = List.filled_by<Size>(5, pair => pair).filter(pair => after[pair] != before[pair])
+  expect addition.moves == changed.map(pair => Move { pair, from: before[pair], to: after[pair] })
+  expect changed.has(3) != changed.has(4)
+}
+
+test "a new round is filled from the open ones alone" {
+  var schedule = resume("AB 0, CD 0, EF 0, GH 0, AD 1, CB 1, EH 1, GF 1", played: 1)
+  addition = schedule.add("A", "F")
+  rounds = schedule.rounds()
+  expect rounds[0].map(meeting => meeting.pair) == [0, 1, 2, 3]
+  expect rounds[1..].map(round => round.size).sorted() == [2, 3]
+  expect addition.moves.size > 0 and addition.moves.all(move => move.from == 1 and move.to == 2)
+}
+
+test "a list isn't two-sided even if its triangle has been played, so it may have an extra round" {
+  records = "AB 0, BC 1, CA 2, DE 3"
+  expect resume(records, played: 0) fails :too_many_open_rounds
+  schedule = resume(records, played: 2)
+  expect schedule.open_load() == 1 and not schedule.is_two_sided() and schedule.round_count() == 4
+}
+
+test "a repeat allows another extra round, even if it has been played" {
+  expect resume("AB 0, BC 1, CA 2, DE 3, FG 4", played: 2) fails :too_many_open_rounds
+  expect resume("BA 0, AB 1, BC 2, CA 3, DE 4, FG 5", played: 3).round_count() == 6
+}
+
+test "a two-sided list may have no extra open round" {
+  expect resume("AB 0, CD 1", played: 0) fails :too_many_open_rounds
+  expect assignment(resume("AB 0, CD 1", played: each(1, 2))) == [0, 1]
+}
+
+test "a self-pair is refused ahead of an earlier clash" {
+  expect resume("AB 0, AC 0, DD 0", played: 0) fails :self_pair(2)
+}
+
+test "a clash names the first earlier pair, whichever node it shares" {
+  expect resume("AB 0, CD 0, {each("DA", "AD")} 0", played: 0) fails :clash(2, 0)
+}
+
+test "a huge round is refused at once, for a clash in it or else for an empty one before it" {
+  huge = each(1_000_000_000_000, Size.largest())
+  expect resume("AB 0, AC {huge}", played: 0) fails :empty_round(1)
+  expect resume("AB {huge}, AC {huge}", played: 0) fails :clash(1, 0)
+}
+
+test "only the open rounds have to be even" {
+  records = "AB 0, CD 0, EF 0, AD 1"
+  expect resume(records, played: 0) fails :uneven
+  expect assignment(resume(records, played: 1)) == [0, 0, 0, 1]
+  expect resume(records, played: 3) fails :too_many_played
+}
+
+test "no pairs resume with no rounds, and none played" {
+  var schedule = resume("", played: 0)
+  expect schedule.round_count() == 0
+  schedule.mark_played(0)
+  addition = schedule.add("A", "B")
+  expect addition.pair == 0 and addition.round == 0
+  expect resume("", played: 1) fails :too_many_played
+}
+
+test "each reason can be read" {
+  expect "{BadRecords.self_pair(2)}" == "pair 2 has the same node on both sides"
+  expect "{BadRecords.clash(2, 0)}" == "pair 2 shares a round and a node with pair 0"
+  expect "{BadRecords.empty_round(1)}" == "round 1 is empty"
+  expect "{BadRecords.too_many_played}" == "more rounds have been played than there are"
+  expect "{BadRecords.uneven}" == "one open round has at least two pairs more than another"
+  expect "{BadRecords.too_many_open_rounds}" == "there are too many open rounds for the open pairs"
+}
