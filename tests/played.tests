@@ -1,7 +1,9 @@
 import random
 import rounds { Addition, BadPlayedCount, Schedule, SelfPair }
 import ./graphs { all_across, repeated, round_robin, shuffled }
-import ./rules { SmallNode, assignment, expect_late_pair_fits, expect_rules, without_self_pairs }
+import ./rules {
+  SmallNode, assignment, expect_late_pair_fits, expect_rules, resumed, without_self_pairs,
+}
 
 test "a late pair passes over a played round, and the number played only goes up" {
   var schedule = Schedule<Text>.of([("A", "B"), ("A", "C"), ("A", "D")])
@@ -40,7 +42,7 @@ test "a refused late pair adds no round, even when every round is played" {
 }
 
 // Adds the late pairs one at a time. Before each, it plays as many more rounds as `plays` says, or
-// as there are.
+// as there are. The schedule has to resume every time, and goes on from that every third time.
 fn expect_event_keeps_rules(pairs: [(Int, Int)], early_count: Size, plays: fn(Size) -> Size) {
   var schedule = Schedule<Int>.of(pairs[..early_count])
   for late in early_count..pairs.size {
@@ -49,6 +51,8 @@ fn expect_event_keeps_rules(pairs: [(Int, Int)], early_count: Size, plays: fn(Si
     schedule.mark_played(played)
     expect schedule.rounds() == before
     expect_rules(schedule, pairs[..late], played)
+    again = resumed(schedule)
+    if late % 3 == 0 { schedule = again }
     expect_late_pair_fits(edit schedule, pairs[..late + 1])
   }
 }

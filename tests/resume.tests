@@ -1,5 +1,9 @@
+import random
 import rounds { BadRecords, Move, Schedule }
-import ./rules { assignment }
+import ./graphs { round_robin }
+import ./rules {
+  SmallNode, assignment, expect_late_pair_fits, expect_rules, first_fault, records_of, resumed,
+}
 
 // Reads records as the ticket writes them: "AB 2" is the pair of A and B, in round 2.
 fn resume(records: Str, played: Size) -> Schedule<Text> {
@@ -90,4 +94,74 @@ test "each reason can be read" {
   expect "{BadRecords.too_many_played}" == "more rounds have been played than there are"
   expect "{BadRecords.uneven}" == "one open round has at least two pairs more than another"
   expect "{BadRecords.too_many_open_rounds}" == "there are too many open rounds for the open pairs"
+}
+
+// Checks that records are refused for the right reason, or else resume as they are and can take a
+// late pair. Returns the reason.
+fn expect_verdict(records: [(Int, Int, Size)], played: Size) -> BadRecords? {
+  fault = first_fault(records, played)
+  var schedule = Schedule<Int>.resume(records, played) catch reason {
+    expect fault == reason
+    return fault
+  }
+
+  expect fault is none and records_of(schedule) == records
+  pairs = records.map(((a, b, _)) => (a, b))
+  expect_rules(schedule, pairs, played)
+  expect_late_pair_fits(edit schedule, pairs + [(0, 1)])
+  none
+}
+
+test "any records are refused for the first rule that they break, or resume as they are" (
+  drawn: List<(SmallNode, SmallNode, Size)>,
+  played: Size,
+) {
+  _ = expect_verdict(drawn.map(((a, b, round)) => (Int(a), Int(b), round)), played)
+}
+
+// Generated records nearly always break one of the first rules, so these are built round by round,
+// and only a few have a stray pair.
+test "handmade records get each of the verdicts, and always the right one" {
+  set_time_limit(120s)
+  var faults = List<BadRecords>(), accepted = 0
+  for seed in 0..10_000 {
+    var rng = random.new(seed), records = List<(Int, Int, Size)>()
+    var nodes = List.filled_by<Int>(2 + rng.below(7), node => node)
+    round_count = rng.below(7)
+    for round in 0..round_count {
+      rng.shuffle(edit nodes)
+      for at in 0..1 + rng.below(nodes.size / 2) {
+        records.push((nodes[2 * at], nodes[2 * at + 1], round))
+      }
+    }
+
+    while rng.chance(0.2) { records.push((rng.below(8), rng.below(8), rng.below(9))) }
+    rng.shuffle(edit records)
+    match expect_verdict(records, rng.below(round_count + 2)) {
+      some(fault) => faults.push(fault)
+      none => accepted += 1
+    }
+  }
+
+  expect accepted > 1000
+  expect faults.any(fault => fault is :self_pair(_)) and faults.any(fault => fault is :clash(_, _))
+  expect faults.any(fault => fault is :empty_round(_)) and faults.has(:too_many_played)
+  expect faults.has(:uneven) and faults.has(:too_many_open_rounds)
+}
+
+test "a round robin of 200 teams resumes halfway through, and again after each of 100 rematches" {
+  set_time_limit(120s)
+  pairs = round_robin(200)
+  var original = Schedule<Int>.of(pairs)
+  original.mark_played(100)
+  past = original.rounds()[..100]
+
+  var schedule = resumed(original), rng = random.new(1)
+  for _ in 0..100 {
+    (first, second) = pairs[rng.below(pairs.size)]
+    _ = schedule.add(first, second)
+    rounds = resumed(schedule).rounds()
+    expect rounds[..100] == past
+    expect rounds[100..].all(a => rounds[100..].all(b => a.size <= b.size + 1))
+  }
 }

@@ -1,5 +1,5 @@
 // The rules in NOTES.md, worked out from the list of pairs alone, as a user could.
-import rounds { Addition, Move, Schedule }
+import rounds { Addition, BadRecords, Move, Schedule }
 
 // There are few nodes, so that generated pairs often share one.
 pub type SmallNode = Int where 0 <= it < 9
@@ -82,6 +82,55 @@ pub fn expect_rules(schedule: Schedule<Int>, pairs: [(Int, Int)], played: Size =
   expect open_load <= open.size <= open_load + most_listings(pairs)
   expect schedule.is_two_sided() == is_two_sided(pairs)
   if schedule.is_two_sided() { expect open.size == open_load }
+}
+
+// The first rule that these records break, in the ticket's order.
+pub fn first_fault(records: [(Int, Int, Size)], played: Size) -> BadRecords? {
+  for pair, (a, b, _) in records {
+    if a == b { return :self_pair(pair) }
+  }
+
+  for pair, (a, b, round) in records {
+    for earlier, (c, d, other_round) in records[..pair] {
+      shares_node = a == c or a == d or b == c or b == d
+      if round == other_round and shares_node { return :clash(pair, earlier) }
+    }
+  }
+
+  var sizes = List<Size>()
+  while records.any(record => record.2 >= sizes.size) {
+    size = records.count(record => record.2 == sizes.size)
+    if size == 0 { return :empty_round(sizes.size) }
+    sizes.push(size)
+  }
+
+  if played > sizes.size { return :too_many_played }
+  open_sizes = sizes[played..]
+  if open_sizes.any(a => open_sizes.any(b => a > b + 1)) { return :uneven }
+
+  pairs = records.map(((a, b, _)) => (a, b))
+  open_pairs = records.filter(record => record.2 >= played).map(((a, b, _)) => (a, b))
+  allowed = busiest_load(open_pairs) + if is_two_sided(pairs) { 0 } else { most_listings(pairs) }
+  if open_sizes.size > allowed { :too_many_open_rounds } else { none }
+}
+
+pub fn records_of(schedule: Schedule<Int>) -> List<(Int, Int, Size)> {
+  List.filled_by(schedule.pair_count(), pair => {
+    meeting = schedule.meeting(pair)
+    (meeting.first, meeting.second, schedule.round_of(pair))
+  })
+}
+
+// Resumes a schedule from what can be read out of it, and checks that every query agrees.
+pub fn resumed(schedule: Schedule<Int>) -> Schedule<Int> {
+  again = Schedule<Int>.resume(records_of(schedule), schedule.played_count())
+  expect records_of(again) == records_of(schedule) and again.rounds() == schedule.rounds()
+  expect again.round_count() == schedule.round_count()
+  expect again.played_count() == schedule.played_count()
+  expect again.busiest_load() == schedule.busiest_load()
+  expect again.open_load() == schedule.open_load()
+  expect again.is_two_sided() == schedule.is_two_sided()
+  again
 }
 
 pub fn assignment<Node: Key + Copy + Owned>(schedule: Schedule<Node>) -> List<Size> {
