@@ -15,17 +15,20 @@ pub module
 
 must be proved
 
-part rounds_proofs
+part rounds_proofs, rounds_verdict
 
 import ./coloring/balance
 import ./coloring/board as boards {
   Board, NodeId, Pair, are_moves, are_numbered, booking_is_right, busiest_load_is_right,
-  free_rounds_add_up, keeps_played, load_of, open_load_is_right, open_pairs_add_up,
-  settled_size_is_right, splits,
+  free_rounds_add_up, keeps_played, later_loads_add_up, load_of, open_load_is_booked,
+  open_load_is_right, open_pairs_add_up, settled_size_is_right, splits,
 }
 import ./coloring/fitting
-import ./coloring/repeats { listings }
-import ./coloring/restoring
+import ./coloring/repeats { has_listings, listings }
+import ./coloring/restoring {
+  has_no_clash_before, has_no_gap_before, has_records, is_boards_verdict, is_clash, is_first_gap,
+  rounds_named,
+}
 import ./coloring/sides
 
 // A round for each pair. A node can be any key, such as a name or an id.
@@ -102,10 +105,27 @@ pub fn Schedule.resume(records: [(Node, Node, Size)], played: Size) -> Schedule<
     fails BadRecords uses nothing {
   claim never panics
   claim terminates
+
+  spec pairs = records.map(record => (record.0, record.1))
+  spec rounds = records.map(record => record.2)
   claim if succeeds {
-    result.listed() == records.map(record => (record.0, record.1))
-      and result.assignment() == records.map(record => record.2)
+    result.listed() == pairs
+      and result.assignment() == rounds
       and result.played_count() == played
+      and result.round_count() == rounds_named(rounds)
+  }
+
+  // Records are refused exactly when they break a rule, and for the first that they break.
+  claim if succeeds { is_verdict(none, pairs, rounds, played) }
+  claim if fails reason { is_verdict(reason, pairs, rounds, played) }
+
+  // What's read out of any schedule is accepted.
+  claim every saved: Schedule<Node> {
+    if saved.listed() == pairs and saved.assignment() == rounds and saved.played_count() == played {
+      succeeds
+    }
+  } by {
+    schedule_has_no_fault(saved)
   }
 
   var nodes = Set<Node>()
@@ -113,7 +133,12 @@ pub fn Schedule.resume(records: [(Node, Node, Size)], played: Size) -> Schedule<
     fail BadRecords.self_pair(refused.pair)
   }
 
-  restoring.restore(edit board, records.map(record => record.2), played)
+  restoring.restore(edit board, records.map(record => record.2), played) catch reason {
+    proof verdict_by_name(reason, board, nodes, rounds, played)
+    fail reason
+  }
+
+  proof verdict_by_name(none, board, nodes, rounds, played)
   Schedule { nodes, board }
 }
 
@@ -257,6 +282,7 @@ pub fn Schedule.open_load(self) -> Size {
   claim if @played_count() == 0 { result == @busiest_load() }
 
   proof open_load_is_right(@board)
+  proof open_load_by_name(@board, @nodes)
   @board.open_load()
 }
 
@@ -268,22 +294,7 @@ pub fn Schedule.is_two_sided(self) -> Bool {
   claim result == any left: List<Node> { is_split_by(@listed(), left) }
   claim if result { @round_count() == @played_count() + @open_load() }
 
-  // A split of the names gives one of their numbers, and the other way round.
-  prove every left: List<Node> {
-    if is_split_by(@listed(), left) {
-      splits(@board.pairs, @nodes.keys().map(node => left.has(node)))
-    }
-  }
-
-  prove every is_left: List<Bool> {
-    if is_left.size == @nodes.size and splits(@board.pairs, is_left) {
-      any left: List<Node> { is_split_by(@listed(), left) }
-    }
-  } by {
-    left = @nodes.keys().filter(node => is_left[@nodes.position(node) else 0])
-    numbers_split_as_names_do(@board.pairs, @nodes, left, is_left)
-  }
-
+  proof names_split_if_numbers_do(@board.pairs, @nodes)
   sides.is_two_sided(@board.pairs, @nodes.size)
 }
 
@@ -484,8 +495,10 @@ pub spec fn load_from<Node: Key + Copy + Owned>(
 }
 
 // How many times a pair is listed, either way round.
-pub spec fn Schedule.times_listed(self, pair: (Node, Node)) -> Int {
-  @listed().count(other => other == pair or other == (pair.1, pair.0))
+pub spec fn Schedule.times_listed(self, pair: (Node, Node)) -> Int { times_in(@listed(), pair) }
+
+spec fn times_in<Node: Key + Copy + Owned>(pairs: [(Node, Node)], pair: (Node, Node)) -> Int {
+  pairs.count(other => other == pair or other == (pair.1, pair.0))
 }
 
 // The first of the smallest open rounds in which neither of these nodes has a pair.

@@ -9,8 +9,8 @@ proof fn numbers_split_as_names_do<Node: Key + Copy + Owned>(
   left: [Node],
   is_left: [Bool],
 ) {
-  require are_numbered(pairs, nodes.size), is_left.size == nodes.size
-  require every id, node in nodes.keys() { is_left[id] == left.has(node) }
+  require are_numbered(pairs, nodes.size), are_numbered(pairs, is_left.size)
+  require every id, node in nodes.keys() { (is_left.get(id) == true) == left.has(node) }
   claim splits(pairs, is_left) == is_split_by(named(pairs, nodes), left)
 }
 
@@ -62,11 +62,165 @@ proof fn easy_round_is_the_boards<Node: Key + Copy + Owned>(
     free_rounds_add_up(before.board, ids.first)
     free_rounds_add_up(before.board, ids.second)
     prove range_list(0, before.board.rounds.size)[round] == round
+    prove range_list(before.board.played, before.board.rounds.size)[round - before.board.played]
+      == round
     prove before.board.free_round_count(ids.first) > 0
       and before.board.free_round_count(ids.second) > 0
     prove identical(board.rounds, before.board.rounds)
     prove every earlier in 0..round { not before.is_easy(earlier, first, second) } by {
       prove range_list(0, before.board.rounds.size)[earlier] == earlier
     }
+  }
+}
+
+// A split of the names gives one of their numbers, and the other way round.
+proof fn names_split_if_numbers_do<Node: Key + Copy + Owned>(pairs: [Pair], nodes: Set<Node>) {
+  require are_numbered(pairs, nodes.size)
+  claim (any left: List<Node> { is_split_by(named(pairs, nodes), left) })
+    == any is_left: List<Bool> { splits(pairs, is_left) }
+
+  prove every left: List<Node> {
+    if is_split_by(named(pairs, nodes), left) {
+      splits(pairs, nodes.keys().map(node => left.has(node)))
+    }
+  }
+
+  prove every is_left: List<Bool> {
+    if splits(pairs, is_left) {
+      any left: List<Node> { is_split_by(named(pairs, nodes), left) }
+    }
+  } by {
+    left = nodes.keys().filter(node => is_left.get(nodes.position(node) else 0) == true)
+    numbers_split_as_names_do(pairs, nodes, left, is_left)
+  }
+}
+
+proof fn open_load_by_name<Node: Key + Copy + Owned>(board: Board, nodes: Set<Node>) {
+  require are_numbered(board.pairs, nodes.size), board.is_settled()
+
+  spec pairs = named(board.pairs, nodes)
+  claim every node: Node {
+    load_from(pairs, board.settled, board.played, node) <= board.open_load()
+  }
+
+  claim board.open_load() == 0 or any node: Node {
+    load_from(pairs, board.settled, board.played, node) == board.open_load()
+  }
+
+  open_load_is_right(board)
+  prove every id, node in nodes.keys() {
+    load_from(pairs, board.settled, board.played, node) == board.open_load_of(id)
+  } by {
+    later_loads_add_up(board, board.played, id)
+    prove load_from(pairs, board.settled, board.played, node) == board.load_from(board.played, id)
+  }
+
+  prove every node: Node {
+    nodes.has(node) or load_from(pairs, board.settled, board.played, node) == 0
+  }
+
+  prove every id: NodeId { id < nodes.size or board.open_load_of(id) <= 0 }
+}
+
+proof fn clashes_by_name<Node: Key + Copy + Owned>(
+  pairs: [Pair],
+  nodes: Set<Node>,
+  rounds: [Size],
+) {
+  require are_numbered(pairs, nodes.size)
+  claim every a: Int {
+    every b: Int {
+      clash(named(pairs, nodes), rounds, a, b) == is_clash(pairs, rounds, a, b)
+    }
+  }
+}
+
+proof fn evenness_by_name(board: Board) {
+  require has_records(board, board.settled, board.played)
+  claim are_open_rounds_even(board.settled, board.played) == board.is_level()
+
+  prove every round in 0..board.rounds.size {
+    board.settled.count(other => other == round) == board.size(round)
+  } by {
+    settled_size_is_right(board, round)
+  }
+}
+
+proof fn extra_rounds_by_name<Node: Key + Copy + Owned>(
+  pairs: [Pair],
+  nodes: Set<Node>,
+  extra: Int,
+) {
+  require are_numbered(pairs, nodes.size)
+  claim allows_extra(named(pairs, nodes), extra)
+    == (extra <= 0
+      or (has_listings(pairs, extra) and not any is_left: List<Bool> { splits(pairs, is_left) }))
+
+  names_split_if_numbers_do(pairs, nodes)
+  prove every id, pair in pairs {
+    listings(pairs, pair.first, pair.second)
+      == times_in(named(pairs, nodes), named(pairs, nodes)[id])
+  }
+}
+
+proof fn fewness_by_name<Node: Key + Copy + Owned>(board: Board, nodes: Set<Node>) {
+  require are_numbered(board.pairs, nodes.size), has_records(board, board.settled, board.played)
+
+  spec pairs = named(board.pairs, nodes)
+  claim are_open_rounds_few(pairs, board.settled, board.played) == board.has_few_rounds()
+
+  extra = board.open_round_count() - board.open_load()
+  extra_rounds_by_name(board.pairs, nodes, extra)
+  prove allows_extra(pairs, extra) == board.has_few_rounds()
+  open_load_by_name(board, nodes)
+  if board.open_round_count() > 0 {
+    // The first open round isn't empty, so some node has an open pair.
+    node = board.rounds[board.played].keys()[0]
+    open_load_is_booked(board, node, board.played)
+    open_load_is_right(board)
+    prove board.open_load() > 0
+  }
+}
+
+// No reason to refuse applies to what's read out of a schedule.
+proof fn schedule_has_no_fault<Node: Key + Copy + Owned>(schedule: Schedule<Node>) {
+  claim is_verdict(none, schedule.listed(), schedule.assignment(), schedule.board.played)
+
+  board = schedule.board
+  prove every round in 0..board.rounds.size { board.settled.has(round) } by {
+    settled_size_is_right(board, round)
+  }
+
+  prove board.rounds.size == 0 or board.settled.has(board.rounds.size - 1)
+  prove has_records(board, board.settled, board.played)
+  prove has_no_gap_before(board.settled, rounds_named(board.settled))
+  prove every pair in schedule.listed() { pair.0 != pair.1 }
+  prove has_no_clash_before(board.pairs, board.settled, board.pairs.size)
+  clashes_by_name(board.pairs, schedule.nodes, board.settled)
+  prove are_clear_before(schedule.listed(), board.settled, board.pairs.size)
+  evenness_by_name(board)
+  fewness_by_name(board, schedule.nodes)
+}
+
+// The verdict that `restore` gives by the nodes' numbers is the right one for their names.
+proof fn verdict_by_name<Node: Key + Copy + Owned>(
+  verdict: BadRecords?,
+  board: Board,
+  nodes: Set<Node>,
+  rounds: [Size],
+  played: Size,
+) {
+  require are_numbered(board.pairs, nodes.size), rounds.size == board.pairs.size
+  require is_boards_verdict(verdict, board, rounds, played)
+  claim is_verdict(verdict, named(board.pairs, nodes), rounds, played)
+
+  pairs = named(board.pairs, nodes)
+  prove every pair in pairs { pair.0 != pair.1 }
+  clashes_by_name(board.pairs, nodes, rounds)
+  prove are_clear_before(pairs, rounds, pairs.size)
+    == has_no_clash_before(board.pairs, rounds, pairs.size)
+  if has_records(board, rounds, played) {
+    evenness_by_name(board)
+    fewness_by_name(board, nodes)
   }
 }

@@ -81,7 +81,7 @@ pub type Board {
   claim @played_pair_count <= @pairs.size
   claim every round in 0..@played { @rounds[round].size >= 2 }
   // A played round has the same pairs as when it was last settled.
-  claim every id in @lifted { @settled[id] >= @played }
+  claim every id, round in @settled { round >= @played or @round_of[id] == round }
   claim every id, placed in @round_of {
     if placed is some(round) and round < @played { @settled.get(id) == round }
   }
@@ -157,6 +157,7 @@ pub fn Board.fits(self, id: PairId, round: Round) -> Bool {
 pub fn Board.add_pair(edit self, pair: Pair) -> PairId {
   claim @pairs == old @pairs + [pair] and @has_added(old self)
   claim if (old self).has_few_rounds() { @has_few_rounds() }
+  claim if (old self).is_new() { @is_new() }
 
   @loads.grow_to(max(pair.first, pair.second) + 1, 0)
   @loads[pair.first] += 1
@@ -260,7 +261,18 @@ fn Board.play_next(edit self) {
   claim @played == old @played + 1
   claim if (old self).has_few_rounds() { @has_few_rounds() }
 
-  for node, _ in @rounds[@played] { @open_loads.lower(node) }
+  proof open_pairs_add_up(self)
+  prove every node, load in @open_loads.counts {
+    if @is_free(node, @played) { load < @open_round_count() } else { load > 0 }
+  } by {
+    open_load_is_booked(self, node, @played)
+  }
+
+  prove every node in @rounds[@played].keys() { node < @loads.size } by {
+    booking_is_right(self, node, @played)
+  }
+
+  @open_loads.lower_each(@rounds[@played].keys())
   @played_pair_count += @rounds[@played].size / 2
   @played += 1
 }

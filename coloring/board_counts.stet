@@ -16,6 +16,15 @@ pub proof fn free_rounds_add_up(board: Board, node: NodeId) {
     }
 
   bookings_add_up(board, node, _ => true)
+  prove range_list(0, board.rounds.size).count(round => board.booked_pair(node, round) is not none)
+    == board.rounds.count(bookings => bookings.has(node))
+  count_join(
+    board.rounds[..board.played],
+    board.rounds[board.played..],
+    bookings => bookings.has(node),
+  )
+  prove board.free_round_count(node)
+    == board.rounds[board.played..].count(bookings => not bookings.has(node))
 }
 
 pub spec fn Board.booked_pair(self, node: NodeId, round: Int) -> Pair? {
@@ -106,4 +115,59 @@ pub proof fn open_pairs_add_up(board: Board) {
   claim if (every round in board.played..board.rounds.size { board.size(round) > 0 }) {
     board.open_round_count() <= placed
   }
+}
+
+// How many settled pairs a node is in, from this round on.
+pub spec fn Board.load_from(self, start: Int, node: NodeId) -> Int {
+  range_list(0, @pairs.size).count(id => @is_in_from(start, node, id))
+}
+
+spec fn Board.is_in_from(self, start: Int, node: NodeId, id: Int) -> Bool {
+  @pairs.get(id) is some(pair)
+    and pair.has(node)
+    and @settled.get(id) is some(round)
+    and round >= start
+}
+
+// Each round in which a node is busy has one of its pairs.
+pub proof fn later_loads_add_up(board: Board, start: Int, node: NodeId) {
+  require board.is_settled(), 0 <= start <= board.rounds.size
+  decreases start
+  claim board.load_from(start, node)
+    == load_of(board.pairs, node) - board.rounds[..start].count(bookings => bookings.has(node))
+
+  if start > 0 {
+    later_loads_add_up(board, start - 1, node)
+    ids = range_list(0, board.pairs.size)
+    if board.rounds[start - 1].get(node) is some(booked) {
+      count_differs_at(
+        ids,
+        booked,
+        id => board.is_in_from(start - 1, node, id),
+        id => board.is_in_from(start, node, id),
+      )
+    } else {
+      count_same(
+        ids,
+        id => board.is_in_from(start - 1, node, id),
+        id => board.is_in_from(start, node, id),
+      )
+    }
+  }
+}
+
+// Once every pair is placed, a node is busy in one open round for each of its open pairs.
+pub proof fn open_load_is_booked(board: Board, node: NodeId, round: Round) {
+  require board.is_settled(), board.is_open(round)
+  claim if board.is_free(node, round) {
+    board.open_load_of(node) < board.open_round_count()
+  } else {
+    board.open_load_of(node) > 0
+  }
+
+  free_rounds_add_up(board, node)
+  prove board.free_round_count(node) == board.open_round_count() - board.open_load_of(node)
+  open = range_list(board.played, board.rounds.size)
+  prove open[round - board.played] == round
+  count_range(open, other => not board.rounds[other].has(node))
 }

@@ -8,7 +8,8 @@
 // Misra and Gries follow one free round from each tip. Following all of them moves fewer pairs, and
 // copes with repeated pairs, which lead back to a tip that's already there.
 import ./board {
-  Board, NodeId, PairId, Round, bookings_add_up, free_rounds_add_up, open_load_is_right,
+  Board, NodeId, PairId, Round, booking_is_right, bookings_add_up, free_rounds_add_up,
+  open_load_is_right,
 }
 import ./chains
 import ./repeats { few_join_a_group, has_listings, joins_any }
@@ -198,6 +199,21 @@ proof fn stuck_fan_has_repeats(
     offers_add_up(board, tips, offered_by)
     bookings_add_up(board, center, pair => joins_any(pair, center, tips))
     prove joins_any(board.pairs[id], center, tips)
+    spec meets_a_tip = range_list(board.played, board.rounds.size).count(
+      round => board.booked_pair(center, round) is some(pair) and joins_any(pair, center, tips)
+    )
+    prove every round in board.played..board.rounds.size {
+      if tips.any(tip => not board.rounds[round].has(tip)) {
+        board.booked_pair(center, round) is some(pair) and joins_any(pair, center, tips)
+      }
+    } by {
+      booking_is_right(board, center, round)
+    }
+
+    prove offer_count(board, tips) <= meets_a_tip
+    prove meets_a_tip <= range_list(0, board.rounds.size).count(
+      round => board.booked_pair(center, round) is some(pair) and joins_any(pair, center, tips)
+    )
     prove offer_count(board, tips) < board.pairs.count(pair => joins_any(pair, center, tips))
   }
 }

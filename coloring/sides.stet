@@ -8,9 +8,10 @@ data Link { to: NodeId, is_across: Bool }
 // Whether the nodes can be split in two, so that each pair has one node on each side.
 pub fn is_two_sided(pairs: [Pair], node_count: Size) -> Bool {
   proved require are_numbered(pairs, node_count)
-  claim result == any is_left: List<Bool> { is_left.size == node_count and splits(pairs, is_left) }
+  claim result == any is_left: List<Bool> { splits(pairs, is_left) }
 
   var links = List.filled_by(node_count, node => Link { to: node, is_across: false })
+  proof any_split_can_be_sized(pairs, links)
   for at, pair in pairs {
     // The links allow the same splits as the pairs so far do.
     invariant links.size == node_count and is_forest(links)
@@ -98,4 +99,17 @@ proof fn can_be_obeyed(links: List<Link>) {
 
   is_left = List.filled_by(links.size, node => is_on_left(links, node))
   prove obeys(is_left, links)
+}
+
+// A split needs a side for each node, and no more.
+proof fn any_split_can_be_sized(pairs: [Pair], links: List<Link>) {
+  require are_numbered(pairs, links.size)
+  claim every is_left: List<Bool> {
+    if splits(pairs, is_left) {
+      any sized: List<Bool> { sized.size == links.size and splits(pairs, sized) }
+    }
+  } by {
+    sized = List.filled_by(links.size, node => is_left.get(node) == true)
+    prove splits(pairs, sized)
+  }
 }

@@ -42,3 +42,20 @@ pub fn Tally.lower(edit self, node: Size) {
   @over[count] -= 1
   if @over[count] == 0 { @highest = count }
 }
+
+pub fn Tally.lower_each(edit self, nodes: [Size]) {
+  proved require nodes.all_distinct(node => node)
+  proved require every node in nodes { node < @counts.size and @counts[node] > 0 }
+  claim @counts.size == old @counts.size
+  claim every node, count in @counts { count == (old @counts)[node] - Int(nodes.has(node)) }
+  claim old @highest - 1 <= @highest <= old @highest
+
+  for at, node in nodes {
+    invariant @counts.size == old @counts.size
+    invariant every other, count in @counts {
+      count == (old @counts)[other] - Int(nodes[..at].has(other))
+    }
+
+    @lower(node)
+  }
+}
