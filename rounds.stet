@@ -20,8 +20,8 @@ part rounds_proofs, rounds_verdict
 import ./coloring/balance
 import ./coloring/board as boards {
   Board, NodeId, Pair, are_moves, are_numbered, booking_is_right, busiest_load_is_right,
-  free_rounds_add_up, keeps_played, later_loads_add_up, load_of, open_load_is_booked,
-  open_load_is_right, open_pairs_add_up, settled_size_is_right, splits,
+  free_rounds_add_up, keeps_played, later_loads_add_up, load_of, open_load_is_right,
+  open_pairs_add_up, settled_size_is_right, splits,
 }
 import ./coloring/fitting
 import ./coloring/repeats { has_listings, listings }
@@ -281,7 +281,6 @@ pub fn Schedule.open_load(self) -> Size {
 
   claim if @played_count() == 0 { result == @busiest_load() }
 
-  proof open_load_is_right(@board)
   proof open_load_by_name(@board, @nodes)
   @board.open_load()
 }

@@ -141,8 +141,6 @@ proof fn evenness_by_name(board: Board) {
 
   prove every round in 0..board.rounds.size {
     board.settled.count(other => other == round) == board.size(round)
-  } by {
-    settled_size_is_right(board, round)
   }
 }
 
@@ -171,15 +169,7 @@ proof fn fewness_by_name<Node: Key + Copy + Owned>(board: Board, nodes: Set<Node
 
   extra = board.open_round_count() - board.open_load()
   extra_rounds_by_name(board.pairs, nodes, extra)
-  prove allows_extra(pairs, extra) == board.has_few_rounds()
   open_load_by_name(board, nodes)
-  if board.open_round_count() > 0 {
-    // The first open round isn't empty, so some node has an open pair.
-    node = board.rounds[board.played].keys()[0]
-    open_load_is_booked(board, node, board.played)
-    open_load_is_right(board)
-    prove board.open_load() > 0
-  }
 }
 
 // No reason to refuse applies to what's read out of a schedule.

@@ -41,7 +41,6 @@ fn level(edit board: Board, ceiling: Size, floor: Size) {
   var large = board.played, small = board.played
   while large < board.rounds.size and small < board.rounds.size {
     decreases (2 * board.rounds.size - large - small, board.size(large))
-    invariant large >= board.played and small >= board.played
     invariant every round in board.played..board.rounds.size {
       (round >= large or board.size(round) <= ceiling)
         and (round >= small or board.size(round) >= floor)

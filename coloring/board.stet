@@ -250,7 +250,6 @@ pub fn Board.play_up_to(edit self, end: Round) {
 
   for round in @played..end {
     invariant @played == round
-    invariant if (old self).has_few_rounds() { @has_few_rounds() }
 
     @play_next()
   }

@@ -166,7 +166,6 @@ pub proof fn open_load_is_booked(board: Board, node: NodeId, round: Round) {
   }
 
   free_rounds_add_up(board, node)
-  prove board.free_round_count(node) == board.open_round_count() - board.open_load_of(node)
   open = range_list(board.played, board.rounds.size)
   prove open[round - board.played] == round
   count_range(open, other => not board.rounds[other].has(node))

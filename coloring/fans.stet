@@ -199,6 +199,8 @@ proof fn stuck_fan_has_repeats(
     offers_add_up(board, tips, offered_by)
     bookings_add_up(board, center, pair => joins_any(pair, center, tips))
     prove joins_any(board.pairs[id], center, tips)
+
+    // The center meets a tip in each round that's offered.
     spec meets_a_tip = range_list(board.played, board.rounds.size).count(
       round => board.booked_pair(center, round) is some(pair) and joins_any(pair, center, tips)
     )
@@ -211,10 +213,6 @@ proof fn stuck_fan_has_repeats(
     }
 
     prove offer_count(board, tips) <= meets_a_tip
-    prove meets_a_tip <= range_list(0, board.rounds.size).count(
-      round => board.booked_pair(center, round) is some(pair) and joins_any(pair, center, tips)
-    )
-    prove offer_count(board, tips) < board.pairs.count(pair => joins_any(pair, center, tips))
   }
 }
 

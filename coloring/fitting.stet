@@ -45,8 +45,6 @@ pub fn fit_all(edit board: Board) {
       board.is_waiting(other) == not order[..at].has(other)
     }
 
-    invariant start <= board.rounds.size
-
     rounds_before = board.rounds.size
     match find_room(edit board, id, start, edit cursors) {
       some(round) => board.place(id, round)

@@ -2,7 +2,7 @@
 import ./board {
   Board, NodeId, Pair, PairId, Round, booking_is_right, open_load_is_booked, open_load_is_right,
 }
-import ./repeats { has_listings, joins, listings }
+import ./repeats { has_listings, listings }
 import ./sides
 import ./turns { either_way }
 
@@ -96,8 +96,6 @@ fn first_empty_round(rounds: [Round]) -> Round? {
 
   named = Set.of(rounds)
   for round in 0..round_count(rounds) {
-    invariant has_no_gap_before(rounds, round)
-
     if not named.has(round) { return round }
   }
 
@@ -117,7 +115,6 @@ fn place_all(edit board: Board, rounds: [Round]) {
   }
 
   for id, round in rounds {
-    invariant board.rounds.size == max(board.open_load(), rounds_named(rounds))
     invariant every other in 0..rounds.size {
       if other < id { board.round_of[other] == rounds[other] } else { board.is_waiting(other) }
     }
@@ -166,9 +163,7 @@ fn has_repeats(pairs: [Pair], times: Int) -> Bool {
     edit count = counts.get_or_insert(either_way(pair), 0)
     count += 1
     prove count == listings(pairs[..at + 1], pair.first, pair.second)
-    prove count <= listings(pairs, pair.first, pair.second) by {
-      count_join(pairs[..at + 1], pairs[at + 1..], other => joins(other, pair.first, pair.second))
-    }
+    prove count <= listings(pairs, pair.first, pair.second)
 
     if count >= times { return true }
   }
@@ -263,6 +258,5 @@ proof fn rounds_are_all_named(board: Board) {
   } by {
     last = board.rounds.size - 1
     open_load_is_booked(board, node, last)
-    booking_is_right(board, node, last)
   }
 }

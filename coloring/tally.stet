@@ -50,12 +50,5 @@ pub fn Tally.lower_each(edit self, nodes: [Size]) {
   claim every node, count in @counts { count == (old @counts)[node] - Int(nodes.has(node)) }
   claim old @highest - 1 <= @highest <= old @highest
 
-  for at, node in nodes {
-    invariant @counts.size == old @counts.size
-    invariant every other, count in @counts {
-      count == (old @counts)[other] - Int(nodes[..at].has(other))
-    }
-
-    @lower(node)
-  }
+  for node in nodes { @lower(node) }
 }
