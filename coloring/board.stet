@@ -137,9 +137,8 @@ pub fn Board.spare_round(self, node: NodeId, start: Round = 0) -> Round {
     if @is_free(node, round) { return round }
   }
 
-  // There's an open round for each of the node's open pairs, and the waiting one isn't using its
-  // own.
-  proof free_rounds_add_up(self, node)
+  // An importer's proof that this can't panic needs the lemma (slow/importer.sh).
+  proof has_a_spare_round(self, node)
   skipped = @rounds[@played..].find_where(round => not round.has(node))
     else panic("there's an open round for each of a node's open pairs")
   @played + skipped

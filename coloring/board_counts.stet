@@ -27,6 +27,19 @@ pub proof fn free_rounds_add_up(board: Board, node: NodeId) {
     == board.rounds[board.played..].count(bookings => not bookings.has(node))
 }
 
+// There's an open round for each of a node's open pairs, and one that's waiting isn't using its
+// own.
+proof fn has_a_spare_round(board: Board, node: NodeId) {
+  require any id, pair in board.pairs { pair.has(node) and board.is_waiting(id) }
+  claim board.rounds[board.played..].find_where(bookings => not bookings.has(node)) is not none
+
+  free_rounds_add_up(board, node)
+  open_load_is_right(board)
+  prove board.free_round_count(node) > 0
+  prove board.free_round_count(node)
+    == board.rounds[board.played..].count(bookings => not bookings.has(node))
+}
+
 pub spec fn Board.booked_pair(self, node: NodeId, round: Int) -> Pair? {
   @pairs.get(try (try @rounds.get(round)).get(node))
 }

@@ -94,7 +94,7 @@ spec fn is_on_left(links: [Link], node: Int) -> Bool {
 }
 
 proof fn can_be_obeyed(links: List<Link>) {
-  require is_forest(links)
+  require is_forest(links), links.size <= Size.max_items()
   claim any is_left: List<Bool> { obeys(is_left, links) }
 
   is_left = List.filled_by(links.size, node => is_on_left(links, node))
@@ -103,7 +103,7 @@ proof fn can_be_obeyed(links: List<Link>) {
 
 // A split needs a side for each node, and no more.
 proof fn any_split_can_be_sized(pairs: [Pair], links: List<Link>) {
-  require are_numbered(pairs, links.size)
+  require are_numbered(pairs, links.size), links.size <= Size.max_items()
   claim every is_left: List<Bool> {
     if splits(pairs, is_left) {
       any sized: List<Bool> { sized.size == links.size and splits(pairs, sized) }

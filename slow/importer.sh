@@ -25,8 +25,18 @@ fn rounds_for<Node: Key + Copy + Owned>(pairs: [(Node, Node)], late: (Node, Node
   if schedule.is_two_sided() { schedule.busiest_load() } else { schedule.rounds().size }
 }
 
+fn open_load_after_a_round<Node: Key + Copy + Owned>(records: [(Node, Node, Size)]) -> Size {
+  claim never panics
+  claim terminates
+
+  var schedule = Schedule<Node>.resume(records, 0)
+  schedule.mark_played(schedule.played_count() + 1)
+  schedule.open_load()
+}
+
 fn print_triangle<Node: Key + Copy + Owned>(a: Node, b: Node, c: Node) {
   Console.print("{rounds_for([(a, b), (b, c)], (c, a))}")
+  Console.print("{open_load_after_a_round<Node>([(a, b, 0), (b, c, 1), (c, a, 2)])}")
 }
 
 fn main() {
@@ -42,4 +52,4 @@ fn main() {
 }
 END
 stet release
-test "$(out/main | tr -d '\n')" = 33333
+test "$(out/main | tr -d '\n')" = 3232323232
