@@ -25,28 +25,67 @@ fn main() {
 demo/main.stet is a longer example. A node can be any key, such as a name or an id. Pairs are
 numbered from 0 in the order that they're given, and so are rounds. A pair that's listed twice meets
 twice. The same calls always give the same schedule, in the same version of this package. Giving
-`of` a pair isn't the same as adding it later, so to get a schedule back, repeat the calls as they
-were made.
+`of` a pair isn't the same as adding it later, so to get a schedule back, resume it (see below).
 
 | Call | What it does |
 |-|-|
 | `Schedule<Node>.of(pairs)` | Schedules all the pairs. It fails with `SelfPair` if one names the same node twice. |
-| `add(first, second)` | Fits in a late pair, or fails in the same way. It returns the pair's number, its round and the earlier pairs that moved. |
+| `add(first, second)` | Fits a late pair in an open round, or fails in the same way. It returns the pair's number, its round and the earlier pairs that moved. |
+| `mark_played(count)` | Says that the first `count` rounds have been played. It fails with `BadPlayedCount` if more have been already, or there aren't that many. |
+| `Schedule<Node>.resume(records, played)` | Makes a schedule from each pair's nodes and round, and the number of rounds played. It fails with `BadRecords` if they break a rule. |
 | `rounds()` | Returns each round's meetings. |
 | `round_of(pair)`, `meeting(pair)` | Return a pair's round and its nodes. They panic if there's no pair with that number. |
-| `pair_count()`, `round_count()` | Count the pairs and the rounds. |
+| `pair_count()`, `round_count()` | Count the pairs and the rounds, played or not. |
+| `played_count()` | How many rounds have been played. |
 | `busiest_load()` | How many pairs the busiest node is in. No schedule can have fewer rounds. |
+| `open_load()` | The most open pairs that any node is in, or 0. |
 | `is_two_sided()` | Says whether the nodes fall into two groups that only meet each other. |
+
+## Once the event has begun
+
+Call `mark_played` as rounds are played, and they'll never gain or lose a pair. The other rounds are
+*open*, and so are their pairs. A late pair goes in an open round, and only open pairs move for it.
+If every round has been played, it gets a new one.
+
+To keep a schedule from one run of your program to the next, save its records and resume from them:
+
+```stet
+records = List.filled_by(schedule.pair_count(), pair => {
+  meeting = schedule.meeting(pair)
+  (meeting.first, meeting.second, schedule.round_of(pair))
+})
+
+played = schedule.played_count()
+
+// In a later run:
+var resumed = Schedule<Text>.resume(records, played)
+```
+
+Nothing moves, though later pairs may be fitted differently than if you had never stopped. Records
+can be handmade too. Their last round is the highest that they name. Bad ones are never repaired,
+and `BadRecords` is the first of these that applies, which also prints as a sentence:
+
+| Reason | What's wrong |
+|-|-|
+| `:self_pair(pair)` | This is the first pair that names the same node twice. |
+| `:clash(pair, earlier)` | This is the first pair that shares a round and a node with an earlier one, and the first of those. |
+| `:empty_round(round)` | This is the first round before the last that has no pair. |
+| `:too_many_played` | More rounds have been played than there are. |
+| `:uneven` | One open round has at least two pairs more than another. |
+| `:too_many_open_rounds` | There are more open rounds than the next table allows. |
 
 ## How many rounds
 
-| The pairs | Rounds |
-|-|-|
-| Two-sided, with or without repeats | Exactly `busiest_load()` |
-| Any others without repeats | At most one more |
-| Any others | At most `busiest_load()` plus the most times that one pair is listed |
+Until a round is played, they're all open, and `open_load()` is `busiest_load()`.
 
-Round sizes differ by at most one. All of this also holds after each late pair.
+| All the pairs, played or not | Open rounds |
+|-|-|
+| Two-sided, with or without repeats | Exactly `open_load()` |
+| Any others without repeats | At most one more |
+| Any others | At most `open_load()` plus the most times that one pair is listed |
+
+The open rounds' sizes differ by at most one, and no round is empty. All of this also holds after
+each late pair, and as rounds are played.
 
 A pair goes in a round where both its nodes are free. If none turns up, two rounds are swapped along
 an alternating path, which always works on a two-sided graph. If the path closes an odd cycle, the
@@ -60,12 +99,13 @@ more. Adding the pairs one at a time can take more rounds than giving them to `o
 
 ## Speed
 
-On one core, `of` took 0.2 to 6 seconds and under 350 MB for a million pairs, with or without
-repeats, depending on their shape (slow/million.stet).
+On one core, `of` took 0.2 to 6 seconds and under 400 MB for a million pairs, with or without
+repeats, depending on their shape (slow/million.stet). Resuming a million pairs took under a second,
+and so did marking all their rounds as played, one at a time (test/event.stet).
 
 Two things can be much slower, as their time grows with the square of the size:
 
-- **Adding most of the pairs late.** Each `add` looks at every round, and took up to 0.1 seconds
+- **Adding most of the pairs late.** Each `add` looks at every open round, and took up to 0.1 seconds
   among a million pairs. Adding 100,000 pairs of one node took about a minute, while `of` takes a
   fraction of a second for them.
 - **Some lists that aren't two-sided and have thousands of repeats,** where odd rings of pairs leave
@@ -77,21 +117,27 @@ Any list without a self-pair gets a schedule, and any late pair of two different
 Each of `Schedule`'s calls ends, and none panics, unless `round_of` or `meeting` is given a number
 that no pair has.
 
-These hold after `of` and after every `add`, for any pairs:
+These hold after `of` and `resume`, and after every `add` and `mark_played`, for any pairs:
 
 - No node is in a round twice.
 - The rounds hold each listed pair exactly once, and nothing else.
-- `busiest_load()` is the most pairs that any node is in.
+- `busiest_load()` is the most pairs that any node is in, and `open_load()` the most open pairs.
 - `is_two_sided()` is true exactly when the nodes can be split in two with every pair across, and
-  then there are exactly `busiest_load()` rounds.
-- Otherwise the extra rounds are no more than the most times that one pair is listed, so there's at
-  most one without repeats.
-- No round is empty, or has two pairs more than another.
+  then there are exactly `open_load()` open rounds.
+- Otherwise the extra open rounds are no more than the most times that one pair is listed, so
+  there's at most one without repeats.
+- No round is empty, and no open round has two pairs more than another.
+- A round that has been played stays played, and never gains or loses a pair.
 - `add` reports exactly the pairs whose round changed, each with its old round and its new one.
-- If one of the smallest rounds has room for a late pair, it goes in the first such round, and
+- If one of the smallest open rounds has room for a late pair, it goes in the first such round, and
   nothing moves.
-- A call fails only if a pair names one node twice. `SelfPair` has the number of the first such
-  pair, and `add` then changes nothing.
+- `of` and `add` fail only if a pair names one node twice. `SelfPair` has the number of the first
+  such pair, and `add` then changes nothing.
+- `mark_played` moves nothing. It fails exactly when its number is below `played_count()` or above
+  `round_count()`, and then changes nothing.
+- `resume` gives exactly the pairs, rounds and number played that it was given. It fails exactly
+  when a reason in the table applies, and gives the first. None applies to what's read out of a
+  schedule.
 
 ### Where the proofs stop
 
@@ -108,12 +154,14 @@ These hold after `of` and after every `add`, for any pairs:
 - That the same calls give the same schedule. The compiler checks that `of` and `add` use no clock,
   random numbers or other outside input. Tests compare repeated calls, the same calls with the nodes
   renamed, and two recorded schedules.
-- How few pairs a late pair moves when no smallest round has room, which only has examples.
+- How few pairs a late pair moves when no smallest open round has room, which only has examples.
 - That lists with repeats come near the fewest possible rounds, for drawn rings and round robins.
 - That `of` takes no more than 10 seconds for 200,000 pairs, for drawn lists of busy servers,
   repeats and crowded groups (test/pace.stet). The times under Speed are measured by hand.
-- The wording of `SelfPair`'s message.
+- That resuming a million pairs and playing all their rounds takes no more than 20 seconds, for five
+  shapes (test/event.stet), and that a huge round number is refused at once.
+- The wording of the failures' messages.
 
 The tests also work out the rules from the list of pairs alone, without the proofs' definitions, for
-every graph on six nodes, for generated ones, and for large ones of awkward shapes. The scripts in
-slow/ take minutes, so CI doesn't run them.
+every graph on six nodes, for generated ones, and for large ones of awkward shapes. They compare
+`resume`'s verdicts with a plain model's. The scripts in slow/ take minutes, so CI doesn't run them.

@@ -79,7 +79,7 @@ BadPlayedCount is Shown {
 // - `:empty_round(round)`: this is the first round before the last that has no pair.
 // - `:too_many_played`: more rounds have been played than there are.
 // - `:uneven`: one open round has at least two pairs more than another.
-// - `:too_many_open_rounds`: there are more than `round_count` allows.
+// - `:too_many_open_rounds`: there are more than the open load allows (see `round_count`).
 pub type BadRecords = restoring.BadRecords
 
 // Schedules all the pairs. A pair that's listed twice meets twice.
@@ -222,12 +222,13 @@ pub fn Schedule.pair_count(self) -> Size {
   @board.pairs.size
 }
 
+// How many rounds there are, played or open.
 pub fn Schedule.round_count(self) -> Size {
   claim never panics
   claim terminates
   claim result >= @busiest_load()
 
-  // The played rounds, and an open one for each pair of the open load.
+  // There are at least as many open rounds as the open load. Any others are extra.
   spec fewest = @played_count() + @open_load()
   claim result >= fewest
 

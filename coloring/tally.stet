@@ -43,6 +43,7 @@ pub fn Tally.lower(edit self, node: Size) {
   if @over[count] == 0 { @highest = count }
 }
 
+// Lowers the counts of several different nodes by one.
 pub fn Tally.lower_each(edit self, nodes: [Size]) {
   proved require nodes.all_distinct(node => node)
   proved require every node in nodes { node < @counts.size and @counts[node] > 0 }
