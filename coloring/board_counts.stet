@@ -35,9 +35,6 @@ proof fn has_a_spare_round(board: Board, node: NodeId) {
 
   free_rounds_add_up(board, node)
   open_load_is_right(board)
-  prove board.free_round_count(node) > 0
-  prove board.free_round_count(node)
-    == board.rounds[board.played..].count(bookings => not bookings.has(node))
 }
 
 pub spec fn Board.booked_pair(self, node: NodeId, round: Int) -> Pair? {

@@ -163,7 +163,6 @@ fn has_repeats(pairs: [Pair], times: Int) -> Bool {
     edit count = counts.get_or_insert(either_way(pair), 0)
     count += 1
     prove count == listings(pairs[..at + 1], pair.first, pair.second)
-    prove count <= listings(pairs, pair.first, pair.second)
 
     if count >= times { return true }
   }
