@@ -105,9 +105,9 @@ and so did marking all their rounds as played, one at a time (test/event.stet).
 
 Two things can be much slower, as their time grows with the square of the size:
 
-- **Adding most of the pairs late.** Each `add` looks at every open round, and took up to 0.1 seconds
-  among a million pairs. Adding 100,000 pairs of one node took about a minute, while `of` takes a
-  fraction of a second for them.
+- **Adding most of the pairs late.** Each `add` looks at every open round, and took up to 0.1
+  seconds among a million pairs. Adding 100,000 pairs of one node took about a minute, while `of`
+  takes a fraction of a second for them.
 - **Some lists that aren't two-sided and have thousands of repeats,** where odd rings of pairs leave
   almost no room to spare. The worst that was found took 35 seconds for 200,000 pairs.
 
