@@ -265,7 +265,7 @@ pub fn Schedule.busiest_load(self) -> Size {
   proof busiest_load_is_right(@board)
   prove every id, node in @nodes.keys() { @load(node) == load_of(@board.pairs, id) }
   prove every node: Node { @nodes.has(node) or @load(node) == 0 }
-  @board.busiest_load
+  @board.busiest_load()
 }
 
 // The most open pairs that any node is in, or 0. There can't be fewer open rounds than this.

@@ -88,12 +88,12 @@ fn transfer(edit board: Board, large: Round, small: Round, count: Size) {
   ends = ends_in(board, large, small)
   var longest: Size = 1
   while board.size(large) > goal {
-    decreases (board.size(large), board.loads.size - longest)
+    decreases (board.size(large), board.node_count() - longest)
     invariant has_shifted(old board, board, large, small) and board.size(large) >= goal
     invariant has_all_ends(board, ends, large, small) and longest >= 1
 
     // A chain can't have more of the large round's pairs than there are nodes.
-    longest = min(2 * longest, board.loads.size)
+    longest = min(2 * longest, board.node_count())
     swap_chains(edit board, ends, large, small, longest, goal)
   }
 }
@@ -114,14 +114,14 @@ fn swap_chains(
   claim goal <= board.size(large) <= (old board).size(large)
 
   // A limit of the number of nodes lets any chain through, so then at least one is swapped.
-  claim if longest >= board.loads.size { board.size(large) < (old board).size(large) }
+  claim if longest >= board.node_count() { board.size(large) < (old board).size(large) }
 
   proof has_an_uneven_chain(board, large, small)
   spec sure = ends.find_where(node => is_uneven(board, node, large, small)) else 0
   prove sure < ends.size and is_uneven(board, ends[sure], large, small)
   for at, node in ends {
     invariant board.size(large) < (old board).size(large)
-      or (identical(board, old board) and (at <= sure or longest < board.loads.size))
+      or (identical(board, old board) and (at <= sure or longest < board.node_count()))
 
     if board.size(large) == goal { return }
     _ = swap_if_uneven(edit board, node, large, small, longest)

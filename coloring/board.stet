@@ -25,9 +25,8 @@ pub data Move { pair: PairId, from: Round, to: Round }
 
 pub type Board {
   pub readonly pairs: List<Pair> = [],
-  // How many pairs each node is in, and the most that any is.
-  pub readonly loads: List<Size> = [],
-  pub readonly busiest_load: Size = 0,
+  // How many pairs each node is in.
+  pub readonly loads: Tally = Tally.new(),
   // A pair has no round while it waits to be placed.
   pub readonly round_of: List<Round?> = [],
   // For each round, the pair that each busy node is in. A table of nodes by rounds would take
@@ -46,9 +45,9 @@ pub type Board {
   pub readonly open_loads: Tally = Tally.new(),
 }
   claim @round_of.size == @pairs.size and @settled.size <= @pairs.size
-  claim every pair in @pairs { pair.first < @loads.size and pair.second < @loads.size }
-  claim every node, load in @loads { load == load_of(@pairs, node) and load <= @busiest_load }
-  claim (@busiest_load == 0 or @loads.has(@busiest_load)) and @busiest_load <= @rounds.size
+  claim are_numbered(@pairs, @loads.counts.size)
+  claim every node, load in @loads.counts { load == load_of(@pairs, node) }
+  claim @loads.highest <= @rounds.size
   // A placed pair has booked both of its nodes. Each node has one booking in a round, so no two
   // pairs can clash.
   claim every id, pair in @pairs {
@@ -73,9 +72,10 @@ pub type Board {
   // A settled pair that hasn't been lifted is where it was.
   claim every id, round in @settled { @lifted.has(id) or @round_of[id] == round }
   // There's an open round for each of a node's open pairs.
-  claim @played + @open_loads.highest <= @rounds.size and @open_loads.counts.size == @loads.size
+  claim @played + @open_loads.highest <= @rounds.size
+  claim @open_loads.counts.size == @loads.counts.size
   claim every node, load in @open_loads.counts {
-    load == @loads[node] - @rounds[..@played].count(bookings => bookings.has(node))
+    load == @loads.counts[node] - @rounds[..@played].count(bookings => bookings.has(node))
   }
   claim @played_pair_count == @rounds[..@played].sum(bookings => bookings.size / 2)
   claim @played_pair_count <= @pairs.size
@@ -94,6 +94,11 @@ pub fn Board.size(self, round: Round) -> Size {
 
   @rounds[round].size / 2
 }
+
+pub fn Board.node_count(self) -> Size { @loads.counts.size }
+
+// The most pairs that any node is in.
+pub fn Board.busiest_load(self) -> Size { @loads.highest }
 
 pub fn Board.open_round_count(self) -> Size { @rounds.size - @played }
 
@@ -158,11 +163,10 @@ pub fn Board.add_pair(edit self, pair: Pair) -> PairId {
   claim if (old self).has_few_rounds() { @has_few_rounds() }
   claim if (old self).is_new() { @is_new() }
 
-  @loads.grow_to(max(pair.first, pair.second) + 1, 0)
-  @loads[pair.first] += 1
-  @loads[pair.second] += 1
-  @busiest_load = max(@busiest_load, max(@loads[pair.first], @loads[pair.second]))
-  @open_loads.grow_to(@loads.size)
+  @loads.grow_to(max(pair.first, pair.second) + 1)
+  @loads.raise(pair.first)
+  @loads.raise(pair.second)
+  @open_loads.grow_to(@loads.counts.size)
   @open_loads.raise(pair.first)
   @open_loads.raise(pair.second)
   if @rounds.size < @played + @open_loads.highest { @rounds.push(Map()) }
@@ -266,7 +270,7 @@ fn Board.play_next(edit self) {
     open_load_is_booked(self, node, @played)
   }
 
-  prove every node in @rounds[@played].keys() { node < @loads.size } by {
+  prove every node in @rounds[@played].keys() { node < @node_count() } by {
     booking_is_right(self, node, @played)
   }
 

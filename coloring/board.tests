@@ -3,7 +3,7 @@ import ./samples { board_after_a_round }
 test "a played round's pairs don't count as open" {
   board = board_after_a_round([[(0, 1), (2, 3)], [(0, 2)], [(0, 3)]])
   expect board.open_round_count() == 2 and board.open_pair_count() == 2
-  expect board.open_loads.counts == [2, 0, 1, 1] and board.busiest_load == 3
+  expect board.open_loads.counts == [2, 0, 1, 1] and board.busiest_load() == 3
 }
 
 test "a node's spare round is an open one, which is added if it has none" {

@@ -136,15 +136,15 @@ pub proof fn booking_is_right(board: Board, node: NodeId, round: Round) {
 }
 
 pub proof fn busiest_load_is_right(board: Board) {
-  claim every node: NodeId { load_of(board.pairs, node) <= board.busiest_load }
-  claim board.busiest_load == 0
-    or any node: NodeId { load_of(board.pairs, node) == board.busiest_load }
+  claim every node: NodeId { load_of(board.pairs, node) <= board.busiest_load() }
+  claim board.busiest_load() == 0
+    or any node: NodeId { load_of(board.pairs, node) == board.busiest_load() }
 }
 
 pub proof fn open_load_is_right(board: Board) {
   claim every node: NodeId { board.open_load_of(node) <= board.open_load() }
   claim board.open_load() == 0 or any node: NodeId { board.open_load_of(node) == board.open_load() }
-  claim if board.played == 0 { board.open_load() == board.busiest_load }
+  claim if board.played == 0 { board.open_load() == board.busiest_load() }
 }
 
 pub proof fn settled_size_is_right(board: Board, round: Round) {

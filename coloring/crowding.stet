@@ -6,25 +6,25 @@ import ./repeats { few_join_a_group, has_listings, joins_any }
 // nodes that each have 20 pairs with the other two need 30 rounds. This tries groups of the busiest
 // nodes, and groups around a node that has run out of room, and returns the most that any needs.
 pub fn rounds_needed(board: Board, stuck: NodeId) -> Size {
-  proved require stuck < board.loads.size
+  proved require stuck < board.node_count()
   claim result <= board.pairs.size
 
   // It never asks for more than Vizing's bound.
-  claim has_listings(board.pairs, result - board.busiest_load)
+  claim has_listings(board.pairs, result - board.busiest_load())
 
-  max(needed_by_best(board, board.loads), needed_by_best(board, closeness(board, stuck)))
+  max(needed_by_best(board, board.loads.counts), needed_by_best(board, closeness(board, stuck)))
 }
 
 // Grows a group from one node, by always adding whoever has the most pairs with it. Returns a score
 // for each node, which is higher the sooner it joined, and 0 if it never did.
 fn closeness(board: Board, start: NodeId) -> List<Size> {
-  proved require start < board.loads.size
-  claim result.size == board.loads.size
+  proved require start < board.node_count()
+  claim result.size == board.node_count()
 
-  var partners = List.filled(board.loads.size, List<NodeId>())
+  var partners = List.filled(board.node_count(), List<NodeId>())
   for pair in board.pairs {
     invariant every others in partners {
-      every other in others { other < board.loads.size }
+      every other in others { other < board.node_count() }
     }
 
     partners[pair.first].push(pair.second)
@@ -32,11 +32,12 @@ fn closeness(board: Board, start: NodeId) -> List<Size> {
   }
 
   // A node is queued again for each pair that it has with the group, so each pair is queued once.
-  var scores: List<Size> = List.filled(board.loads.size, 0), ties = List.filled(board.loads.size, 0)
+  var scores: List<Size> = List.filled(board.node_count(), 0)
+  var ties = List.filled(board.node_count(), 0)
   var queue = Heap<(Int, NodeId)>()
   queue.push((0, start), (a, b) => a > b)
   for score in reverse 1..board.pairs.size + 2 {
-    invariant every entry in queue.items() { entry.1 < board.loads.size }
+    invariant every entry in queue.items() { entry.1 < board.node_count() }
 
     (_, node) = queue.pop((a, b) => a > b) else break
     if scores[node] > 0 { continue }
@@ -55,30 +56,30 @@ fn closeness(board: Board, start: NodeId) -> List<Size> {
 
 // Tries the two nodes with the best scores as the group, then the best three, and so on.
 fn needed_by_best(board: Board, scores: [Size]) -> Size {
-  proved require scores.size == board.loads.size
+  proved require scores.size == board.node_count()
   claim result <= board.pairs.size
-  claim has_listings(board.pairs, result - board.busiest_load)
+  claim has_listings(board.pairs, result - board.busiest_load())
 
   // The size of the first group that has each node, and then of the first that has each pair.
-  var joins_at = List.filled(board.loads.size, 0)
-  nodes: List<NodeId> = List.filled_by(board.loads.size, node => node)
-  prove every node in 0..board.loads.size { nodes[node] == node and nodes.has(node) }
+  var joins_at = List.filled(board.node_count(), 0)
+  nodes: List<NodeId> = List.filled_by(board.node_count(), node => node)
+  prove every node in 0..board.node_count() { nodes[node] == node and nodes.has(node) }
   best_first = nodes.sorted_by(node => -scores[node])
-  prove every node in 0..board.loads.size { best_first.has(node) }
+  prove every node in 0..board.node_count() { best_first.has(node) }
   for rank, node in best_first {
-    invariant joins_at.size == board.loads.size
+    invariant joins_at.size == board.node_count()
     invariant every other in best_first[..rank] { is_ranked(best_first, joins_at, other) }
 
     joins_at[node] = rank + 1
   }
 
-  prove every node in 0..board.loads.size { is_ranked(best_first, joins_at, node) }
+  prove every node in 0..board.node_count() { is_ranked(best_first, joins_at, node) }
   group_sizes = board.pairs.map(pair => max(joins_at[pair.first], joins_at[pair.second])).sorted()
   prove every size in group_sizes { 2 <= size <= best_first.size }
 
   var needed: Size = 0
   for earlier, size in group_sizes {
-    invariant has_listings(board.pairs, needed - board.busiest_load)
+    invariant has_listings(board.pairs, needed - board.busiest_load())
 
     spec group = best_first[..size]
     prove earlier + 1 <= group_sizes.count(other => other <= size) by {
@@ -87,7 +88,7 @@ fn needed_by_best(board: Board, scores: [Size]) -> Size {
 
     prove group_sizes.count(other => other <= size)
       == board.pairs.count(pair => max(joins_at[pair.first], joins_at[pair.second]) <= size)
-    prove every node in 0..board.loads.size {
+    prove every node in 0..board.node_count() {
       if joins_at[node] <= size { group.has(node) }
     } by {
       prove if joins_at[node] <= size { group[joins_at[node] - 1] == node }
@@ -118,9 +119,9 @@ spec fn mentions(pairs: [Pair], group: [NodeId]) -> Int {
 // of the rest, and each of those at most as often as the busiest node.
 proof fn group_is_within_bound(board: Board, group: [NodeId], rounds: Int) {
   require group.size >= 2, (rounds - 1) * (group.size / 2) < pairs_within(board.pairs, group)
-  claim has_listings(board.pairs, rounds - board.busiest_load)
+  claim has_listings(board.pairs, rounds - board.busiest_load())
 
-  times = rounds - board.busiest_load - 1
+  times = rounds - board.busiest_load() - 1
   if not has_listings(board.pairs, times + 1) {
     rest = group[1..]
     few_join_a_group(board.pairs, group[0], rest, times)
@@ -134,7 +135,7 @@ proof fn group_is_within_bound(board: Board, group: [NodeId], rounds: Int) {
 
 proof fn few_mention_a_group(board: Board, group: [NodeId]) {
   decreases group.size
-  claim mentions(board.pairs, group) <= group.size * board.busiest_load
+  claim mentions(board.pairs, group) <= group.size * board.busiest_load()
 
   if group.size > 0 {
     few_mention_a_group(board, group[1..])

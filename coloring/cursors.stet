@@ -12,7 +12,7 @@ const min_reach = 64
 // Finds or makes room for a waiting pair, and returns the round. `cursors` has the round that each
 // node looks in next. It gives up once a search of all the rounds would have been as quick.
 pub fn find_room(edit board: Board, id: PairId, start: Round, edit cursors: [Round]) -> Round? {
-  proved require board.played == 0 and board.is_waiting(id) and cursors.size == board.loads.size
+  proved require board.played == 0 and board.is_waiting(id) and cursors.size == board.node_count()
   claim board.has_placed(old board, []) and board.rounds.size == old board.rounds.size
   claim if result is some(round) { round < board.rounds.size and board.fits(id, round) }
   claim terminates

@@ -1,7 +1,7 @@
 import ./board { Pair }
 import ./samples { board_of }
 
-fn new_cursors(board: Board) -> List<Round> { List.filled(board.loads.size, 0) }
+fn new_cursors(board: Board) -> List<Round> { List.filled(board.node_count(), 0) }
 
 test "a cursor finds room that's out of reach, and goes on from there next time" {
   var board = board_of([])

@@ -33,7 +33,7 @@ pub fn place_by_fan(edit board: Board, id: PairId) -> Bool {
   var offered_by = Map<Round, Size>()
   var at: Size = 0
   while at < fan.size {
-    decreases board.loads.size - at
+    decreases board.node_count() - at
     invariant identical(board, old board)
     invariant is_fan(board, fan, fan.size - 1) and fan[0].pair == id
     invariant every blade in fan { tips.has(blade.tip) }
@@ -45,7 +45,7 @@ pub fn place_by_fan(edit board: Board, id: PairId) -> Bool {
     invariant at <= fan.size and are_followed(board, center, fan, tips, offered_by, at, 0)
 
     // No node is a tip twice.
-    proof pigeonhole_in_range(fan, blade => blade.tip, 0, board.loads.size)
+    proof pigeonhole_in_range(fan, blade => blade.tip, 0, board.node_count())
 
     for round in board.played..board.rounds.size {
       invariant identical(board, old board)

@@ -39,7 +39,7 @@ pub fn fit_all(edit board: Board) {
 
   // Each search starts where the last one ended, which fills the rounds evenly.
   var start: Round = 0, opened = 0
-  var cursors: List<Round> = List.filled(board.loads.size, 0)
+  var cursors: List<Round> = List.filled(board.node_count(), 0)
   for at, id in order {
     invariant every other in 0..board.pairs.size {
       board.is_waiting(other) == not order[..at].has(other)
@@ -74,7 +74,7 @@ fn fit_as_listed(edit board: Board) -> Bool {
   claim every id in 0..board.pairs.size { board.is_waiting(id) != result }
 
   var start: Round = 0
-  var cursors: List<Round> = List.filled(board.loads.size, 0)
+  var cursors: List<Round> = List.filled(board.node_count(), 0)
   for id in 0..board.pairs.size {
     invariant every other in 0..board.pairs.size { board.is_waiting(other) == (other >= id) }
     invariant start <= board.rounds.size

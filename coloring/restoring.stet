@@ -142,7 +142,7 @@ fn has_few_rounds(board: Board) -> Bool {
 
   extra = board.open_round_count() - board.open_load()
   extra == 0
-    or (not sides.is_two_sided(board.pairs, board.loads.size) and has_repeats(board.pairs, extra))
+    or (not sides.is_two_sided(board.pairs, board.node_count()) and has_repeats(board.pairs, extra))
 }
 
 // Whether some pair is listed at least this many times, either way round.

@@ -24,9 +24,9 @@ pub spec fn across(board: Board, node: NodeId, round: Round) -> NodeId? {
 
 // How many pairs a chain has.
 pub spec fn length(board: Board, start: NodeId, busy: Round, free: Round) -> Int {
-  claim 0 <= result <= 2 * board.loads.size
+  claim 0 <= result <= 2 * board.node_count()
 
-  steps_within(board, start, busy, free, 2 * board.loads.size)
+  steps_within(board, start, busy, free, 2 * board.node_count())
 }
 
 spec fn steps_within(board: Board, start: NodeId, busy: Round, free: Round, limit: Int) -> Int {
@@ -44,13 +44,13 @@ pub proof fn chain_ends(board: Board, start: NodeId, busy: Round, free: Round, s
   claim (walk(board, start, busy, free, steps) is not none)
     == (steps <= length(board, start, busy, free))
 
-  limit = 2 * board.loads.size
+  limit = 2 * board.node_count()
   steps_are_reached(board, start, busy, free, steps, limit)
   if steps > limit and walk(board, start, busy, free, steps) is not none {
     // Every second node on the way would be a new one, and there aren't that many.
-    turns = range_list(0, board.loads.size + 1)
+    turns = range_list(0, board.node_count() + 1)
     prove every turn in 0..turns.size {
-      walk(board, start, busy, free, 2 * turn) is some(node) and node < board.loads.size
+      walk(board, start, busy, free, 2 * turn) is some(node) and node < board.node_count()
     } by {
       earlier_steps_are_reached(board, start, busy, free, 2 * turn + 1, steps)
     }
@@ -67,7 +67,7 @@ pub proof fn chain_ends(board: Board, start: NodeId, busy: Round, free: Round, s
       turns,
       turn => Int(walk(board, start, busy, free, 2 * turn) else 0),
       0,
-      board.loads.size,
+      board.node_count(),
     )
   }
 }
