@@ -107,6 +107,9 @@ pub fn Board.open_pair_count(self) -> Size { @pairs.size - @played_pair_count }
 // The most open pairs that any node is in.
 pub fn Board.open_load(self) -> Size { @open_loads.highest }
 
+// How many open rounds there are beyond the open load.
+pub fn Board.extra_round_count(self) -> Size { @open_round_count() - @open_load() }
+
 pub fn Board.placed_round(self, id: PairId) -> Round {
   proved require id < @pairs.size and not @is_waiting(id)
 
@@ -179,6 +182,14 @@ pub fn Board.add_pair(edit self, pair: Pair) -> PairId {
 pub fn Board.add_round(edit self) -> Round {
   @rounds.push(Map())
   @rounds.size - 1
+}
+
+// Removes the last round, which has to be empty and extra.
+pub fn Board.remove_round(edit self) {
+  proved require @extra_round_count() > 0 and @size(@rounds.size - 1) == 0
+  claim @rounds.size == old @rounds.size - 1
+
+  _ = @rounds.pop()
 }
 
 pub fn Board.place(edit self, id: PairId, round: Round) {

@@ -2,9 +2,7 @@
 import ./board {
   Board, NodeId, Pair, PairId, Round, booking_is_right, open_load_is_booked, open_load_is_right,
 }
-import ./repeats { has_listings, listings }
-import ./sides
-import ./turns { either_way }
+import ./extras
 
 // Why records were refused. If there are several reasons, it's the first of these.
 pub type BadRecords =
@@ -140,34 +138,7 @@ fn is_level(board: Board) -> Bool {
 fn has_few_rounds(board: Board) -> Bool {
   claim result == board.has_few_rounds()
 
-  extra = board.open_round_count() - board.open_load()
-  extra == 0
-    or (not sides.is_two_sided(board.pairs, board.node_count()) and has_repeats(board.pairs, extra))
-}
-
-// Whether some pair is listed at least this many times, either way round.
-fn has_repeats(pairs: [Pair], times: Int) -> Bool {
-  proved require times > 0
-  claim result == has_listings(pairs, times)
-
-  var counts = Map<(NodeId, NodeId), Size>()
-  for at, pair in pairs {
-    invariant every a: NodeId {
-      every b: NodeId {
-        if a <= b { (counts.get((a, b)) else 0) == listings(pairs[..at], a, b) }
-      }
-    }
-
-    invariant every key: (NodeId, NodeId) { (counts.get(key) else 0) < times }
-
-    edit count = counts.get_or_insert(either_way(pair), 0)
-    count += 1
-    prove count == listings(pairs[..at + 1], pair.first, pair.second)
-
-    if count >= times { return true }
-  }
-
-  false
+  extras.allowed(board, board.extra_round_count()) == board.extra_round_count()
 }
 
 // Whether this is the first reason to refuse the records, or none, given the board that's left.

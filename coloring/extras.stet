@@ -1,0 +1,70 @@
+// Extra rounds, which are the open ones beyond the open load. A two-sided list may have none, and
+// any other as many as one pair has listings.
+import ./board { Board, NodeId, Pair, splits }
+import ./repeats { has_listings, listings }
+import ./sides
+import ./turns { either_way }
+
+// Returns how many extra rounds the list may have, up to the number that's wanted.
+pub fn allowed(board: Board, wanted: Size) -> Size {
+  claim result <= wanted and may_have(board.pairs, result)
+  claim (result == wanted) == may_have(board.pairs, wanted)
+
+  if wanted == 0 or sides.is_two_sided(board.pairs, board.node_count()) { return 0 }
+  most_listings(board.pairs, wanted)
+}
+
+// Removes the last rounds, for as long as there are too many. Their pairs are left waiting.
+pub fn trim(edit board: Board) {
+  claim board.pairs == old board.pairs and board.rounds.size <= old board.rounds.size
+  claim board.has_few_rounds()
+  claim if (old board).has_few_rounds() { identical(board, old board) }
+
+  end = board.played + board.open_load() + allowed(board, board.extra_round_count())
+  while board.rounds.size > end {
+    decreases board.rounds.size
+
+    last = board.rounds.size - 1
+    while not board.rounds[last].is_empty() {
+      decreases board.size(last)
+
+      _ = board.lift(board.rounds[last].value_at(0))
+    }
+
+    board.remove_round()
+  }
+}
+
+// The most times that one pair is listed, either way round. It stops counting at the limit.
+fn most_listings(pairs: [Pair], limit: Size) -> Size {
+  proved require limit > 0
+  claim result <= limit and has_listings(pairs, result)
+  claim (result == limit) == has_listings(pairs, limit)
+
+  var counts = Map<(NodeId, NodeId), Size>(), most: Size = 0
+  for at, pair in pairs {
+    invariant every a: NodeId {
+      every b: NodeId {
+        if a <= b { (counts.get((a, b)) else 0) == listings(pairs[..at], a, b) }
+      }
+    }
+
+    invariant every key: (NodeId, NodeId) { (counts.get(key) else 0) <= most }
+    invariant most < limit and has_listings(pairs, most)
+
+    edit count = counts.get_or_insert(either_way(pair), 0)
+    count += 1
+    prove count == listings(pairs[..at + 1], pair.first, pair.second)
+
+    most = max(most, count)
+    if most == limit { break }
+  }
+
+  most
+}
+
+pub spec fn may_have(pairs: [Pair], extra: Int) -> Bool {
+  (every is_left: List<Bool> {
+    if splits(pairs, is_left) { extra == 0 }
+  }) and has_listings(pairs, extra)
+}
