@@ -1,7 +1,8 @@
 // The pairs and the rounds that they're in, with everything known by its number.
 //
 // `place` and `lift` are the only ways to change a pair's round, so the methods that choose rounds
-// can't book a node twice, or change a round that has been played.
+// can't book a node twice, or change a round that has been played. A pair's nodes can only change
+// while it has no round.
 
 part board_counts, board_facts
 
@@ -18,6 +19,17 @@ pub fn Pair.has(self, node: NodeId) -> Bool { node == @first or node == @second 
 
 pub fn Pair.other(self, node: NodeId) -> NodeId {
   if node == @first { @second } else { @first }
+}
+
+// The same pair, with the substitute in the leaver's place.
+pub fn Pair.replacing(self, leaver: NodeId, substitute: NodeId) -> Pair {
+  proved require @has(leaver) and not @has(substitute)
+
+  if leaver == @first {
+    Pair { ..self, first: substitute }
+  } else {
+    Pair { ..self, second: substitute }
+  }
 }
 
 // A pair that has changed rounds.
@@ -128,6 +140,20 @@ pub fn Board.pair_at(self, node: NodeId, round: Round) -> PairId? {
   @rounds[round].get(node)
 }
 
+// Returns a node's open pairs, in order.
+pub fn Board.open_pairs_of(self, node: NodeId) -> List<PairId> {
+  proved require @is_settled()
+
+  @rounds[@played..].filter_map(bookings => bookings.get(node)).sorted()
+}
+
+// Returns the pairs that are waiting, in order, if none has been added since the last `settle`.
+pub fn Board.waiting_pairs(self) -> List<PairId> {
+  proved require @settled.size == @pairs.size
+
+  @lifted.keys().filter(id => @round_of[id] is none).sorted()
+}
+
 // Returns the node that this one meets in a round.
 pub fn Board.partner(self, node: NodeId, round: Round) -> NodeId? {
   proved require round < @rounds.size
@@ -176,6 +202,21 @@ pub fn Board.add_pair(edit self, pair: Pair) -> PairId {
   @pairs.push(pair)
   @round_of.push(none)
   @pairs.size - 1
+}
+
+// Puts the substitute in the leaver's place in a waiting pair, and makes sure that there's an open
+// round for each of its open pairs.
+pub fn Board.replace_node(edit self, id: PairId, leaver: NodeId, substitute: NodeId) {
+  proved require @is_waiting(id) and @pairs[id].has(leaver) and not @pairs[id].has(substitute)
+
+  @loads.grow_to(substitute + 1)
+  @loads.lower(leaver)
+  @loads.raise(substitute)
+  @open_loads.grow_to(@loads.counts.size)
+  @open_loads.lower(leaver)
+  @open_loads.raise(substitute)
+  if @rounds.size < @played + @open_loads.highest { @rounds.push(Map()) }
+  @pairs[id] = @pairs[id].replacing(leaver, substitute)
 }
 
 // Adds an empty round after the others.
