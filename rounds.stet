@@ -24,6 +24,7 @@ import ./coloring/board as boards {
   open_pairs_add_up, settled_size_is_right, splits,
 }
 import ./coloring/fitting
+import ./coloring/handover
 import ./coloring/repeats { has_listings, listings }
 import ./coloring/restoring {
   has_no_clash_before, has_no_gap_before, has_records, is_boards_verdict, is_clash, is_first_gap,
@@ -56,6 +57,9 @@ pub type Move = boards.Move
 // numbers.
 pub data Addition { pair: Size, round: Size, moves: List<Move> }
 
+// The pairs that changed hands, and any pairs that moved, both in order of their numbers.
+pub data Substitution { pairs: List<Size>, moves: List<Move> }
+
 // The pair with this number names the same node twice.
 pub data SelfPair { pair: Size }
 
@@ -69,6 +73,23 @@ pub data BadPlayedCount { asked: Int, played: Size, round_count: Size }
 BadPlayedCount is Shown {
   fn text(self) -> Text {
     "the number of rounds played has to be from {@played} to {@round_count}, and not {@asked}"
+  }
+}
+
+// Why `substitute` refused. It's the first of these that applies:
+// - `:same_node`: the leaver and the substitute are the same node.
+// - `:no_open_pair`: the leaver has no open pair, or isn't in the list at all.
+// - `:meets_leaver(pair)`: this is the first open pair of the two, in which the substitute would
+//   have to meet itself.
+pub type BadSubstitution = same_node | no_open_pair | meets_leaver(Size)
+
+BadSubstitution is Shown {
+  fn text(self) -> Text {
+    match self {
+      :same_node => "the leaver and the substitute are the same node"
+      :no_open_pair => "the leaver has no open pair"
+      :meets_leaver(pair) => "the substitute has yet to meet the leaver, in pair {pair}"
+    }
   }
 }
 
@@ -180,6 +201,25 @@ pub fn Schedule.add(edit self, first: Node, second: Node) -> Addition fails Self
 
   // An importer's proof that `add` returns fails for some nodes if this calls `round_of`.
   Addition { pair, round: @board.settled[pair], moves }
+}
+
+// Puts the substitute in the leaver's place in each of the leaver's open pairs. Nothing moves if
+// the rules hold with every pair where it is. Otherwise it moves open pairs, and may add or remove
+// rounds at the end.
+pub fn Schedule.substitute(edit self, leaver: Node, substitute: Node) -> Substitution
+    fails BadSubstitution uses nothing {
+  if leaver == substitute { fail :same_node }
+  leaver_id = @nodes.position(leaver) else fail :no_open_pair
+  pairs = @board.open_pairs_of(leaver_id)
+  if pairs.is_empty() { fail :no_open_pair }
+  if @nodes.position(substitute) is some(known)
+      and pairs.first_where(pair => @board.pairs[pair].has(known)) is some(pair) {
+    fail :meets_leaver(pair)
+  }
+
+  substitute_id = number(edit @nodes, substitute)
+  handover.hand_over(edit @board, pairs, leaver_id, substitute_id)
+  Substitution { pairs, moves: handover.mend(edit @board) }
 }
 
 // Says that the first `count` rounds have been played, so that they never change again. It fails if
@@ -452,7 +492,7 @@ fn number<Node: Key + Copy + Owned>(edit nodes: Set<Node>, node: Node) -> NodeId
 
 // The claims above are written in terms of these definitions, which are never compiled.
 
-// All the pairs that have been given, in order.
+// All the pairs that have been given, in order, with the nodes that they have now.
 pub spec fn Schedule.listed(self) -> [(Node, Node)] { named(@board.pairs, @nodes) }
 
 // Each pair's round.

@@ -114,7 +114,7 @@ pub fn first_fault(records: [(Int, Int, Size)], played: Size) -> BadRecords? {
   if open_sizes.size > allowed { :too_many_open_rounds } else { none }
 }
 
-pub fn records_of(schedule: Schedule<Int>) -> List<(Int, Int, Size)> {
+pub fn records_of<Node: Key + Copy + Owned>(schedule: Schedule<Node>) -> List<(Node, Node, Size)> {
   List.filled_by(schedule.pair_count(), pair => {
     meeting = schedule.meeting(pair)
     (meeting.first, meeting.second, schedule.round_of(pair))
