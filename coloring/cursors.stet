@@ -1,7 +1,7 @@
 // A quick search for room, for boards that have many rounds with few pairs in each.
 //
 // A search of all those rounds for each pair would take quadratic time. So each node has a cursor,
-// which goes round and round the board and stops wherever the node is free. It passes the rounds
+// which goes round and round the open rounds and stops wherever the node is free. It passes those
 // that a busy node has used up once in each lap, and not once for each pair.
 import ./board { Board, NodeId, PairId, Round, free_rounds_add_up }
 import ./chains
@@ -10,22 +10,25 @@ import ./chains
 const min_reach = 64
 
 // Finds or makes room for a waiting pair, and returns the round. `cursors` has the round that each
-// node looks in next. It gives up once a search of all the rounds would have been as quick.
+// node looks in next, counting from the first open one. It gives up once a search of all the open
+// rounds would have been as quick.
 pub fn find_room(edit board: Board, id: PairId, start: Round, edit cursors: [Round]) -> Round? {
-  proved require board.played == 0 and board.is_waiting(id) and cursors.size == board.node_count()
+  proved require board.is_waiting(id)
+    and start >= board.played
+    and cursors.size == board.node_count()
   claim board.has_placed(old board, []) and board.rounds.size == old board.rounds.size
-  claim if result is some(round) { round < board.rounds.size and board.fits(id, round) }
+  claim if result is some(round) { board.is_open(round) and board.fits(id, round) }
   claim terminates
 
   pair = board.pairs[id]
   proof free_rounds_add_up(board, pair.first)
 
   // A chain can be as long as a round is large, so it's cheaper to look in that many rounds first.
-  round_count = board.rounds.size
-  reach = max(min_reach, board.pairs.size / round_count)
+  round_count = board.open_round_count()
+  reach = max(min_reach, board.open_pair_count() / round_count)
   if round_count <= reach { return none }
   for step in 0..reach {
-    round = (start + step) % round_count
+    round = board.played + (start - board.played + step) % round_count
     if board.fits(id, round) { return round }
   }
 
@@ -46,11 +49,11 @@ pub fn find_room(edit board: Board, id: PairId, start: Round, edit cursors: [Rou
 // Moves a cursor past its node's next free round. Returns that round, and how many came before it.
 fn advance(board: Board, node: NodeId, edit cursor: Round) -> (Round, Size) {
   proved require any id, pair in board.pairs { pair.has(node) and board.is_waiting(id) }
-  proved require board.rounds.size > 0
-  claim result.0 < board.rounds.size and board.is_free(node, result.0)
+  proved require board.open_round_count() > 0
+  claim board.is_open(result.0) and board.is_free(node, result.0)
 
-  start = cursor % board.rounds.size
+  start = board.played + cursor % board.open_round_count()
   spare = board.spare_round(node, start)
-  cursor = spare + 1
-  (spare, (spare - start).floor_mod(board.rounds.size))
+  cursor = spare - board.played + 1
+  (spare, (spare - start).floor_mod(board.open_round_count()))
 }

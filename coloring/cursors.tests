@@ -1,5 +1,5 @@
 import ./board { Pair }
-import ./samples { board_of }
+import ./samples { board_after_a_round, board_of }
 
 fn new_cursors(board: Board) -> List<Round> { List.filled(board.node_count(), 0) }
 
@@ -20,6 +20,15 @@ test "a chain is swapped when the two nodes are never free together" {
   var cursors = new_cursors(board)
   round = find_room(edit board, id, 0, edit cursors) else panic("the graph is two-sided")
   expect board.fits(id, round)
+}
+
+test "a cursor that comes round again passes over a played round" {
+  open = List.filled_by<List<(NodeId, NodeId)>>(200, round => [(Size(round == 100), 2 + round)])
+  var board = board_after_a_round([[(2, 3)]] + open)
+  id = board.add_pair(Pair { first: 0, second: 300 })
+  var cursors = new_cursors(board)
+  expect find_room(edit board, id, 190, edit cursors) == 101
+  expect find_room(edit board, id, 190, edit cursors) == 101
 }
 
 test "the search gives up when every chain closes a triangle" {
