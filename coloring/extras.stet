@@ -14,6 +14,12 @@ pub fn allowed(board: Board, wanted: Size) -> Size {
   most_listings(board.pairs, wanted)
 }
 
+// Adds this many empty rounds, or as many of them as the list may have.
+pub fn add(edit board: Board, count: Size) {
+  extra = board.extra_round_count()
+  for _ in extra..allowed(board, extra + count) { _ = board.add_round() }
+}
+
 // Removes the last rounds, for as long as there are too many. Their pairs are left waiting.
 pub fn trim(edit board: Board) {
   claim board.pairs == old board.pairs and board.rounds.size <= old board.rounds.size

@@ -20,3 +20,11 @@ test "any other list keeps the extra rounds that it may have" {
   trim(edit board)
   expect board.rounds.size == 3
 }
+
+test "no more rounds are added than the list may have" {
+  var board = board_of([[(0, 1)], [(1, 2)], [(2, 0)], [(0, 1)], [(0, 1)]])
+  add(edit board, 1)
+  expect board.extra_round_count() == 2
+  add(edit board, 5)
+  expect board.extra_round_count() == 3
+}

@@ -3,8 +3,12 @@ import ./board { Board, PairId, Round, open_load_is_right, open_pairs_add_up }
 import ./chains
 import ./crowding
 import ./cursors { find_room }
+import ./extras
 import ./fans
 import ./turns { in_turns }
+
+// Looking in this many rounds takes a fraction of a second.
+const max_looks = 10_000_000
 
 // Places a waiting pair, and adds a round only if nothing else works. The search for a round
 // that already has room begins at `start`.
@@ -127,6 +131,37 @@ pub fn fit_late(edit board: Board, id: PairId) {
   }
 
   fit(edit board, id, best else board.played)
+}
+
+// Places pairs that have lost their rounds. It treats them as late pairs, which moves few others,
+// unless there are too many to search all the open rounds for each.
+pub fn fit_again(edit board: Board, ids: [PairId]) {
+  if ids.size > max_looks / max(board.open_round_count(), 1) {
+    fit_many(edit board, ids)
+  } else {
+    for id in ids { fit_late(edit board, id) }
+  }
+}
+
+fn fit_many(edit board: Board, ids: [PairId]) {
+  first_added = board.rounds.size
+  var start = board.played
+  var cursors: List<Round> = List.filled(board.node_count(), 0)
+  for at, id in ids {
+    rounds_before = board.rounds.size
+    match find_room(edit board, id, start, edit cursors) {
+      some(round) => board.place(id, round)
+      none => fit(edit board, id, start)
+    }
+
+    start = board.placed_round(id) + 1
+
+    // Repeated pairs may need thousands more rounds, and adding those one at a time would take a
+    // failed search of all the others for each. So the more have been added, the more come at once.
+    if board.rounds.size > rounds_before {
+      extras.add(edit board, min((board.rounds.size - first_added) / 8, ids.size - at - 1))
+    }
+  }
 }
 
 // Searches all the open rounds for room, and then tries to make some by swapping a chain.

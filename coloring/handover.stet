@@ -18,7 +18,7 @@ pub fn hand_over(edit board: Board, ids: [PairId], leaver: NodeId, substitute: N
 pub fn mend(edit board: Board) -> List<Move> {
   // The list may have become two-sided, or have fewer repeats, and so be allowed fewer rounds.
   extras.trim(edit board)
-  for id in board.waiting_pairs() { fitting.fit_late(edit board, id) }
+  fitting.fit_again(edit board, board.waiting_pairs())
   balance.even_out(edit board)
   board.settle()
 }
