@@ -1,5 +1,5 @@
 // The same calls always give the same schedule.
-import rounds { Addition, Schedule }
+import rounds { Addition, Schedule, Substitution }
 import ./graphs { all_across, petersen, repeated, round_robin, shuffled }
 import ./rules { SmallNode, without_self_pairs }
 
@@ -31,6 +31,26 @@ test "the same calls give the same schedule and moves, whatever the nodes are ca
 test "so do tight graphs, which need chains, fans and extra rounds" {
   pairs = each(all_across(7, 7), round_robin(9), petersen(), repeated(round_robin(5), 6))
   expect_repeatable(shuffled(pairs, each(0..8)))
+}
+
+// After a round is played, each node of the first copy of a graph gives way to one of the second.
+fn substitutions<Node: Key + Copy + Owned>(
+  pairs: [(Int, Int)],
+  name: fn(Int) -> Node,
+) -> List<Substitution?> {
+  both = pairs + pairs.map(((a, b)) => (a + 20, b + 20))
+  var schedule = Schedule<Node>.of(both.map(((a, b)) => (name(a), name(b))))
+  schedule.mark_played(1)
+  List.filled_by(5, node => schedule.substitute(name(node), name(20 + node / 2)) catch _ { none })
+}
+
+test "so do substitutions" {
+  pairs = shuffled(each(all_across(7, 7), petersen(), repeated(round_robin(5), 6)), each(0..4))
+  first = substitutions(pairs, node => node)
+  expect first.any(done => done is some(substitution) and not substitution.moves.is_empty())
+  expect substitutions(pairs, node => node) == first
+  expect substitutions(pairs, node => -node) == first
+  expect substitutions(pairs, node => "node {node}") == first
 }
 
 // The tests above compare calls in one process, and this compares one run with the next. A change
