@@ -20,7 +20,7 @@ part rounds_proofs, rounds_verdict
 import ./coloring/balance
 import ./coloring/board as boards {
   Board, NodeId, Pair, are_moves, are_numbered, booking_is_right, busiest_load_is_right,
-  free_rounds_add_up, keeps_played, later_loads_add_up, load_of, open_load_is_right,
+  free_rounds_add_up, is_ascending, keeps_played, later_loads_add_up, load_of, open_load_is_right,
   open_pairs_add_up, settled_size_is_right, splits,
 }
 import ./coloring/fitting
@@ -45,6 +45,12 @@ pub type Schedule<Node: Key + Copy + Owned> {
   claim every method {
     @board.played >= old @board.played
       and keeps_played((old self).assignment(), @assignment(), old @board.played)
+  }
+  // Its pairs always say who really met.
+  claim every method {
+    every id, round in (old self).assignment() {
+      if round < old @board.played { @listed().get(id) == (old self).listed().get(id) }
+    }
   }
 
 // A pair, as it was given, and its number.
@@ -208,17 +214,48 @@ pub fn Schedule.add(edit self, first: Node, second: Node) -> Addition fails Self
 // rounds at the end.
 pub fn Schedule.substitute(edit self, leaver: Node, substitute: Node) -> Substitution
     fails BadSubstitution uses nothing {
-  if leaver == substitute { fail :same_node }
-  leaver_id = @nodes.position(leaver) else fail :no_open_pair
-  pairs = @board.open_pairs_of(leaver_id)
-  if pairs.is_empty() { fail :no_open_pair }
-  if @nodes.position(substitute) is some(known)
-      and pairs.first_where(pair => @board.pairs[pair].has(known)) is some(pair) {
-    fail :meets_leaver(pair)
+  claim never panics
+  claim terminates
+  claim if succeeds { (old self).is_refusal(none, leaver, substitute) }
+  claim if fails reason { (old self).is_refusal(reason, leaver, substitute) }
+  claim if fails { identical(self, old self) }
+
+  // The leaver's open pairs change hands, and no other pair's nodes change.
+  claim if succeeds {
+    is_ascending(result.pairs) and every id: Size {
+      result.pairs.has(id) == (old self).is_open_pair_of(leaver, id)
+    }
   }
 
+  claim if succeeds {
+    are_handed_over((old self).listed(), @listed(), result.pairs, leaver, substitute)
+  }
+
+  // The leaver is left with no open pair, and the substitute has them all.
+  claim if succeeds {
+    every id: Size {
+      not @is_open_pair_of(leaver, id)
+        and if (old self).is_open_pair_of(leaver, id) { @is_open_pair_of(substitute, id) }
+    }
+  }
+
+  claim @played_count() == (old self).played_count()
+  claim if succeeds {
+    are_moves(result.moves, (old self).assignment(), @assignment())
+      and every move in result.moves { min(move.from, move.to) >= @played_count() }
+  }
+
+  // If the records would resume with just the names changed, nothing moves.
+  claim if succeeds and is_verdict(none, @listed(), (old self).assignment(), @played_count()) {
+    result.moves.is_empty()
+  }
+
+  pairs = @pairs_to_hand_over(leaver, substitute)
+  leaver_id = number(edit @nodes, leaver)
   substitute_id = number(edit @nodes, substitute)
+  proof open_pairs_add_up(@board)
   handover.hand_over(edit @board, pairs, leaver_id, substitute_id)
+  proof hand_over_by_name(old self, @nodes, @board, pairs, leaver_id, substitute_id)
   Substitution { pairs, moves: handover.mend(edit @board) }
 }
 
@@ -400,6 +437,37 @@ pub fn Schedule.rounds(self) -> List<List<Meeting<Node>>> {
   rounds
 }
 
+// Returns the leaver's open pairs, if the substitute can take them over.
+fn Schedule.pairs_to_hand_over(self, leaver: Node, substitute: Node) -> List<Size>
+    fails BadSubstitution {
+  claim if succeeds { @is_refusal(none, leaver, substitute) }
+  claim if fails reason { @is_refusal(reason, leaver, substitute) }
+  claim if succeeds {
+    is_ascending(result) and every id: Size { result.has(id) == @is_open_pair_of(leaver, id) }
+  }
+
+  if leaver == substitute { fail :same_node }
+  pairs = @open_pairs_of(leaver)
+  if pairs.is_empty() { fail :no_open_pair }
+  prove @is_open_pair_of(leaver, pairs[0])
+
+  own = Set.of(@open_pairs_of(substitute))
+  for at, pair in pairs {
+    invariant every earlier in pairs[..at] { not own.has(earlier) }
+
+    if own.has(pair) { fail :meets_leaver(pair) }
+  }
+
+  pairs
+}
+
+// Returns a node's open pairs, in order.
+fn Schedule.open_pairs_of(self, node: Node) -> List<Size> {
+  claim is_ascending(result) and every id: Size { result.has(id) == @is_open_pair_of(node, id) }
+
+  @board.open_pairs_of(@nodes.position(node) else return [])
+}
+
 // Places the one pair that's waiting, evens out the open rounds, and returns the moves. It's apart
 // from `add` so that an importer, who proves `add` again for each type of node, has little left to
 // prove.
@@ -512,6 +580,58 @@ spec fn Schedule.are_rounds_up_to(self, rounds: [List<Meeting<Node>>], count: In
     and every pair in 0..count {
       any meeting in rounds[@assignment()[pair]] { meeting.pair == pair }
     }
+}
+
+// Whether the pair with this number is open, and has this node.
+pub spec fn Schedule.is_open_pair_of(self, node: Node, id: Int) -> Bool {
+  @listed().get(id) is some(pair)
+    and (pair.0 == node or pair.1 == node)
+    and @assignment().get(id) is some(round)
+    and round >= @board.played
+}
+
+// Whether this is the first reason to refuse a substitution, or none if there isn't any.
+pub spec fn Schedule.is_refusal(
+  self,
+  reason: BadSubstitution?,
+  leaver: Node,
+  substitute: Node,
+) -> Bool {
+  if leaver == substitute {
+    reason is some(:same_node)
+  } else if not any id: Size { @is_open_pair_of(leaver, id) } {
+    reason is some(:no_open_pair)
+  } else if any id: Size {
+    @is_open_pair_of(leaver, id) and @is_open_pair_of(substitute, id)
+  } {
+    reason is some(:meets_leaver(pair))
+      and @is_open_pair_of(leaver, pair)
+      and @is_open_pair_of(substitute, pair)
+      and every id in 0..pair {
+        not (@is_open_pair_of(leaver, id) and @is_open_pair_of(substitute, id))
+      }
+  } else {
+    reason is none
+  }
+}
+
+// Whether the substitute has taken the leaver's place in these pairs, and no other has changed.
+pub spec fn are_handed_over<Node: Key + Copy + Owned>(
+  before: [(Node, Node)],
+  after: [(Node, Node)],
+  ids: [Size],
+  leaver: Node,
+  substitute: Node,
+) -> Bool {
+  after.size == before.size and every id, pair in before {
+    if not ids.has(id) {
+      after[id] == pair
+    } else if pair.0 == leaver {
+      after[id] == (substitute, pair.1)
+    } else {
+      after[id] == (pair.0, substitute)
+    }
+  }
 }
 
 // How many pairs a node is in.

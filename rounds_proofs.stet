@@ -175,6 +175,7 @@ proof fn fewness_by_name<Node: Key + Copy + Owned>(board: Board, nodes: Set<Node
 // No reason to refuse applies to what's read out of a schedule.
 proof fn schedule_has_no_fault<Node: Key + Copy + Owned>(schedule: Schedule<Node>) {
   claim is_verdict(none, schedule.listed(), schedule.assignment(), schedule.board.played)
+  claim has_records(schedule.board, schedule.assignment(), schedule.board.played)
 
   board = schedule.board
   prove every round in 0..board.rounds.size { board.settled.has(round) } by {
@@ -210,6 +211,51 @@ proof fn verdict_by_name<Node: Key + Copy + Owned>(
   prove are_clear_before(pairs, rounds, pairs.size)
     == has_no_clash_before(board.pairs, rounds, pairs.size)
   if has_records(board, rounds, played) {
+    evenness_by_name(board)
+    fewness_by_name(board, nodes)
+  }
+}
+
+// What `hand_over` does by the nodes' numbers is right for their names. If the records would resume
+// with just the names changed, it leaves nothing to mend.
+proof fn hand_over_by_name<Node: Key + Copy + Owned>(
+  before: Schedule<Node>,
+  nodes: Set<Node>,
+  board: Board,
+  ids: [Size],
+  leaver: NodeId,
+  substitute: NodeId,
+) {
+  require before.nodes.keys().is_prefix_of(nodes.keys()), max(leaver, substitute) < nodes.size
+  require every id in ids {
+    before.board.is_in_from(before.board.played, leaver, id)
+      and not before.board.pairs[id].has(substitute)
+  }
+
+  require handover.has_replaced(before.board, board, ids, leaver, substitute)
+  require board.settled == before.board.settled, board.played == before.board.played
+  require if handover.is_free_for(before.board, ids, substitute) {
+    board.round_of == before.board.round_of and board.rounds.size == before.board.rounds.size
+  }
+
+  claim are_numbered(board.pairs, nodes.size)
+  claim are_handed_over(
+    before.listed(),
+    named(board.pairs, nodes),
+    ids,
+    nodes.keys()[leaver],
+    nodes.keys()[substitute],
+  )
+  claim if is_verdict(none, named(board.pairs, nodes), board.settled, board.played) {
+    board.is_settled() and board.is_level() and board.has_few_rounds()
+  }
+
+  if is_verdict(none, named(board.pairs, nodes), board.settled, board.played) {
+    clashes_by_name(board.pairs, nodes, board.settled)
+    prove has_no_clash_before(board.pairs, board.settled, board.pairs.size)
+    prove handover.is_free_for(before.board, ids, substitute)
+    schedule_has_no_fault(before)
+    prove has_records(board, board.settled, board.played)
     evenness_by_name(board)
     fewness_by_name(board, nodes)
   }

@@ -143,13 +143,26 @@ pub fn Board.pair_at(self, node: NodeId, round: Round) -> PairId? {
 // Returns a node's open pairs, in order.
 pub fn Board.open_pairs_of(self, node: NodeId) -> List<PairId> {
   proved require @is_settled()
+  claim every id: PairId { result.has(id) == @is_in_from(@played, node, id) }
+  claim is_ascending(result)
 
-  @rounds[@played..].filter_map(bookings => bookings.get(node)).sorted()
+  var ids = List<PairId>()
+  for round in @played..@rounds.size {
+    invariant ids.all_distinct(id => id)
+    invariant every id: PairId {
+      ids.has(id) == (@is_in_from(@played, node, id) and @settled[id] < round)
+    }
+
+    if @pair_at(node, round) is some(id) { ids.push(id) }
+  }
+
+  ids.sorted()
 }
 
 // Returns the pairs that are waiting, in order, if none has been added since the last `settle`.
 pub fn Board.waiting_pairs(self) -> List<PairId> {
   proved require @settled.size == @pairs.size
+  claim @are_waiting(result)
 
   @lifted.keys().filter(id => @round_of[id] is none).sorted()
 }
@@ -208,7 +221,13 @@ pub fn Board.add_pair(edit self, pair: Pair) -> PairId {
 // round for each of its open pairs.
 pub fn Board.replace_node(edit self, id: PairId, leaver: NodeId, substitute: NodeId) {
   proved require @is_waiting(id) and @pairs[id].has(leaver) and not @pairs[id].has(substitute)
+  proved require substitute < Size.max_items()
+  claim @pairs == (old @pairs).with_item_at(id, (old @pairs)[id].replacing(leaver, substitute))
+  claim @open_load_of(substitute) == (old self).open_load_of(substitute) + 1
+  claim @open_round_count() == max((old self).open_round_count(), @open_load_of(substitute))
+  claim every round, bookings in old @rounds { identical(@rounds[round], bookings) }
 
+  proof has_an_open_load(self, leaver)
   @loads.grow_to(substitute + 1)
   @loads.lower(leaver)
   @loads.raise(substitute)

@@ -37,6 +37,29 @@ proof fn has_a_spare_round(board: Board, node: NodeId) {
   open_load_is_right(board)
 }
 
+// A waiting pair counts toward its nodes' open loads.
+proof fn has_an_open_load(board: Board, node: NodeId) {
+  require any id, pair in board.pairs { pair.has(node) and board.is_waiting(id) }
+  claim board.open_load_of(node) > 0
+
+  free_rounds_add_up(board, node)
+}
+
+// Once every pair is placed, the busiest node has a different open pair in each of its rounds.
+pub proof fn open_load_is_within_pairs(board: Board) {
+  require board.is_complete()
+  claim board.open_load() <= board.open_pair_count()
+
+  open_pairs_add_up(board)
+  open_load_is_right(board)
+  prove every node: NodeId { board.open_load_of(node) <= board.open_pair_count() } by {
+    free_rounds_add_up(board, node)
+    open = board.rounds[board.played..]
+    prove board.free_round_count(node) == open.count(bookings => not bookings.has(node))
+    prove open.count(bookings => bookings.has(node)) <= open.sum(bookings => bookings.size / 2)
+  }
+}
+
 pub spec fn Board.booked_pair(self, node: NodeId, round: Int) -> Pair? {
   @pairs.get(try (try @rounds.get(round)).get(node))
 }
@@ -122,6 +145,7 @@ pub proof fn open_pairs_add_up(board: Board) {
   spec placed = board.rounds[board.played..].sum(bookings => bookings.size / 2)
   claim placed <= board.open_pair_count()
   claim (placed == board.open_pair_count()) == board.is_complete()
+  claim placed + board.round_of.count(round => round is none) == board.open_pair_count()
   claim if (every round in board.played..board.rounds.size { board.size(round) > 0 }) {
     board.open_round_count() <= placed
   }
@@ -132,7 +156,7 @@ pub spec fn Board.load_from(self, start: Int, node: NodeId) -> Int {
   range_list(0, @pairs.size).count(id => @is_in_from(start, node, id))
 }
 
-spec fn Board.is_in_from(self, start: Int, node: NodeId, id: Int) -> Bool {
+pub spec fn Board.is_in_from(self, start: Int, node: NodeId, id: Int) -> Bool {
   @pairs.get(id) is some(pair)
     and pair.has(node)
     and @settled.get(id) is some(round)

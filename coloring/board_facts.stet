@@ -21,6 +21,11 @@ pub spec fn Board.is_waiting(self, id: PairId) -> Bool {
   id < @pairs.size and @round_of[id] is none
 }
 
+// Whether these are all the waiting pairs, each once.
+pub spec fn Board.are_waiting(self, ids: [PairId]) -> Bool {
+  ids.all_distinct(id => id) and every id: PairId { ids.has(id) == @is_waiting(id) }
+}
+
 pub spec fn Board.is_complete(self) -> Bool {
   every round in @round_of { round is not none }
 }
@@ -106,6 +111,12 @@ pub spec fn keeps_played(before: [Round], after: [Round], played: Int) -> Bool {
     and every id, round in after {
       if round < played { before.get(id) == round }
     }
+}
+
+pub spec fn is_ascending(ids: [PairId]) -> Bool {
+  every later, id in ids {
+    every earlier in 0..later { ids[earlier] < id }
+  }
 }
 
 pub spec fn are_numbered(pairs: [Pair], node_count: Int) -> Bool {

@@ -1,6 +1,6 @@
 // Extra rounds, which are the open ones beyond the open load. A two-sided list may have none, and
 // any other as many as one pair has listings.
-import ./board { Board, NodeId, Pair, splits }
+import ./board { Board, NodeId, Pair, booking_is_right, splits }
 import ./repeats { has_listings, listings }
 import ./sides
 import ./turns { either_way }
@@ -16,6 +16,11 @@ pub fn allowed(board: Board, wanted: Size) -> Size {
 
 // Adds this many empty rounds, or as many of them as the list may have.
 pub fn add(edit board: Board, count: Size) {
+  proved require board.open_round_count() + count <= board.open_pair_count()
+  claim board.has_placed(old board, [])
+  claim old board.rounds.size <= board.rounds.size <= old board.rounds.size + count
+  claim if (old board).has_few_rounds() { board.has_few_rounds() }
+
   extra = board.extra_round_count()
   for _ in extra..allowed(board, extra + count) { _ = board.add_round() }
 }
@@ -34,6 +39,7 @@ pub fn trim(edit board: Board) {
     while not board.rounds[last].is_empty() {
       decreases board.size(last)
 
+      proof booking_is_right(board, board.rounds[last].key_at(0), last)
       _ = board.lift(board.rounds[last].value_at(0))
     }
 

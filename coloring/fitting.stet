@@ -21,6 +21,11 @@ fn fit(edit board: Board, id: PairId, start: Round) {
     has_only_placed(old board, board, id, start)
   }
 
+  claim if board.rounds.size > old board.rounds.size {
+    board.rounds.size == old board.rounds.size + 1
+      and every round in board.played..old board.rounds.size { not (old board).fits(id, round) }
+  }
+
   if room_without_fan(edit board, id, start) is some(round) {
     board.place(id, round)
   } else if not fans.place_by_fan(edit board, id) {
@@ -48,6 +53,9 @@ pub fn fit_all(edit board: Board) {
     invariant every other in 0..board.pairs.size {
       board.is_waiting(other) == not order[..at].has(other)
     }
+
+    invariant board.played == 0 and board.played_pair_count == 0
+    invariant board.rounds.size <= max(old board.rounds.size, board.pairs.size)
 
     rounds_before = board.rounds.size
     match find_room(edit board, id, start, edit cursors) {
@@ -136,31 +144,52 @@ pub fn fit_late(edit board: Board, id: PairId) {
 // Places pairs that have lost their rounds. It treats them as late pairs, which moves few others,
 // unless there are too many to search all the open rounds for each.
 pub fn fit_again(edit board: Board, ids: [PairId]) {
+  proved require board.are_waiting(ids)
+  claim board.pairs == old board.pairs and board.is_complete()
+  claim board.open_round_count() <= max((old board).open_round_count(), board.open_pair_count())
+  claim if (old board).has_few_rounds() { board.has_few_rounds() }
+  claim if ids.is_empty() { identical(board, old board) }
+
   if ids.size > max_looks / max(board.open_round_count(), 1) {
     fit_many(edit board, ids)
   } else {
-    for id in ids { fit_late(edit board, id) }
+    for at, id in ids {
+      invariant board.are_waiting(ids[at..])
+
+      fit_late(edit board, id)
+    }
   }
 }
 
 fn fit_many(edit board: Board, ids: [PairId]) {
+  proved require board.are_waiting(ids)
+  claim board.pairs == old board.pairs and board.is_complete()
+  claim board.open_round_count() <= max((old board).open_round_count(), board.open_pair_count())
+  claim if (old board).has_few_rounds() { board.has_few_rounds() }
+
   first_added = board.rounds.size
   var start = board.played
   var cursors: List<Round> = List.filled(board.node_count(), 0)
   for at, id in ids {
-    rounds_before = board.rounds.size
-    match find_room(edit board, id, start, edit cursors) {
-      some(round) => board.place(id, round)
-      none => fit(edit board, id, start)
+    invariant board.are_waiting(ids[at..])
+
+    if find_room(edit board, id, start, edit cursors) is some(round) {
+      board.place(id, round)
+    } else {
+      spec before = board
+      rounds_before = board.rounds.size
+      fit(edit board, id, start)
+
+      // Repeated pairs may need thousands more rounds, and adding those one at a time would take a
+      // failed search of all the others for each. So the more have been added, the more come at
+      // once.
+      if board.rounds.size > rounds_before {
+        proof has_a_pair_for_each_waiting(before, ids[at..])
+        extras.add(edit board, min((board.rounds.size - first_added) / 8, ids.size - at - 1))
+      }
     }
 
     start = board.placed_round(id) + 1
-
-    // Repeated pairs may need thousands more rounds, and adding those one at a time would take a
-    // failed search of all the others for each. So the more have been added, the more come at once.
-    if board.rounds.size > rounds_before {
-      extras.add(edit board, min((board.rounds.size - first_added) / 8, ids.size - at - 1))
-    }
   }
 }
 
@@ -210,4 +239,18 @@ proof fn has_a_pair_for_each_round(board: Board, id: PairId) {
   claim board.open_round_count() < board.open_pair_count()
 
   open_pairs_add_up(board)
+}
+
+// If no open round is empty, there are enough open pairs to give each waiting one a new round.
+proof fn has_a_pair_for_each_waiting(board: Board, ids: [PairId]) {
+  require board.are_waiting(ids)
+  require every round in board.played..board.rounds.size { board.size(round) > 0 }
+  claim board.open_round_count() + ids.size <= board.open_pair_count()
+
+  open_pairs_add_up(board)
+  all = range_list(0, board.pairs.size)
+  waiting = all.filter(id => board.round_of[id] is none)
+  prove every id in ids { waiting.has(id) } by { prove all[id] == id }
+  pigeonhole(ids, id => Int(id), waiting)
+  prove waiting.size == board.round_of.count(round => round is none)
 }
