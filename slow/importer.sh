@@ -34,9 +34,19 @@ fn open_load_after_a_round<Node: Key + Copy + Owned>(records: [(Node, Node, Size
   schedule.open_load()
 }
 
+fn moves_for<Node: Key + Copy + Owned>(pairs: [(Node, Node)], leaver: Node, other: Node) -> Size {
+  claim never panics
+  claim terminates
+
+  var schedule = Schedule<Node>.of(pairs)
+  schedule.mark_played(1)
+  schedule.substitute(leaver, other).moves.size
+}
+
 fn print_triangle<Node: Key + Copy + Owned>(a: Node, b: Node, c: Node) {
   Console.print("{rounds_for([(a, b), (b, c)], (c, a))}")
   Console.print("{open_load_after_a_round<Node>([(a, b, 0), (b, c, 1), (c, a, 2)])}")
+  Console.print("{moves_for([(a, b), (b, c)], c, a)}")
 }
 
 fn main() {
@@ -52,4 +62,4 @@ fn main() {
 }
 END
 stet release
-test "$(out/main | tr -d '\n')" = 3232323232
+test "$(out/main | tr -d '\n')" = 320320320320320
