@@ -50,12 +50,10 @@ pub proof fn open_load_is_within_pairs(board: Board) {
   require board.is_complete()
   claim board.open_load() <= board.open_pair_count()
 
-  open_pairs_add_up(board)
   open_load_is_right(board)
   prove every node: NodeId { board.open_load_of(node) <= board.open_pair_count() } by {
     free_rounds_add_up(board, node)
     open = board.rounds[board.played..]
-    prove board.free_round_count(node) == open.count(bookings => not bookings.has(node))
     prove open.count(bookings => bookings.has(node)) <= open.sum(bookings => bookings.size / 2)
   }
 }

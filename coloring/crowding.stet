@@ -129,6 +129,8 @@ proof fn group_is_within_bound(board: Board, group: [NodeId], rounds: Int) {
     prove every node: NodeId { group.has(node) == (node == group[0] or rest.has(node)) }
     prove 2 * pairs_within(board.pairs, group)
       <= mentions(board.pairs, rest) + board.pairs.count(pair => joins_any(pair, group[0], rest))
+
+    // That's too few pairs to need this many rounds.
     prove 2 * pairs_within(board.pairs, group) <= rest.size * (rounds - 1)
   }
 }

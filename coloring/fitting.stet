@@ -89,7 +89,6 @@ fn fit_as_listed(edit board: Board) -> Bool {
   var cursors: List<Round> = List.filled(board.node_count(), 0)
   for id in 0..board.pairs.size {
     invariant every other in 0..board.pairs.size { board.is_waiting(other) == (other >= id) }
-    invariant start <= board.rounds.size
 
     room =
       find_room(edit board, id, start, edit cursors) else room_without_fan(edit board, id, start)
@@ -252,5 +251,7 @@ proof fn has_a_pair_for_each_waiting(board: Board, ids: [PairId]) {
   waiting = all.filter(id => board.round_of[id] is none)
   prove every id in ids { waiting.has(id) } by { prove all[id] == id }
   pigeonhole(ids, id => Int(id), waiting)
+
+  // These are the open pairs that the open rounds don't hold.
   prove waiting.size == board.round_of.count(round => round is none)
 }
