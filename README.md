@@ -32,6 +32,7 @@ twice. The same calls always give the same schedule, in the same version of this
 | `Schedule<Node>.of(pairs)` | Schedules all the pairs. It fails with `SelfPair` if one names the same node twice. |
 | `add(first, second)` | Fits a late pair in an open round, or fails in the same way. It returns the pair's number, its round and the earlier pairs that moved. |
 | `mark_played(count)` | Says that the first `count` rounds have been played. It fails with `BadPlayedCount` if more have been already, or there aren't that many. |
+| `substitute(leaver, substitute)` | Gives the leaver's open pairs to the substitute. It returns their numbers and the pairs that moved, or fails with `BadSubstitution`. |
 | `Schedule<Node>.resume(records, played)` | Makes a schedule from each pair's nodes and round, and the number of rounds played. It fails with `BadRecords` if they break a rule. |
 | `rounds()` | Returns each round's meetings. |
 | `round_of(pair)`, `meeting(pair)` | Return a pair's round and its nodes. They panic if there's no pair with that number. |
@@ -74,6 +75,33 @@ and `BadRecords` is the first of these that applies, which also prints as a sent
 | `:uneven` | One open round has at least two pairs more than another. |
 | `:too_many_open_rounds` | There are more open rounds than the next table allows. |
 
+## When someone leaves
+
+```stet
+substitution = schedule.substitute("Ann", "Zoe")
+for pair in substitution.pairs { Console.print("Zoe takes over pair {pair}") }
+for move in substitution.moves { Console.print("pair {move.pair} moves to round {move.to}") }
+```
+
+The substitute takes the leaver's place, first or second, in each of the leaver's open pairs. Played
+pairs still say who really met. Every query then goes by the list as it now stands, and the leaver
+may come back in a late pair or as a substitute.
+
+Pairs keep their numbers, and nothing moves if the rules hold with every pair where it was.
+Otherwise open pairs move, including some that didn't change hands, and rounds may be added or
+removed at the end. That happens for two reasons:
+
+- The substitute already has a pair in one of the leaver's open rounds.
+- The list has become two-sided, or has fewer repeats, and so may have fewer rounds (see below).
+
+`BadSubstitution` is the first of these that applies, and also prints as a sentence:
+
+| Reason | What's wrong |
+|-|-|
+| `:same_node` | The leaver and the substitute are the same node. |
+| `:no_open_pair` | The leaver has no open pair, or isn't in the list at all. |
+| `:meets_leaver(pair)` | This is the first open pair of the two, in which the substitute would have to meet itself. |
+
 ## How many rounds
 
 Until a round is played, they're all open, and `open_load()` is `busiest_load()`.
@@ -85,23 +113,26 @@ Until a round is played, they're all open, and `open_load()` is `busiest_load()`
 | Any others | At most `open_load()` plus the most times that one pair is listed |
 
 The open rounds' sizes differ by at most one, and no round is empty. All of this also holds after
-each late pair, and as rounds are played.
+each late pair and substitution, and as rounds are played.
 
 A pair goes in a round where both its nodes are free. If none turns up, two rounds are swapped along
 an alternating path, which always works on a two-sided graph. If the path closes an odd cycle, the
 Misra-Gries method takes over, and if that fails too, a round is added. So a graph that isn't
-two-sided may take the extra round even when some schedule could do without it, and a late pair may
-move more pairs than it strictly has to.
+two-sided may take the extra round even when some schedule could do without it, and a late pair or a
+substitution may move more pairs than it strictly has to.
 
 With many repeats, the third bound is loose, and the number of rounds depends on the order of the
 list. Most lists that were tried came within 2% of the fewest possible, and the worst took about 10%
-more. Adding the pairs one at a time can take more rounds than giving them to `of`.
+more. Adding the pairs one at a time can take more rounds than giving them to `of`. So can a
+substitution, by up to a third where it closed an odd ring of repeated pairs.
 
 ## Speed
 
 On one core, `of` took 0.2 to 6 seconds and under 400 MB for a million pairs, with or without
 repeats, depending on their shape (slow/million.stet). Resuming a million pairs took under a second,
-and so did marking all their rounds as played, one at a time (test/event.stet).
+and so did marking all their rounds as played, one at a time (test/event.stet). A substitution
+among a million pairs took under a second, or about 6 seconds where repeats needed 250,000 extra
+rounds (test/substitute.stet).
 
 Two things can be much slower, as their time grows with the square of the size:
 
@@ -109,7 +140,8 @@ Two things can be much slower, as their time grows with the square of the size:
   seconds among a million pairs. Adding 100,000 pairs of one node took about a minute, while `of`
   takes a fraction of a second for them.
 - **Some lists that aren't two-sided and have thousands of repeats,** where odd rings of pairs leave
-  almost no room to spare. The worst that was found took 35 seconds for 200,000 pairs.
+  almost no room to spare. The worst that was found took 35 seconds for 200,000 pairs, and
+  the worst substitution took 3 minutes among a million.
 
 ## What's proved
 
@@ -117,7 +149,8 @@ Any list without a self-pair gets a schedule, and any late pair of two different
 Each of `Schedule`'s calls ends, and none panics, unless `round_of` or `meeting` is given a number
 that no pair has.
 
-These hold after `of` and `resume`, and after every `add` and `mark_played`, for any pairs:
+These hold after `of` and `resume`, and after every `add`, `mark_played` and `substitute`, for any
+pairs:
 
 - No node is in a round twice.
 - The rounds hold each listed pair exactly once, and nothing else.
@@ -127,8 +160,10 @@ These hold after `of` and `resume`, and after every `add` and `mark_played`, for
 - Otherwise the extra open rounds are no more than the most times that one pair is listed, so
   there's at most one without repeats.
 - No round is empty, and no open round has two pairs more than another.
-- A round that has been played stays played, and never gains or loses a pair.
-- `add` reports exactly the pairs whose round changed, each with its old round and its new one.
+- A round that has been played stays played, and never gains or loses a pair. Its pairs keep their
+  nodes.
+- `add` and `substitute` report exactly the pairs whose round changed, each with its old round and
+  its new one.
 - If one of the smallest open rounds has room for a late pair, it goes in the first such round, and
   nothing moves.
 - `of` and `add` fail only if a pair names one node twice. `SelfPair` has the number of the first
@@ -136,8 +171,13 @@ These hold after `of` and `resume`, and after every `add` and `mark_played`, for
 - `mark_played` moves nothing. It fails exactly when its number is below `played_count()` or above
   `round_count()`, and then changes nothing.
 - `resume` gives exactly the pairs, rounds and number played that it was given. It fails exactly
-  when a reason in the table applies, and gives the first. None applies to what's read out of a
+  when a reason in its table applies, and gives the first. None applies to what's read out of a
   schedule.
+- `substitute` puts the substitute in the leaver's place in exactly the leaver's open pairs, and
+  lists them in order. They stay open, the leaver has none left, and no other pair's nodes change.
+- If the records would resume with just those names changed, `substitute` moves nothing.
+- `substitute` fails exactly when a reason in its table applies, gives the first, and then changes
+  nothing.
 
 ### Where the proofs stop
 
@@ -151,17 +191,22 @@ These hold after `of` and `resume`, and after every `add` and `mark_played`, for
 
 ### What's only tested
 
-- That the same calls give the same schedule. The compiler checks that `of` and `add` use no clock,
-  random numbers or other outside input. Tests compare repeated calls, the same calls with the nodes
-  renamed, and two recorded schedules.
+- That the same calls give the same schedule. The compiler checks that `of`, `add` and `substitute`
+  use no clock, random numbers or other outside input. Tests compare repeated calls, the same calls
+  with the nodes renamed, and two recorded schedules.
 - How few pairs a late pair moves when no smallest open round has room, which only has examples.
+- How few pairs a substitution moves when some have to, and that it removes no more rounds than it
+  must, which only have examples too.
 - That lists with repeats come near the fewest possible rounds, for drawn rings and round robins.
 - That `of` takes no more than 10 seconds for 200,000 pairs, for drawn lists of busy servers,
   repeats and crowded groups (test/pace.stet). The times under Speed are measured by hand.
 - That resuming a million pairs and playing all their rounds takes no more than 20 seconds, for five
   shapes (test/event.stet), and that a huge round number is refused at once.
+- That a substitution among a million pairs takes no more than 40 seconds, for six shapes
+  (test/substitute.stet).
 - The wording of the failures' messages.
 
 The tests also work out the rules from the list of pairs alone, without the proofs' definitions, for
 every graph on six nodes, for generated ones, and for large ones of awkward shapes. They compare
-`resume`'s verdicts with a plain model's. The scripts in slow/ take minutes, so CI doesn't run them.
+`resume`'s verdicts and `substitute`'s answers with a plain model's. The scripts in slow/ take
+minutes, so CI doesn't run them.
