@@ -155,13 +155,16 @@ pairs:
 - No node is in a round twice.
 - The rounds hold each listed pair exactly once, and nothing else.
 - `busiest_load()` is the most pairs that any node is in, and `open_load()` the most open pairs.
-- `is_two_sided()` is true exactly when the nodes can be split in two with every pair across, and
-  then there are exactly `open_load()` open rounds.
-- Otherwise the extra open rounds are no more than the most times that one pair is listed, so
-  there's at most one without repeats.
+- `is_two_sided()` is true exactly when the nodes fall into two groups that only meet each other,
+  played pairs included. There are then exactly `open_load()` open rounds.
+- Otherwise the number of open rounds is at most `open_load()` plus the most times that one pair is
+  listed. Without repeats, that's at most one extra round.
 - No round is empty, and no open round has two pairs more than another.
 - A round that has been played stays played, and never gains or loses a pair. Its pairs keep their
   nodes.
+
+And each call does what it says:
+
 - `add` and `substitute` report exactly the pairs whose round changed, each with its old round and
   its new one.
 - If one of the smallest open rounds has room for a late pair, it goes in the first such round, and
@@ -171,17 +174,19 @@ pairs:
 - `mark_played` moves nothing. It fails exactly when its number is below `played_count()` or above
   `round_count()`, and then changes nothing.
 - `resume` gives exactly the pairs, rounds and number played that it was given. It fails exactly
-  when a reason in its table applies, and gives the first. None applies to what's read out of a
-  schedule.
+  when one of the reasons for `BadRecords` applies, and gives the first. It never refuses what's
+  read out of a schedule.
 - `substitute` puts the substitute in the leaver's place in exactly the leaver's open pairs, and
   lists them in order. They stay open, the leaver has none left, and no other pair's nodes change.
-- If the records would resume with just those names changed, `substitute` moves nothing.
-- `substitute` fails exactly when a reason in its table applies, gives the first, and then changes
-  nothing.
+- `substitute` moves nothing if leaving every pair in its round would break none of the rules above.
+- `substitute` fails exactly when one of the reasons for `BadSubstitution` applies. It gives the
+  first, and changes nothing.
 
 ### Where the proofs stop
 
-- They're checked for Int and Text nodes, and they assume that Stet's standard library is right.
+- They're checked for Int nodes, and also for Text nodes except in `resume`, `mark_played`,
+  `substitute` and `is_two_sided`. Every kind of node runs the same code.
+- They assume that Stet's standard library is right.
 - They don't limit time or memory, and a program that runs out of memory still stops.
 - `stet add` still counts calls of `panic`, unproved guards and loops that may not end, because it
   doesn't read the claims that rule those out. The guards stay in the built code. For the same
