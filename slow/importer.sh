@@ -52,6 +52,8 @@ fn print_triangle<Node: Key + Copy + Owned>(a: Node, b: Node, c: Node) {
 fn main() {
   print_triangle(1, 2, 3)
   print_triangle<Text>("a", "b", "c")
+  print_triangle<Int?>(1, 2, none)
+  print_triangle<Text?>("a", "b", none)
   print_triangle<(Int, Text)>((1, "a"), (2, "a"), (1, "b"))
   print_triangle(Guest.named("a"), Guest.seat(1), Guest.seat(2))
   print_triangle(
@@ -62,4 +64,4 @@ fn main() {
 }
 END
 stet release
-test "$(out/main | tr -d '\n')" = 320320320320320
+test "$(out/main | tr -d '\n')" = 320320320320320320320
