@@ -237,6 +237,8 @@ pub fn Schedule.substitute(edit self, leaver: Node, substitute: Node) -> Substit
       not @is_open_pair_of(leaver, id)
         and if (old self).is_open_pair_of(leaver, id) { @is_open_pair_of(substitute, id) }
     }
+  } by {
+    open_pairs_change_hands(old self, self, result.pairs, leaver, substitute)
   }
 
   claim @played_count() == (old self).played_count()
@@ -411,7 +413,9 @@ pub fn Schedule.rounds(self) -> List<List<Meeting<Node>>> {
   // Nobody has two meetings in the same round.
   claim every meetings in result {
     every j, b in meetings {
-      every a in meetings[..j] { are_apart((a.first, a.second), (b.first, b.second)) }
+      every a in meetings[..j] {
+        a.first != b.first and a.first != b.second and a.second != b.first and a.second != b.second
+      }
     }
   }
 
@@ -558,7 +562,9 @@ fn number<Node: Key + Copy + Owned>(edit nodes: Set<Node>, node: Node) -> NodeId
   nodes.size - 1
 }
 
-// The claims above are written in terms of these definitions, which are never compiled.
+// The claims above are written in terms of these definitions, which are never compiled. Don't make
+// a tuple of nodes inside an `every` or an `any`, as the prover can't follow that for optional
+// nodes.
 
 // All the pairs that have been given, in order, with the nodes that they have now.
 pub spec fn Schedule.listed(self) -> [(Node, Node)] { named(@board.pairs, @nodes) }
@@ -669,9 +675,14 @@ pub spec fn Schedule.easy_round(self, first: Node, second: Node) -> Int? {
 spec fn Schedule.is_easy(self, round: Int, first: Node, second: Node) -> Bool {
   round >= @board.played
     and (every other in @board.played..@board.rounds.size { @size(round) <= @size(other) })
-    and every id, pair in @listed() {
-      if @assignment().get(id) == round { are_apart(pair, (first, second)) }
-    }
+    and @is_free(first, round)
+    and @is_free(second, round)
+}
+
+spec fn Schedule.is_free(self, node: Node, round: Int) -> Bool {
+  every id, pair in @listed() {
+    if @assignment().get(id) == round { pair.0 != node and pair.1 != node }
+  }
 }
 
 spec fn Schedule.size(self, round: Int) -> Int { @assignment().count(other => other == round) }

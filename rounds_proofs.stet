@@ -260,3 +260,23 @@ proof fn hand_over_by_name<Node: Key + Copy + Owned>(
     fewness_by_name(board, nodes)
   }
 }
+
+// A pair has two different nodes, so the leaver isn't in one that it has handed over.
+proof fn open_pairs_change_hands<Node: Key + Copy + Owned>(
+  before: Schedule<Node>,
+  after: Schedule<Node>,
+  ids: [Size],
+  leaver: Node,
+  substitute: Node,
+) {
+  require leaver != substitute, after.board.played == before.board.played
+  require every id: Size { ids.has(id) == before.is_open_pair_of(leaver, id) }
+  require are_handed_over(before.listed(), after.listed(), ids, leaver, substitute)
+  require keeps_played(before.assignment(), after.assignment(), before.board.played)
+  claim every id: Size {
+    not after.is_open_pair_of(leaver, id)
+      and if before.is_open_pair_of(leaver, id) { after.is_open_pair_of(substitute, id) }
+  }
+
+  prove every pair in before.listed() { pair.0 != pair.1 }
+}
