@@ -10,7 +10,7 @@ const size = 200_000
 // This is CPU time, so a busy machine doesn't use it up.
 const time_limit = 10s
 
-fn run(graph: Str, pairs: Pairs, extra_rounds: Size) {
+pub fn run(graph: Str, pairs: Pairs, extra_rounds: Size) {
   started = Clock.monotonic()
   limits = tasks.Limits { cpu: :total(time_limit) }
   schedule = tasks.isolated(
