@@ -1,5 +1,6 @@
 // Schedules lines, rings and grids, whose few rounds are huge, and fails if one takes too long.
 // Each should take a second or two, while swapping a long chain for each pair takes minutes.
+import random
 import ./large { Pairs }
 import ./pace { run }
 
@@ -15,7 +16,23 @@ fn grid(size: Size, width: Size) -> Pairs {
   along_line(size, width) + along_line(size, 1).filter(pair => pair.1 % width != 0)
 }
 
+// A part for each of a few steps. A step of 1 and an even one keep it from being two-sided.
+fn drawn_steps(edit rng: random.Rng) -> Pairs {
+  var steps: List<Size> = [1, 2 + 2 * rng.below(4)]
+  if rng.chance(0.5) { steps.push(9 + rng.below(12)) }
+  rng.shuffle(edit steps)
+  size = 50_000 + rng.below(100)
+  is_ring = rng.chance(0.5)
+  steps.flat_map(step => if is_ring { around_ring(size, step) } else { along_line(size, step) })
+}
+
 fn main() {
+  for width in 2..=22 { run("grid {width} wide", grid(150_000, width), 0) }
+  for seed in 0..20 {
+    var rng = random.new(seed)
+    run("steps, seed {seed}", drawn_steps(edit rng), 1)
+  }
+
   run("line", along_line(100_000, 2) + along_line(100_000, 1), 1)
   run("ring", around_ring(100_000, 2) + around_ring(100_000, 1), 1)
   run("grid", grid(500_000, 10), 0)
