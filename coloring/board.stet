@@ -55,6 +55,8 @@ pub type Board {
   pub readonly played_pair_count: Size = 0,
   // How many open pairs each node is in.
   pub readonly open_loads: Tally = Tally.new(),
+  // How many times a pair has been put in a round, as a measure of work. It wraps around.
+  pub readonly placement_count: u64 = 0,
 }
   claim @round_of.size == @pairs.size and @settled.size <= @pairs.size
   claim are_numbered(@pairs, @loads.counts.size)
@@ -263,6 +265,7 @@ pub fn Board.place(edit self, id: PairId, round: Round) {
   @rounds[round][@pairs[id].first] = id
   @rounds[round][@pairs[id].second] = id
   @round_of[id] = round
+  @placement_count = @placement_count +% 1
 }
 
 // Takes a pair out of its round, and returns that round.

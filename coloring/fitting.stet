@@ -5,6 +5,7 @@ import ./crowding
 import ./cursors { find_room }
 import ./extras
 import ./fans
+import ./queue { Queue }
 import ./turns { in_turns }
 
 // Looking in this many rounds takes a fraction of a second.
@@ -49,11 +50,10 @@ pub fn fit_all(edit board: Board) {
   // Each search starts where the last one ended, which fills the rounds evenly.
   var start: Round = 0, opened = 0
   var cursors: List<Round> = List.filled(board.node_count(), 0)
-  for at, id in order {
-    invariant every other in 0..board.pairs.size {
-      board.is_waiting(other) == not order[..at].has(other)
-    }
-
+  var queue = Queue.of(board, order)
+  while queue.next(board) is some(id) {
+    decreases queue.ids.size
+    invariant board.are_waiting(queue.ids)
     invariant board.played == 0 and board.played_pair_count == 0
     invariant board.rounds.size <= max(old board.rounds.size, board.pairs.size)
 
@@ -87,18 +87,18 @@ fn fit_as_listed(edit board: Board) -> Bool {
 
   var start: Round = 0
   var cursors: List<Round> = List.filled(board.node_count(), 0)
-  for id in 0..board.pairs.size {
-    invariant every other in 0..board.pairs.size { board.is_waiting(other) == (other >= id) }
+  var queue = Queue.of(board, List.filled_by<PairId>(board.pairs.size, id => id))
+  while queue.next(board) is some(id) {
+    decreases queue.ids.size
+    invariant board.are_waiting(queue.ids)
 
     room =
       find_room(edit board, id, start, edit cursors) else room_without_fan(edit board, id, start)
     round = room else {
-      for placed in 0..id {
-        invariant every other in 0..board.pairs.size {
-          board.is_waiting(other) == (other < placed or other >= id)
-        }
+      for placed in 0..board.pairs.size {
+        invariant every other in 0..placed { board.is_waiting(other) }
 
-        _ = board.lift(placed)
+        if board.round_of[placed] is not none { _ = board.lift(placed) }
       }
 
       return false
@@ -152,8 +152,10 @@ pub fn fit_again(edit board: Board, ids: [PairId]) {
   if ids.size > max_looks / max(board.open_round_count(), 1) {
     fit_many(edit board, ids)
   } else {
-    for at, id in ids {
-      invariant board.are_waiting(ids[at..])
+    var queue = Queue.of(board, ids)
+    while queue.next(board) is some(id) {
+      decreases queue.ids.size
+      invariant board.are_waiting(queue.ids)
 
       fit_late(edit board, id)
     }
@@ -169,8 +171,10 @@ fn fit_many(edit board: Board, ids: [PairId]) {
   first_added = board.rounds.size
   var start = board.played
   var cursors: List<Round> = List.filled(board.node_count(), 0)
-  for at, id in ids {
-    invariant board.are_waiting(ids[at..])
+  var queue = Queue.of(board, ids)
+  while queue.next(board) is some(id) {
+    decreases queue.ids.size
+    invariant board.are_waiting(queue.ids)
 
     if find_room(edit board, id, start, edit cursors) is some(round) {
       board.place(id, round)
@@ -183,8 +187,8 @@ fn fit_many(edit board: Board, ids: [PairId]) {
       // failed search of all the others for each. So the more have been added, the more come at
       // once.
       if board.rounds.size > rounds_before {
-        proof has_a_pair_for_each_waiting(before, ids[at..])
-        extras.add(edit board, min((board.rounds.size - first_added) / 8, ids.size - at - 1))
+        proof has_a_pair_for_each_waiting(before, queue.ids + [id])
+        extras.add(edit board, min((board.rounds.size - first_added) / 8, queue.ids.size))
       }
     }
 

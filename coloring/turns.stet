@@ -1,6 +1,9 @@
 // The order in which pairs are placed.
 import ./board { NodeId, Pair, PairId }
 
+// The usual multiplier for hashing, which is the ratio's first 64 bits after the point.
+const golden_ratio: u64 = 0x9E37_79B9_7F4A_7C15
+
 // Returns the pairs' numbers, with each pair's repeats spread evenly among the rest. Pairs that
 // aren't repeated keep their order.
 //
@@ -31,4 +34,10 @@ pub fn in_turns(pairs: [Pair]) -> List<PairId> {
 // The same for a pair and its repeats, whichever way round they're given.
 pub fn either_way(pair: Pair) -> (NodeId, NodeId) {
   (min(pair.first, pair.second), max(pair.first, pair.second))
+}
+
+// A number that looks random, and is the same on every run.
+pub fn scramble(id: PairId) -> Size {
+  bits = u64(id) *% golden_ratio
+  Size(((bits ^ (bits >> 32)) *% golden_ratio) >> 32)
 }

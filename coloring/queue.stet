@@ -1,0 +1,43 @@
+// Hands out waiting pairs in the order that they're given, unless that turns out to be a bad one.
+//
+// In some orders, pair after pair swaps a chain that runs back through all those before it, which
+// takes quadratic time. If the rest are scattered, those that are still waiting cut the chains
+// short. That isn't done from the start, as a tidy list is usually quickest as it is, and is less
+// likely to take an extra round.
+import ./board { Board, PairId }
+import ./turns { scramble }
+
+// Moving this many pairs takes a fraction of a second.
+const max_moves = 2_000_000
+
+pub type Queue {
+  // The next pair is last.
+  pub readonly ids: List<PairId>,
+  // The board's count of placements at which the rest are scattered, or none once they have been.
+  scatter_at: u64?,
+}
+
+pub fn Queue.of(board: Board, ids: [PairId], patience: Size = max_moves) -> Queue {
+  claim if board.are_waiting(ids) { board.are_waiting(result.ids) }
+
+  Queue { ids: ids.reversed(), scatter_at: board.placement_count +% u64(ids.size + patience) }
+}
+
+pub fn Queue.next(edit self, board: Board) -> PairId? {
+  proved require board.are_waiting(@ids)
+  claim if result is some(id) {
+    board.is_waiting(id)
+      and @ids.size == old @ids.size - 1
+      and @ids.all_distinct(other => other)
+      and every other: PairId { @ids.has(other) == (other != id and board.is_waiting(other)) }
+  } else {
+    board.is_complete()
+  }
+
+  if @scatter_at is some(count) and board.placement_count >= count {
+    @ids = @ids.sorted_by(scramble)
+    @scatter_at = none
+  }
+
+  @ids.pop()
+}
