@@ -1,6 +1,7 @@
-// Schedules a million pairs among nodes that nearly all meet, and fails if that takes too long.
+// Schedules about a million pairs among nodes that nearly all meet, and fails if it takes too long.
 // Each should take a few seconds, while looking for room a round at a time takes up to 20.
-import ./large { Pairs }
+import random
+import ./large { Pairs, round_robin, shuffled }
 import ./pace { run }
 
 // Each node in turn sends to each of the others.
@@ -9,4 +10,21 @@ fn league(size: Size) -> Pairs {
   all.filter(((a, b)) => a != b)
 }
 
-fn main() { run("home and away", league(1_000), 2) }
+// Each node meets all those outside its own group, up to three times.
+fn drawn_groups(edit rng: random.Rng) -> Pairs {
+  count = 3 + rng.below(8)
+  times = 1 + rng.below(3)
+  size = (2_300_000 * count / (count - 1) / times).isqrt()
+  once = round_robin(size).filter(((a, b)) => a * count / size != b * count / size)
+  pairs = List.filled(times, once).join([])
+  if rng.chance(0.5) { shuffled(pairs) } else { pairs }
+}
+
+fn main() {
+  for seed in 0..4 {
+    var rng = random.new(seed)
+    run("groups, seed {seed}", drawn_groups(edit rng), 3)
+  }
+
+  run("home and away", league(1_000), 2)
+}
