@@ -250,15 +250,70 @@ proof fn hand_over_by_name<Node: Key + Copy + Owned>(
     board.is_settled() and board.is_level() and board.has_few_rounds()
   }
 
+  replacing_by_name(before.board, before.nodes, board, nodes, ids, leaver, substitute)
   if is_verdict(none, named(board.pairs, nodes), board.settled, board.played) {
     clashes_by_name(board.pairs, nodes, board.settled)
     prove has_no_clash_before(board.pairs, board.settled, board.pairs.size)
-    prove handover.is_free_for(before.board, ids, substitute)
+    substitute_was_free(before.board, board, ids, leaver, substitute)
     schedule_has_no_fault(before)
-    prove has_records(board, board.settled, board.played)
+    records_are_kept(before.board, board)
     evenness_by_name(board)
     fewness_by_name(board, nodes)
   }
+}
+
+proof fn replacing_by_name<Node: Key + Copy + Owned>(
+  before: Board,
+  old_nodes: Set<Node>,
+  after: Board,
+  nodes: Set<Node>,
+  ids: [Size],
+  leaver: NodeId,
+  substitute: NodeId,
+) {
+  require old_nodes.keys().is_prefix_of(nodes.keys()), max(leaver, substitute) < nodes.size
+  require are_numbered(before.pairs, old_nodes.size)
+  require every id in ids { before.pairs.get(id) is some(pair) and pair.has(leaver) }
+  require handover.has_replaced(before, after, ids, leaver, substitute)
+  claim are_numbered(after.pairs, nodes.size)
+  claim are_handed_over(
+    named(before.pairs, old_nodes),
+    named(after.pairs, nodes),
+    ids,
+    nodes.keys()[leaver],
+    nodes.keys()[substitute],
+  )
+}
+
+// If the substitute had been busy in one of the leaver's rounds, there would now be a clash.
+proof fn substitute_was_free(
+  before: Board,
+  after: Board,
+  ids: [Size],
+  leaver: NodeId,
+  substitute: NodeId,
+) {
+  require before.is_settled(), handover.has_replaced(before, after, ids, leaver, substitute)
+  require every id in ids {
+    before.is_in_from(before.played, leaver, id) and not before.pairs[id].has(substitute)
+  }
+
+  require has_no_clash_before(after.pairs, before.settled, after.pairs.size)
+  claim handover.is_free_for(before, ids, substitute)
+
+  prove every id in ids { before.is_free(substitute, before.settled[id]) } by {
+    booking_is_right(before, substitute, before.settled[id])
+    if before.rounds[before.settled[id]].get(substitute) is some(own) {
+      prove is_clash(after.pairs, before.settled, max(id, own), min(id, own))
+    }
+  }
+}
+
+proof fn records_are_kept(before: Board, after: Board) {
+  require has_records(before, before.settled, before.played)
+  require after.settled == before.settled, after.played == before.played
+  require after.round_of == before.round_of, after.rounds.size == before.rounds.size
+  claim has_records(after, after.settled, after.played)
 }
 
 // A pair has two different nodes, so the leaver isn't in one that it has handed over.

@@ -6,6 +6,7 @@
 
 part board_counts, board_facts
 
+import ./marks { Marks }
 import ./repeats { has_listings }
 import ./tally { Tally }
 
@@ -44,6 +45,8 @@ pub type Board {
   // For each round, the pair that each busy node is in. A table of nodes by rounds would take
   // quadratic memory when one node meets all the others.
   pub readonly rounds: List<Map<NodeId, PairId>> = [],
+  // Most of the rounds in which the busier nodes are booked, which a search for room can skip.
+  busy: Marks = Marks.new(),
   // Each pair's round as of the last `settle`. Pairs that were added since then aren't here.
   pub readonly settled: List<Round> = [],
   // The settled pairs that have been lifted since, so that finding the moves needn't visit the
@@ -82,6 +85,7 @@ pub type Board {
   // So a round has two bookings for each of its pairs.
   claim every round, bookings in @rounds { bookings.size == 2 * @round_of.count_of(round) }
   claim @rounds.sum(bookings => bookings.size / 2) == @round_of.count(round => round is not none)
+  claim are_booked(@busy, @rounds)
   claim every id in @lifted { id < @settled.size }
   // A settled pair that hasn't been lifted is where it was.
   claim every id, round in @settled { @lifted.has(id) or @round_of[id] == round }
@@ -182,15 +186,51 @@ pub fn Board.spare_round(self, node: NodeId, start: Round = 0) -> Round {
   proved require any id, pair in @pairs { pair.has(node) and @is_waiting(id) }
   claim @is_open(result) and @is_free(node, result)
 
-  for round in max(start, @played)..@rounds.size {
-    if @is_free(node, round) { return round }
-  }
-
   // An importer's proof that this can't panic needs the lemma (slow/importer.sh).
   proof has_a_spare_round(self, node)
-  skipped = @rounds[@played..].find_where(round => not round.has(node))
+  @first_room(node, node, max(start, @played), @rounds.size)
+    else @first_room(node, node, @played, @rounds.size)
     else panic("there's an open round for each of a node's open pairs")
-  @played + skipped
+}
+
+// Returns the first round in a range in which both nodes are free. They may be the same node.
+pub fn Board.first_room(self, a: NodeId, b: NodeId, start: Round, end: Round) -> Round? {
+  proved require end <= @rounds.size
+  claim if result is some(round) {
+    start <= round < end and @is_free(a, round) and @is_free(b, round)
+  }
+
+  claim every round in start..(result else end) { not (@is_free(a, round) and @is_free(b, round)) }
+
+  var round = start
+  while round < end {
+    decreases end - round
+    invariant every passed in start..round { not (@is_free(a, passed) and @is_free(b, passed)) }
+
+    marked = @busy.run(a, b, round)
+    if marked == 0 and @is_free(a, round) and @is_free(b, round) { return round }
+    round = min(round + max(marked, 1), end)
+  }
+
+  none
+}
+
+// Returns the first round that has room for a pair, out of this many open ones. They begin at
+// `start`, and the first open round follows the last.
+pub fn Board.round_with_room(self, id: PairId, start: Round, count: Size) -> Round? {
+  proved require id < @pairs.size and @played <= start <= @rounds.size
+  claim if result is some(round) {
+    @is_open(round) and @fits(id, round)
+  } else if count >= @open_round_count() {
+    every round in @played..@rounds.size { not @fits(id, round) }
+  }
+
+  claim if count > 0 and start < @rounds.size and @fits(id, start) { result == start }
+
+  Pair { first, second } = @pairs[id]
+  end = start + min(count, @open_round_count())
+  @first_room(first, second, start, min(end, @rounds.size))
+    else @first_room(first, second, @played, max(end - @open_round_count(), @played))
 }
 
 // Whether both of a pair's nodes are free in a round.
@@ -242,6 +282,8 @@ pub fn Board.replace_node(edit self, id: PairId, leaver: NodeId, substitute: Nod
 
 // Adds an empty round after the others.
 pub fn Board.add_round(edit self) -> Round {
+  claim result == old @rounds.size and @rounds.size == result + 1 and @rounds[result].is_empty()
+
   @rounds.push(Map())
   @rounds.size - 1
 }
@@ -266,7 +308,14 @@ pub fn Board.place(edit self, id: PairId, round: Round) {
   @rounds[round][@pairs[id].second] = id
   @round_of[id] = round
   @placement_count = @placement_count +% 1
+
+  Pair { first, second } = @pairs[id]
+  if is_worth_marking(@loads.counts[first], round) { @busy.add(first, round) }
+  if is_worth_marking(@loads.counts[second], round) { @busy.add(second, round) }
 }
+
+// A node's marks may take a word for each of its pairs. One with few pairs can't hold up a search.
+fn is_worth_marking(load: Size, round: Round) -> Bool { load > 16 + round / 64 }
 
 // Takes a pair out of its round, and returns that round.
 pub fn Board.lift(edit self, id: PairId) -> Round {
@@ -281,6 +330,8 @@ pub fn Board.lift(edit self, id: PairId) -> Round {
   round = @placed_round(id)
   @rounds[round].swap_remove(@pairs[id].first)
   @rounds[round].swap_remove(@pairs[id].second)
+  @busy.remove(@pairs[id].first, round)
+  @busy.remove(@pairs[id].second, round)
   @round_of[id] = none
   if id < @settled.size { @lifted.add(id) }
   round

@@ -31,7 +31,7 @@ pub proof fn free_rounds_add_up(board: Board, node: NodeId) {
 // own.
 proof fn has_a_spare_round(board: Board, node: NodeId) {
   require any id, pair in board.pairs { pair.has(node) and board.is_waiting(id) }
-  claim board.rounds[board.played..].find_where(bookings => not bookings.has(node)) is not none
+  claim any round in board.played..board.rounds.size { board.is_free(node, round) }
 
   free_rounds_add_up(board, node)
   open_load_is_right(board)

@@ -113,6 +113,17 @@ pub spec fn keeps_played(before: [Round], after: [Round], played: Int) -> Bool {
     }
 }
 
+// Whether each node is booked in all the rounds that it has marked.
+spec fn are_booked(marks: Marks, rounds: [Map<NodeId, PairId>]) -> Bool {
+  opaque
+
+  every node: NodeId {
+    every round: Round {
+      if marks.has(node, round) { round < rounds.size and rounds[round].has(node) }
+    }
+  }
+}
+
 pub spec fn is_ascending(ids: [PairId]) -> Bool {
   every later, id in ids {
     every earlier in 0..later { ids[earlier] < id }

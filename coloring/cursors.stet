@@ -6,15 +6,18 @@
 import ./board { Board, NodeId, PairId, Round, free_rounds_add_up }
 import ./chains
 
-// Looking in this many rounds costs about as much as swapping a short chain.
+// This many looks cost about as much as swapping a short chain.
 const min_reach = 64
+
+// The board's marks let one look pass this many rounds that have no room.
+const rounds_per_look = 64
 
 // Finds or makes room for a waiting pair, and returns the round. `cursors` has the round that each
 // node looks in next, counting from the first open one. It gives up once a search of all the open
 // rounds would have been as quick.
 pub fn find_room(edit board: Board, id: PairId, start: Round, edit cursors: [Round]) -> Round? {
   proved require board.is_waiting(id)
-    and start >= board.played
+    and board.played <= start <= board.rounds.size
     and cursors.size == board.node_count()
   claim board.has_placed(old board, []) and board.rounds.size == old board.rounds.size
   claim if result is some(round) { board.is_open(round) and board.fits(id, round) }
@@ -23,14 +26,11 @@ pub fn find_room(edit board: Board, id: PairId, start: Round, edit cursors: [Rou
   pair = board.pairs[id]
   proof free_rounds_add_up(board, pair.first)
 
-  // A chain can be as long as a round is large, so it's cheaper to look in that many rounds first.
+  // A chain can be as long as a round is large, so it's cheaper to take that many looks first.
   round_count = board.open_round_count()
   reach = max(min_reach, board.open_pair_count() / round_count)
   if round_count <= reach { return none }
-  for step in 0..reach {
-    round = board.played + (start - board.played + step) % round_count
-    if board.fits(id, round) { return round }
-  }
+  if board.round_with_room(id, start, rounds_per_look * reach) is some(round) { return round }
 
   // On a two-sided graph the first try works. Elsewhere, other rounds have other chains.
   var work = 0

@@ -1,5 +1,5 @@
 // Finds open rounds for waiting pairs.
-import ./board { Board, PairId, Round, open_load_is_right, open_pairs_add_up }
+import ./board { Board, PairId, Round, open_load_is_right, open_pairs_add_up, splits }
 import ./chains
 import ./crowding
 import ./cursors { find_room }
@@ -199,31 +199,21 @@ fn fit_many(edit board: Board, ids: [PairId]) {
 // Searches all the open rounds for room, and then tries to make some by swapping a chain.
 fn room_without_fan(edit board: Board, id: PairId, start: Round) -> Round? {
   proved require board.is_waiting(id) and board.played <= start <= board.rounds.size
-
-  if round_with_room(board, id, start) is some(round) { return round }
-  pair = board.pairs[id]
-  chains.make_room(edit board, id, board.spare_round(pair.first), board.spare_round(pair.second))
-}
-
-fn round_with_room(board: Board, id: PairId, start: Round) -> Round? {
-  proved require id < board.pairs.size and board.played <= start <= board.rounds.size
+  claim board.has_placed(old board, []) and board.rounds.size == old board.rounds.size
   claim if result is some(round) {
     board.is_open(round) and board.fits(id, round)
   } else {
-    every round in board.played..board.rounds.size { not board.fits(id, round) }
+    (every round in board.played..board.rounds.size { not (old board).fits(id, round) })
+      and every is_left: List<Bool> { not splits(board.pairs, is_left) }
   }
 
-  claim if start < board.rounds.size and board.fits(id, start) { result == start }
-
-  for round in start..board.rounds.size {
-    if board.fits(id, round) { return round }
+  claim if start < board.rounds.size and (old board).fits(id, start) {
+    result == start and identical(board, old board)
   }
 
-  for round in board.played..start {
-    if board.fits(id, round) { return round }
-  }
-
-  none
+  if board.round_with_room(id, start, board.open_round_count()) is some(round) { return round }
+  pair = board.pairs[id]
+  chains.make_room(edit board, id, board.spare_round(pair.first), board.spare_round(pair.second))
 }
 
 // Whether the only change is that this pair has gone in this round.
