@@ -1,0 +1,48 @@
+// Makes a substitution among a few nodes that keep meeting, and fails if it takes too long. Each
+// should take a second or so, while a search of all the rounds for each pair takes minutes.
+import rounds { Schedule }
+import tasks
+import ./large { Broken, Pairs, broken_rule }
+
+// This is CPU time, so a busy machine doesn't use it up.
+const time_limit = 10s
+
+// Lists each kind of pair `times` times in a row, and returns the schedule after the substitution.
+fn run(graph: Str, kinds: Pairs, times: Size, leaver: Int, substitute: Int) -> Schedule<Int> {
+  var pairs = kinds.flat_map(pair => List.filled(times, pair))
+  before = Schedule<Int>.of(pairs)
+  started = Clock.monotonic()
+  limits = tasks.Limits { cpu: :total(time_limit) }
+  (schedule, substitution) = tasks.isolated(limits: limits, () => {
+    var after = copy before
+    done = after.substitute(leaver, substitute)
+    (after, done)
+  }) catch tasks.StopReport(_) {
+    fail Broken { graph, rule: "done within {time_limit}" }
+  }
+
+  elapsed = Clock.monotonic() - started
+
+  var changed = List<Size>()
+  for pair in 0..pairs.size {
+    (a, b) = pairs[pair]
+    if a != leaver and b != leaver { continue }
+    pairs[pair] = if a == leaver { (substitute, b) } else { (a, substitute) }
+    changed.push(pair)
+  }
+
+  if substitution.pairs != changed { fail Broken { graph, rule: "reports what changed hands" } }
+
+  // Two kinds of pair may have become one.
+  extra_rounds = if schedule.is_two_sided() { 0 } else { 2 * times }
+  if broken_rule(schedule, pairs, extra_rounds) is some(rule) { fail Broken { graph, rule } }
+  Console.print("{graph}: {schedule.round_count()} rounds in {elapsed.ms()} ms")
+  schedule
+}
+
+fn main() {
+  six = run("six nodes", [(7, 4), (4, 1), (3, 0), (7, 0), (7, 2)], 50_000, 0, 1)
+  if six.open_load() != 150_000 or six.round_count() > 153_000 {
+    fail Broken { graph: "six nodes", rule: "within 2% of an open load of 150,000" }
+  }
+}
