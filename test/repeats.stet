@@ -1,8 +1,9 @@
 // Makes a substitution among a few nodes that keep meeting, and fails if it takes too long. Each
 // should take a second or so, while a search of all the rounds for each pair takes minutes.
+import random
 import rounds { Schedule }
 import tasks
-import ./large { Broken, Pairs, broken_rule }
+import ./large { Broken, Pairs, broken_rule, shuffled }
 
 // This is CPU time, so a busy machine doesn't use it up.
 const time_limit = 10s
@@ -40,7 +41,22 @@ fn run(graph: Str, kinds: Pairs, times: Size, leaver: Int, substitute: Int) -> S
   schedule
 }
 
+// A path from node 0 to node 1, which closes into an odd ring when 1 takes over. Some of its nodes
+// also meet others, and so fill rounds that the ring will need.
+fn path_with_branches(edit rng: random.Rng) -> Pairs {
+  path: List<Int> = if rng.chance(0.7) { [0, 2, 3, 1] } else { [0, 2, 3, 4, 5, 1] }
+  var kinds: Pairs = List.filled_by(path.size - 1, at => (path[at], path[at + 1]))
+  for _ in 0..1 + rng.below(4) { kinds.push((path[rng.below(path.size)], 6 + rng.below(4))) }
+  shuffled(kinds.map(((a, b)) => if rng.chance(0.5) { (a, b) } else { (b, a) }), rng.below(100))
+}
+
 fn main() {
+  for seed in 0..200 {
+    var rng = random.new(seed)
+    kinds = path_with_branches(edit rng)
+    _ = run("path with branches, seed {seed}", kinds, 150_000 / kinds.size, 0, 1)
+  }
+
   six = run("six nodes", [(7, 4), (4, 1), (3, 0), (7, 0), (7, 2)], 50_000, 0, 1)
   if six.open_load() != 150_000 or six.round_count() > 153_000 {
     fail Broken { graph: "six nodes", rule: "within 2% of an open load of 150,000" }
