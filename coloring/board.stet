@@ -60,6 +60,8 @@ pub type Board {
   pub readonly open_loads: Tally = Tally.new(),
   // How many times a pair has been put in a round, as a measure of work. It wraps around.
   pub readonly placement_count: u64 = 0,
+  // Where the last few went, in no order. It's only a hint, as these may no longer be open.
+  pub readonly recent_rounds: [Round; 8] = [0; 8],
 }
   claim @round_of.size == @pairs.size and @settled.size <= @pairs.size
   claim are_numbered(@pairs, @loads.counts.size)
@@ -307,6 +309,7 @@ pub fn Board.place(edit self, id: PairId, round: Round) {
   @rounds[round][@pairs[id].first] = id
   @rounds[round][@pairs[id].second] = id
   @round_of[id] = round
+  @recent_rounds[Int(@placement_count % 8)] = round
   @placement_count = @placement_count +% 1
 
   Pair { first, second } = @pairs[id]

@@ -3,6 +3,11 @@ import ./samples { board_after_a_round, board_of }
 
 fn new_cursors(board: Board) -> List<Round> { List.filled(board.node_count(), 0) }
 
+// Returns the round that a pair is placed in, and leaves it waiting again.
+fn find_room(edit board: Board, id: PairId, start: Round, edit cursors: [Round]) -> Round? {
+  if place_quickly(edit board, id, start, edit cursors) { board.lift(id) } else { none }
+}
+
 test "a cursor finds room that's out of reach, and goes on from there next time" {
   var board = board_of([])
   for client in 1..=5_000 { _ = board.add_pair(Pair { first: 0, second: client }) }
@@ -38,4 +43,13 @@ test "the search gives up when every chain closes a triangle" {
   var cursors = new_cursors(board)
   expect find_room(edit board, id, 0, edit cursors) is none
   expect board.round_of == before
+}
+
+test "a fan is tried when every chain closes a triangle, and a round has no pair of it" {
+  triangle = List.filled_by<List<(NodeId, NodeId)>>(200, round => [(round / 100, 2)])
+  var board = board_of(triangle + [[(0, 3), (1, 4)]])
+  id = board.add_pair(Pair { first: 0, second: 1 })
+  var cursors = new_cursors(board)
+  expect place_quickly(edit board, id, 0, edit cursors)
+  expect board.rounds.size == 201 and not board.round_of.has(none)
 }

@@ -25,6 +25,22 @@ pub fn place_by_fan(edit board: Board, id: PairId) -> Bool {
   claim board.rounds.size == old board.rounds.size
   claim result or has_listings(board.pairs, board.open_round_count() - board.open_load() + 1)
 
+  stops = List.filled_by<Round>(board.open_round_count(), at => board.played + at)
+  place_by_sampled_fan(edit board, id, stops)
+}
+
+// The same, but each tip only offers the first round that it's free in from each of these stops,
+// which should be in order. So it may give up when a whole fan wouldn't.
+pub fn place_by_sampled_fan(edit board: Board, id: PairId, stops: [Round]) -> Bool {
+  proved require board.is_waiting(id)
+  claim if result { board.has_placed(old board, [id]) } else { identical(board, old board) }
+  claim board.rounds.size == old board.rounds.size
+
+  spec is_whole = are_all_open_rounds(old board, stops)
+  claim if is_whole and not result {
+    has_listings(board.pairs, board.open_round_count() - board.open_load() + 1)
+  }
+
   center = board.pairs[id].first
   var fan: List<Blade> = [Blade { pair: id, tip: board.pairs[id].second, heir: 0 }]
   var tips = Set.of([fan[0].tip])
@@ -42,23 +58,30 @@ pub fn place_by_fan(edit board: Board, id: PairId) -> Bool {
       any blade in fan { blade.tip == node }
     }
 
-    invariant at <= fan.size and are_followed(board, center, fan, tips, offered_by, at, 0)
+    invariant at <= fan.size
+    invariant if is_whole { are_followed(board, center, fan, tips, offered_by, at, 0) }
 
     // No node is a tip twice.
     proof pigeonhole_in_range(fan, blade => blade.tip, 0, board.node_count())
 
-    for round in board.played..board.rounds.size {
+    var next = board.played
+    for passed, stop in stops {
       invariant identical(board, old board)
       invariant at < fan.size and is_fan(board, fan, fan.size - 1) and fan[0].pair == id
       invariant every blade in fan { tips.has(blade.tip) }
-      invariant are_offers(board, fan, offered_by, at, round)
+      invariant are_offers(board, fan, offered_by, at, next) and next >= board.played
       invariant every node in tips {
         any blade in fan { blade.tip == node }
       }
 
-      invariant are_followed(board, center, fan, tips, offered_by, at, round)
+      invariant if is_whole {
+        next >= board.played + passed
+          and are_followed(board, center, fan, tips, offered_by, at, next)
+      }
 
-      if not board.is_free(fan[at].tip, round) { continue }
+      if stop < next { continue }
+      round = board.first_room(fan[at].tip, fan[at].tip, stop, board.rounds.size) else break
+      next = round + 1
       pair = board.pair_at(center, round) else {
         rotate(edit board, fan, at, round)
         return true
@@ -83,7 +106,7 @@ pub fn place_by_fan(edit board: Board, id: PairId) -> Bool {
 
   spec all_tips = fan.map(blade => blade.tip)
   prove every node in tips { all_tips.has(node) }
-  proof stuck_fan_has_repeats(board, id, all_tips, offered_by)
+  proof if is_whole { stuck_fan_has_repeats(board, id, all_tips, offered_by) }
   false
 }
 
@@ -106,6 +129,11 @@ fn rotate(edit board: Board, fan: [Blade], last: Size, room: Round) {
   }
 
   board.place(fan[0].pair, round)
+}
+
+spec fn are_all_open_rounds(board: Board, rounds: [Round]) -> Bool {
+  rounds.size == board.open_round_count()
+    and every at, round in rounds { round == board.played + at }
 }
 
 // Whether the blades up to `last` make a fan, whose center is the waiting pair's first node.

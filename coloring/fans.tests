@@ -38,3 +38,12 @@ test "a fan doesn't use a played round, even if it has room" {
   expect not place_by_fan(edit board, id)
   expect board.round_of == [0, 1, 2, none]
 }
+
+test "a sampled fan looks on from each stop, and never before the first" {
+  var board = board_of([[(0, 2)], [(0, 3)], [(1, 2)]])
+  id = board.add_pair(waiting)
+  expect not place_by_sampled_fan(edit board, id, [2])
+  expect board.round_of == [0, 1, 2, none]
+  expect place_by_sampled_fan(edit board, id, [1])
+  expect board.round_of == [0, 2, 2, 1]
+}

@@ -2,7 +2,7 @@
 import ./board { Board, PairId, Round, open_load_is_right, open_pairs_add_up, splits }
 import ./chains
 import ./crowding
-import ./cursors { find_room }
+import ./cursors { place_quickly }
 import ./extras
 import ./fans
 import ./queue { Queue }
@@ -56,13 +56,10 @@ pub fn fit_all(edit board: Board) {
     invariant board.are_waiting(queue.ids)
     invariant board.played == 0 and board.played_pair_count == 0
     invariant board.rounds.size <= max(old board.rounds.size, board.pairs.size)
+    invariant if (old board).has_few_rounds() { board.has_few_rounds() }
 
     rounds_before = board.rounds.size
-    match find_room(edit board, id, start, edit cursors) {
-      some(round) => board.place(id, round)
-      none => fit(edit board, id, start)
-    }
-
+    if not place_quickly(edit board, id, start, edit cursors) { fit(edit board, id, start) }
     start = board.placed_round(id) + 1
     if board.rounds.size == rounds_before { continue }
 
@@ -78,8 +75,8 @@ pub fn fit_all(edit board: Board) {
   }
 }
 
-// Places all the pairs in order, with no extra round. If one would need a fan, it leaves them all
-// waiting and returns false.
+// Places all the pairs in order, with no extra round. If one would need a whole fan, it leaves them
+// all waiting and returns false.
 fn fit_as_listed(edit board: Board) -> Bool {
   proved require board.played == 0 and every id in 0..board.pairs.size { board.is_waiting(id) }
   claim board.pairs == old board.pairs and board.rounds.size == old board.rounds.size
@@ -92,23 +89,31 @@ fn fit_as_listed(edit board: Board) -> Bool {
     decreases queue.ids.size
     invariant board.are_waiting(queue.ids)
 
-    room =
-      find_room(edit board, id, start, edit cursors) else room_without_fan(edit board, id, start)
-    round = room else {
-      for placed in 0..board.pairs.size {
-        invariant every other in 0..placed { board.is_waiting(other) }
-
-        if board.round_of[placed] is not none { _ = board.lift(placed) }
+    if not place_quickly(edit board, id, start, edit cursors) {
+      round = room_without_fan(edit board, id, start) else {
+        lift_all(edit board)
+        return false
       }
 
-      return false
+      board.place(id, round)
     }
 
-    board.place(id, round)
-    start = round + 1
+    start = board.placed_round(id) + 1
   }
 
   true
+}
+
+fn lift_all(edit board: Board) {
+  proved require board.played == 0
+  claim board.pairs == old board.pairs and board.rounds.size == old board.rounds.size
+  claim every id in 0..board.pairs.size { board.is_waiting(id) }
+
+  for id in 0..board.pairs.size {
+    invariant every other in 0..id { board.is_waiting(other) }
+
+    if board.round_of[id] is not none { _ = board.lift(id) }
+  }
 }
 
 // Places a pair among those that are settled. It tries the smallest open round that has room for
@@ -176,9 +181,7 @@ fn fit_many(edit board: Board, ids: [PairId]) {
     decreases queue.ids.size
     invariant board.are_waiting(queue.ids)
 
-    if find_room(edit board, id, start, edit cursors) is some(round) {
-      board.place(id, round)
-    } else {
+    if not place_quickly(edit board, id, start, edit cursors) {
       spec before = board
       rounds_before = board.rounds.size
       fit(edit board, id, start)
