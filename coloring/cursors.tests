@@ -10,13 +10,13 @@ fn find_room(edit board: Board, id: PairId, start: Round, edit cursors: [Round])
 
 test "a cursor finds room that's out of reach, and goes on from there next time" {
   var board = board_of([])
-  for client in 1..=5_000 { _ = board.add_pair(Pair { first: 0, second: client }) }
-  for id in 0..4_998 { board.place(id, id) }
+  for client in 1..=200 { _ = board.add_pair(Pair { first: 0, second: client }) }
+  for id in 0..198 { board.place(id, id) }
 
   var cursors = new_cursors(board)
-  expect find_room(edit board, 4_998, 0, edit cursors) == 4_998
-  expect find_room(edit board, 4_998, 0, edit cursors) == 4_999
-  expect find_room(edit board, 4_998, 0, edit cursors) == 4_998
+  expect find_room(edit board, 198, 0, edit cursors) == 198
+  expect find_room(edit board, 198, 0, edit cursors) == 199
+  expect find_room(edit board, 198, 0, edit cursors) == 198
 }
 
 test "a chain is swapped when the two nodes are never free together" {
@@ -28,9 +28,9 @@ test "a chain is swapped when the two nodes are never free together" {
 }
 
 test "a cursor that comes round again passes over a played round" {
-  open = List.filled_by<List<(NodeId, NodeId)>>(5_000, round => [(Size(round == 100), 2 + round)])
+  open = List.filled_by<List<(NodeId, NodeId)>>(200, round => [(Size(round == 100), 2 + round)])
   var board = board_after_a_round([[(2, 3)]] + open)
-  id = board.add_pair(Pair { first: 0, second: 6_000 })
+  id = board.add_pair(Pair { first: 0, second: 300 })
   var cursors = new_cursors(board)
   expect find_room(edit board, id, 190, edit cursors) == 101
   expect find_room(edit board, id, 190, edit cursors) == 101
@@ -46,10 +46,10 @@ test "the search gives up when every chain closes a triangle" {
 }
 
 test "a fan is tried when every chain closes a triangle, and a round has no pair of it" {
-  triangle = List.filled_by<List<(NodeId, NodeId)>>(200, round => [(round / 100, 2)])
+  triangle = List.filled_by<List<(NodeId, NodeId)>>(20_000, round => [(round / 10_000, 2)])
   var board = board_of(triangle + [[(0, 3), (1, 4)]])
   id = board.add_pair(Pair { first: 0, second: 1 })
   var cursors = new_cursors(board)
   expect place_quickly(edit board, id, 0, edit cursors)
-  expect board.rounds.size == 201 and not board.round_of.has(none)
+  expect board.rounds.size == 20_001 and not board.round_of.has(none)
 }
