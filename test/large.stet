@@ -31,7 +31,7 @@ pub fn round_robin(size: Size, times: Size = 1) -> Pairs {
 }
 
 // A grid that wraps around. With an odd width it has odd cycles.
-fn torus(width: Size) -> Pairs {
+pub fn torus(width: Size) -> Pairs {
   var pairs = Pairs()
   for y in 0..width {
     for x in 0..width {

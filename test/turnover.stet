@@ -1,8 +1,9 @@
 // Replaces the nodes one by one in schedules that have extra rounds, and fails if that takes too
 // long. It should take a second or so, while looking at all the pairs for each node takes minutes.
+import random
 import rounds { Schedule }
 import tasks
-import ./large { Broken, ring }
+import ./large { Broken, Pairs, ring, torus }
 
 // This is CPU time, so a busy machine doesn't use it up.
 const time_limit = 10s
@@ -22,6 +23,40 @@ fn replace_odd_ring() {
   }
 }
 
+// About 100,000 pairs. Their odd rings are long or short, few or many, and first or last.
+fn shapes(edit rng: random.Rng) -> List<(Text, Pairs)> {
+  size = 2 * (25_000 + rng.below(100))
+  length = 3 + 2 * rng.below(3)
+  small: Pairs = ring(length).map(((a, b)) => (-1 - a, -1 - b))
+  many: Pairs = List.filled_by(2 * size, i => (i, i / length * length + (i + 1) % length))
+  [
+    ("long ring", ring(2 * size + 1)),
+    ("long ring, twice", ring(size + 1) + ring(size + 1)),
+    ("small ring first", small + ring(2 * size)),
+    ("small ring last", ring(2 * size) + small),
+    ("repeated small ring", ring(2 * size) + List.filled(8, small).join([])),
+    ("many small rings", many),
+    ("many repeated rings", List.filled(8, copy many[..size / 4]).join([])),
+    ("torus", torus(size.isqrt() | 1)),
+  ]
+}
+
+fn replace_all(pairs: Pairs, played: Size, leavers: [Int]) {
+  var schedule = Schedule<Int>.of(pairs)
+  schedule.mark_played(played)
+  for leaver in leavers {
+    _ = schedule.substitute(leaver, 1_000_000 + leaver) catch :no_open_pair { continue }
+  }
+
+  // Records only resume if they keep every rule.
+  records = List.filled_by(pairs.size, pair => {
+    meeting = schedule.meeting(pair)
+    (meeting.first, meeting.second, schedule.round_of(pair))
+  })
+
+  _ = Schedule<Int>.resume(records, played)
+}
+
 fn run<E: Copy>(graph: Str, replace_nodes: fn() fails E) {
   started = Clock.monotonic()
   limits = tasks.Limits { cpu: :total(time_limit) }
@@ -32,4 +67,15 @@ fn run<E: Copy>(graph: Str, replace_nodes: fn() fails E) {
   Console.print("{graph}: {(Clock.monotonic() - started).ms()} ms")
 }
 
-fn main() { run("odd ring", () => replace_odd_ring()) }
+fn main() {
+  var rng = random.new(1)
+  for played in 0..3 {
+    for (shape, pairs) in shapes(edit rng) {
+      var leavers = Set.of(pairs.map(pair => pair.0)).keys()
+      if rng.chance(0.5) { rng.shuffle(edit leavers) }
+      run("{shape}, {played} played", () => replace_all(pairs, played, leavers))
+    }
+  }
+
+  run("odd ring", () => replace_odd_ring())
+}
