@@ -10,6 +10,14 @@ pub fn is_two_sided(pairs: [Pair], node_count: Size) -> Bool {
   proved require are_numbered(pairs, node_count)
   claim result == any is_left: List<Bool> { splits(pairs, is_left) }
 
+  two_sided_count(pairs, node_count) == pairs.size
+}
+
+// How many pairs come before the first that closes an odd ring, or all of them if none does.
+pub fn two_sided_count(pairs: [Pair], node_count: Size) -> Size {
+  proved require are_numbered(pairs, node_count)
+  claim (result == pairs.size) == any is_left: List<Bool> { splits(pairs, is_left) }
+
   var links = List.filled_by(node_count, node => Link { to: node, is_across: false })
   proof any_split_can_be_sized(pairs, links)
   for at, pair in pairs {
@@ -28,12 +36,12 @@ pub fn is_two_sided(pairs: [Pair], node_count: Size) -> Bool {
         is_across: are_roots_across,
       }
     } else if are_roots_across {
-      return false
+      return at
     }
   }
 
   proof can_be_obeyed(links)
-  true
+  pairs.size
 }
 
 // Follows the links from a node to its root, and shortens the path as it goes.
