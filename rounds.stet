@@ -24,6 +24,7 @@ import ./coloring/board as boards {
   open_pairs_add_up, settled_size_is_right, splits,
 }
 import ./coloring/fitting
+import ./coloring/grounds { Grounds, grounds_outlast_a_hand_over, grounds_outlast_a_late_pair }
 import ./coloring/handover
 import ./coloring/repeats { has_listings, listings }
 import ./coloring/restoring {
@@ -37,10 +38,13 @@ pub type Schedule<Node: Key + Copy + Owned> {
   // A node's position here is its number on the board.
   nodes: Set<Node>,
   board: Board,
+  // Why the list may have its extra rounds, if that has been worked out.
+  grounds: Grounds = Grounds.new(),
 }
   claim are_numbered(@board.pairs, @nodes.size)
   claim @board.is_settled() and @board.is_level() and @board.has_no_empty_round()
   claim @board.has_few_rounds()
+  claim @grounds.hold_for(@board.pairs)
   // Once a round is played, it stays so, and never gains or loses a pair.
   claim every method {
     @board.played >= old @board.played
@@ -204,6 +208,7 @@ pub fn Schedule.add(edit self, first: Node, second: Node) -> Addition fails Self
   pair = enter(edit @nodes, edit @board, first, second)
   proof easy_round_is_the_boards(old self, @nodes, @board, first, second)
   moves = settle_late(edit @board, pair)
+  proof grounds_outlast_a_late_pair(@grounds, old @board.pairs, @board.pairs)
 
   // An importer's proof that `add` returns fails for some nodes if this calls `round_of`.
   Addition { pair, round: @board.settled[pair], moves }
@@ -256,9 +261,11 @@ pub fn Schedule.substitute(edit self, leaver: Node, substitute: Node) -> Substit
   leaver_id = number(edit @nodes, leaver)
   substitute_id = number(edit @nodes, substitute)
   proof open_pairs_add_up(@board)
+  @grounds.forget_if_split(@board, leaver_id)
   handover.hand_over(edit @board, pairs, leaver_id, substitute_id)
+  proof grounds_outlast_a_hand_over(@grounds, old @board, @board, pairs, leaver_id, substitute_id)
   proof hand_over_by_name(old self, @nodes, @board, pairs, leaver_id, substitute_id)
-  Substitution { pairs, moves: handover.mend(edit @board) }
+  Substitution { pairs, moves: handover.mend(edit @board, edit @grounds) }
 }
 
 // Says that the first `count` rounds have been played, so that they never change again. It fails if

@@ -6,6 +6,7 @@ import ./board {
 }
 import ./extras
 import ./fitting
+import ./grounds { Grounds, grounds_are_enough }
 
 // Puts the substitute in the leaver's place in each of these pairs. One stays in its round if the
 // substitute is free then, and otherwise it's left waiting.
@@ -47,10 +48,10 @@ pub fn hand_over(edit board: Board, ids: [PairId], leaver: NodeId, substitute: N
 }
 
 // Places the waiting pairs in open rounds that are few and even, and returns the moves.
-pub fn mend(edit board: Board) -> List<Move> {
-  proved require board.settled.size == board.pairs.size
+pub fn mend(edit board: Board, edit known: Grounds) -> List<Move> {
+  proved require board.settled.size == board.pairs.size and known.hold_for(board.pairs)
   proved require board.open_round_count() <= max(board.open_pair_count(), board.open_load())
-  claim board.pairs == old board.pairs and board.is_settled()
+  claim board.pairs == old board.pairs and board.is_settled() and known.hold_for(board.pairs)
   claim board.is_level() and board.has_no_empty_round() and board.has_few_rounds()
   claim are_moves(result, old board.settled, board.settled)
   claim keeps_played(old board.settled, board.settled, board.played)
@@ -58,8 +59,7 @@ pub fn mend(edit board: Board) -> List<Move> {
     result.is_empty()
   }
 
-  // The list may have become two-sided, or have fewer repeats, and so be allowed fewer rounds.
-  extras.trim(edit board)
+  trim(edit board, edit known)
   fitting.fit_again(edit board, board.waiting_pairs())
   proof open_load_is_within_pairs(board)
   balance.even_out(edit board)
@@ -72,6 +72,19 @@ pub fn mend(edit board: Board) -> List<Move> {
   }
 
   moves
+}
+
+// The list may have become two-sided, or have fewer repeats, and so be allowed fewer rounds.
+fn trim(edit board: Board, edit known: Grounds) {
+  proved require known.hold_for(board.pairs)
+  claim board.pairs == old board.pairs and board.rounds.size <= old board.rounds.size
+  claim board.has_few_rounds() and known.hold_for(board.pairs)
+  claim if (old board).has_few_rounds() { identical(board, old board) }
+
+  proof grounds_are_enough(known, board.pairs, board.extra_round_count())
+  if board.extra_round_count() <= known.extra_round_count() { return }
+  extras.trim(edit board)
+  known.miss(board)
 }
 
 // Whether the substitute has taken the leaver's place in these pairs, and no other has changed.

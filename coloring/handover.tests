@@ -8,12 +8,14 @@ test "only the open pairs change hands, and the loads follow them" {
   expect board.pairs.map(pair => (pair.first, pair.second)) == [(0, 1), (2, 5), (5, 3)]
   expect board.loads.counts == [1, 1, 1, 1, 0, 2] and board.busiest_load() == 2
   expect board.open_loads.counts == [0, 0, 1, 1, 0, 2]
-  expect mend(edit board) == []
+  var known = Grounds.new()
+  expect mend(edit board, edit known) == []
 }
 
 test "a pair waits if the substitute is busy, and then gets the round that's added for it" {
   var board = board_after_a_round([[(0, 1)], [(0, 2), (1, 3)]])
   hand_over(edit board, [1], 0, 1)
   expect board.waiting_pairs() == [1] and board.rounds.size == 3
-  expect mend(edit board) == [Move { pair: 1, from: 1, to: 2 }]
+  var known = Grounds.new()
+  expect mend(edit board, edit known) == [Move { pair: 1, from: 1, to: 2 }]
 }

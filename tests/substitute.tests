@@ -97,6 +97,13 @@ test "the extra round goes when the list becomes two-sided" {
   expect schedule.is_two_sided() and schedule.round_count() == 3
 }
 
+test "so it does when a substitute opens a ring that has a played pair" {
+  var schedule = resume("AB0 CD0 BC1 DE2 EA3", played: 1)
+  expect schedule.substitute("A", "Z")
+    == Substitution { pairs: [4], moves: [Move { pair: 4, from: 3, to: 1 }] }
+  expect schedule.is_two_sided() and schedule.round_count() == 3
+}
+
 test "an extra round goes when a pair has fewer repeats, and one that's still allowed stays" {
   var schedule = resume("AB0 BC1 CA2 AB3 DE4 FG5", played: 3)
   expect schedule.substitute("A", "Z").moves == [Move { pair: 5, from: 5, to: 3 }]

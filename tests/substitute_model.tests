@@ -67,6 +67,9 @@ test "any steps keep the rules" (early: List<(SmallNode, SmallNode)>, steps: Lis
 // Handmade records can have all the extra rounds that are allowed, which `of` seldom leaves.
 test "so does every substitution in small handmade schedules" {
   set_time_limit(120s)
+
+  // Once a node has left and come back many times, a schedule remembers why it has extra rounds.
+  returns = each(0, 20)
   var rng = random.new(1), accepted = 0
   while accepted < 300 {
     round_count = 3 + rng.below(5)
@@ -74,8 +77,14 @@ test "so does every substitution in small handmade schedules" {
       (rng.below(6), rng.below(6), pair % round_count)
     })
 
-    schedule = Schedule<Int>.resume(records, rng.below(round_count)) catch _ { continue }
+    var schedule = Schedule<Int>.resume(records, rng.below(round_count)) catch _ { continue }
     accepted += 1
+    node = records[round_count - 1].0
+    for _ in 0..returns {
+      _ = schedule.substitute(node, 9)
+      _ = schedule.substitute(9, node)
+    }
+
     for leaver in 0..6 {
       for substitute in 0..7 {
         var changed = copy schedule
