@@ -260,6 +260,14 @@ pub fn Schedule.substitute(edit self, leaver: Node, substitute: Node) -> Substit
   pairs = @pairs_to_hand_over(leaver, substitute)
   leaver_id = number(edit @nodes, leaver)
   substitute_id = number(edit @nodes, substitute)
+
+  // An importer's proof that this returns needs these two steps (slow/importer.sh).
+  prove every id: Size {
+    pairs.has(id) == @board.is_in_from(@board.played, leaver_id, id)
+  }
+
+  prove every id in pairs { not @board.pairs[id].has(substitute_id) }
+
   proof open_pairs_add_up(@board)
   @grounds.forget_if_split(@board, leaver_id)
   handover.hand_over(edit @board, pairs, leaver_id, substitute_id)
