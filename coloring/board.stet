@@ -190,9 +190,19 @@ pub fn Board.spare_round(self, node: NodeId, start: Round = 0) -> Round {
 
   // An importer's proof that this can't panic needs the lemma (slow/importer.sh).
   proof has_a_spare_round(self, node)
-  @first_room(node, node, max(start, @played), @rounds.size)
-    else @first_room(node, node, @played, @rounds.size)
+  @first_free(node, max(start, @played))
+    else @first_free(node, @played)
     else panic("there's an open round for each of a node's open pairs")
+}
+
+// Returns the first round from `start` on in which a node is free.
+pub inline fn Board.first_free(self, node: NodeId, start: Round) -> Round? {
+  claim if result is some(round) { start <= round < @rounds.size and @is_free(node, round) }
+  claim every round in start..(result else @rounds.size) { not @is_free(node, round) }
+
+  // A fan goes through long runs of free rounds, and takes a third longer without this.
+  if start < @rounds.size and @is_free(node, start) { return start }
+  @first_room(node, node, start, @rounds.size)
 }
 
 // Returns the first round in a range in which both nodes are free. They may be the same node.

@@ -80,7 +80,7 @@ pub fn place_by_sampled_fan(edit board: Board, id: PairId, stops: [Round]) -> Bo
       }
 
       if stop < next { continue }
-      round = board.first_room(fan[at].tip, fan[at].tip, stop, board.rounds.size) else break
+      round = board.first_free(fan[at].tip, stop) else break
       next = round + 1
       pair = board.pair_at(center, round) else {
         rotate(edit board, fan, at, round)
