@@ -10,7 +10,7 @@ import ./sides
 import ./turns { either_way, scramble }
 
 // Finding grounds takes about as long as going through all the pairs this many times.
-const misses_per_search = 16
+const misses_per_search = 32
 
 pub type Grounds {
   // Pairs that aren't two-sided, even by themselves.
