@@ -341,9 +341,7 @@ pub fn Schedule.round_count(self) -> Size {
 
   // With them, the extra rounds are no more than the times that some pair is listed.
   claim result == fewest or any pair in @listed() { result <= fewest + @times_listed(pair) } by {
-    prove every id, pair in @board.pairs {
-      listings(@board.pairs, pair.first, pair.second) == @times_listed(@listed()[id])
-    }
+    listings_by_name(@board.pairs, @nodes)
   }
 
   @board.rounds.size
@@ -357,8 +355,7 @@ pub fn Schedule.busiest_load(self) -> Size {
   claim result == 0 or any node: Node { @load(node) == result }
 
   proof busiest_load_is_right(@board)
-  prove every id, node in @nodes.keys() { @load(node) == load_of(@board.pairs, id) }
-  prove every node: Node { @nodes.has(node) or @load(node) == 0 }
+  proof loads_by_name(@board.pairs, @nodes)
   @board.busiest_load()
 }
 
@@ -656,8 +653,10 @@ pub spec fn are_handed_over<Node: Key + Copy + Owned>(
 }
 
 // How many pairs a node is in.
-pub spec fn Schedule.load(self, node: Node) -> Int {
-  @listed().count(pair => pair.0 == node or pair.1 == node)
+pub spec fn Schedule.load(self, node: Node) -> Int { load_in(@listed(), node) }
+
+spec fn load_in<Node: Key + Copy + Owned>(pairs: [(Node, Node)], node: Node) -> Int {
+  pairs.count(pair => pair.0 == node or pair.1 == node)
 }
 
 // How many pairs a node is in, from this round on.

@@ -95,6 +95,33 @@ proof fn names_split_if_numbers_do<Node: Key + Copy + Owned>(pairs: [Pair], node
   }
 }
 
+proof fn listings_by_name<Node: Key + Copy + Owned>(pairs: [Pair], nodes: Set<Node>) {
+  require are_numbered(pairs, nodes.size)
+  claim every id, pair in pairs {
+    listings(pairs, pair.first, pair.second)
+      == times_in(named(pairs, nodes), named(pairs, nodes)[id])
+  }
+}
+
+proof fn loads_by_name<Node: Key + Copy + Owned>(pairs: [Pair], nodes: Set<Node>) {
+  require are_numbered(pairs, nodes.size)
+  claim every id, node in nodes.keys() { load_in(named(pairs, nodes), node) == load_of(pairs, id) }
+  claim every node: Node { nodes.has(node) or load_in(named(pairs, nodes), node) == 0 }
+}
+
+proof fn stranger_has_no_pair<Node: Key + Copy + Owned>(
+  pairs: [Pair],
+  nodes: Set<Node>,
+  rounds: [Size],
+  start: Int,
+  node: Node,
+) {
+  require are_numbered(pairs, nodes.size)
+  claim nodes.has(node) or load_from(named(pairs, nodes), rounds, start, node) == 0
+
+  prove every pair in named(pairs, nodes) { nodes.has(pair.0) and nodes.has(pair.1) }
+}
+
 proof fn open_load_by_name<Node: Key + Copy + Owned>(board: Board, nodes: Set<Node>) {
   require are_numbered(board.pairs, nodes.size), board.is_settled()
 
@@ -117,6 +144,8 @@ proof fn open_load_by_name<Node: Key + Copy + Owned>(board: Board, nodes: Set<No
 
   prove every node: Node {
     nodes.has(node) or load_from(pairs, board.settled, board.played, node) == 0
+  } by {
+    stranger_has_no_pair(board.pairs, nodes, board.settled, board.played, node)
   }
 
   prove every id: NodeId { id < nodes.size or board.open_load_of(id) <= 0 }
@@ -155,10 +184,7 @@ proof fn extra_rounds_by_name<Node: Key + Copy + Owned>(
       or (has_listings(pairs, extra) and not any is_left: List<Bool> { splits(pairs, is_left) }))
 
   names_split_if_numbers_do(pairs, nodes)
-  prove every id, pair in pairs {
-    listings(pairs, pair.first, pair.second)
-      == times_in(named(pairs, nodes), named(pairs, nodes)[id])
-  }
+  listings_by_name(pairs, nodes)
 }
 
 proof fn fewness_by_name<Node: Key + Copy + Owned>(board: Board, nodes: Set<Node>) {
