@@ -118,8 +118,6 @@ proof fn stranger_has_no_pair<Node: Key + Copy + Owned>(
 ) {
   require are_numbered(pairs, nodes.size)
   claim nodes.has(node) or load_from(named(pairs, nodes), rounds, start, node) == 0
-
-  prove every pair in named(pairs, nodes) { nodes.has(pair.0) and nodes.has(pair.1) }
 }
 
 proof fn open_load_by_name<Node: Key + Copy + Owned>(board: Board, nodes: Set<Node>) {
@@ -279,7 +277,6 @@ proof fn hand_over_by_name<Node: Key + Copy + Owned>(
   replacing_by_name(before.board, before.nodes, board, nodes, ids, leaver, substitute)
   if is_verdict(none, named(board.pairs, nodes), board.settled, board.played) {
     clashes_by_name(board.pairs, nodes, board.settled)
-    prove has_no_clash_before(board.pairs, board.settled, board.pairs.size)
     substitute_was_free(before.board, board, ids, leaver, substitute)
     schedule_has_no_fault(before)
     records_are_kept(before.board, board)
@@ -329,9 +326,6 @@ proof fn substitute_was_free(
 
   prove every id in ids { before.is_free(substitute, before.settled[id]) } by {
     booking_is_right(before, substitute, before.settled[id])
-    if before.rounds[before.settled[id]].get(substitute) is some(own) {
-      prove is_clash(after.pairs, before.settled, max(id, own), min(id, own))
-    }
   }
 }
 

@@ -64,7 +64,6 @@ pub fn place_quickly(edit board: Board, id: PairId, start: Round, edit cursors: 
     work += first_passed + second_passed + reach
     while is_large and looks_per_sample * sample_size <= min(work, round_count) {
       decreases round_count - sample_size
-      invariant board.has_placed(old board, []) and board.rounds.size == old board.rounds.size
 
       stops = sample(board, id, recent, sample_size)
       if fans.place_by_sampled_fan(edit board, id, stops) { return true }
@@ -84,9 +83,7 @@ fn sample(board: Board, id: PairId, recent: [Round; 8], size: Size) -> List<Roun
   stride = board.open_round_count() / size
   first = board.played + scramble(id) % stride
   var stops = List.filled_by<Round>(size, at => first + at * stride)
-  for at, start in recent {
-    invariant stops.size <= (at + 1) * size
-
+  for start in recent {
     for round in start..min(start + size / 4, board.rounds.size) { stops.push(round) }
   }
 

@@ -53,9 +53,10 @@ pub fn fit_all(edit board: Board) {
   var queue = Queue.of(board, order)
   while queue.next(board) is some(id) {
     decreases queue.ids.size
+
+    // The queue has just the pairs that are waiting, so all are placed once it's empty.
     invariant board.are_waiting(queue.ids)
     invariant board.played == 0 and board.played_pair_count == 0
-    invariant board.rounds.size <= max(old board.rounds.size, board.pairs.size)
     invariant if (old board).has_few_rounds() { board.has_few_rounds() }
 
     rounds_before = board.rounds.size
@@ -160,7 +161,6 @@ pub fn fit_again(edit board: Board, ids: [PairId]) {
     var queue = Queue.of(board, ids)
     while queue.next(board) is some(id) {
       decreases queue.ids.size
-      invariant board.are_waiting(queue.ids)
 
       fit_late(edit board, id)
     }

@@ -15,8 +15,6 @@ pub fn first_odd_ring(pairs: [Pair], node_count: Size) -> List<Size> {
 
   var ring: List<Size> = [last], node = closing.second
   for _ in 0..ways.size {
-    invariant every at in ring { at < pairs.size }
-
     at = ways.get(node) else break
     ring.push(at)
     node = pairs[at].other(node)
@@ -43,12 +41,9 @@ fn ways_to(pairs: [Pair], node_count: Size, goal: NodeId) -> Map<NodeId, Size> {
   // A map keeps its keys in order, so it's also the queue of nodes to go on from.
   var ways = Map<NodeId, Size>(), node = goal
   for done in 0..node_count {
-    invariant node < node_count
     invariant every other, at in ways { other < node_count and at < pairs.size }
 
     for at in pairs_of[node] {
-      invariant every other, way in ways { other < node_count and way < pairs.size }
-
       partner = pairs[at].other(node)
       if partner != goal and not ways.has(partner) { ways[partner] = at }
     }
