@@ -17,10 +17,6 @@ const rounds_per_look = 64
 // A sampled fan is tried once the chains have cost this many looks for each round in its sample.
 const looks_per_sample = 16
 
-// Up to this many open pairs are quick enough without the longer reach and the sampled fans. Those
-// leave schedules in which late pairs move a few percent more.
-const everyday_size = 10_000
-
 // Places a waiting pair, or gives up and returns false once a search of all the open rounds would
 // have been as quick. `cursors` has the round that each node looks in next, counting from the first
 // open one.
@@ -39,7 +35,7 @@ pub fn place_quickly(edit board: Board, id: PairId, start: Round, edit cursors: 
   round_count = board.open_round_count()
   reach = max(min_reach, board.open_pair_count() / round_count)
   if round_count <= reach { return false }
-  is_large = board.open_pair_count() > everyday_size
+  is_large = board.is_large()
   nearby = if is_large { rounds_per_look * reach } else { reach }
   if board.round_with_room(id, start, nearby) is some(round) {
     board.place(id, round)

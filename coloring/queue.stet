@@ -34,7 +34,7 @@ pub fn Queue.next(edit self, board: Board) -> PairId? {
     board.is_complete()
   }
 
-  if @scatter_at is some(count) and board.placement_count >= count {
+  if @scatter_at is some(count) and board.placement_count >= count and board.is_large() {
     @ids = @ids.sorted_by(scramble)
     @scatter_at = none
   }

@@ -28,3 +28,9 @@ test "everyday lists take few extra rounds, and their late pairs and substitutio
 
   expect extra_rounds <= 2_006 and late_moves <= 953 and substitution_moves <= 58_142
 }
+
+test "a line of everyday size takes no extra round for being in a slow order" {
+  set_time_limit(120s)
+  line = [2, 1].flat_map(step => List.filled_by<(Int, Int)>(5_000 - step, i => (i, i + step)))
+  expect Schedule<Int>.of(line).round_count() == 4
+}
