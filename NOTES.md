@@ -1,12 +1,7 @@
 # Notes
 
 ## Open questions about the spec
-- **What if the leaver and the substitute have an open pair with each other?** The substitute would
-  have to meet itself, and dropping the pair or leaving it with the leaver would break rule 2 or 14.
-  So the substitution is refused, with a third reason that gives the first such pair. A pair of
-  theirs that has been played is no obstacle.
-- **How hard should a substitution try to keep pairs in their rounds?** Nothing moves if the rules
-  hold with every pair where it was. Otherwise, as for a late pair, it needn't move the fewest.
+None.
 
 ## Rules that must always hold
 A round is open until I say that it has been played, and so are its pairs. The open load is the most
@@ -37,6 +32,7 @@ list, played pairs included. After a substitution, every rule goes by the list a
     numbers, and nothing moves if the rules hold with every pair where it was.
 16. A substitution is only refused if the two are the same node, or else if the leaver has no open
     pair, or if the two have an open pair with each other.
+17. I can release a program whose nodes are optional, whichever calls it makes.
 
 ## Other rules
 - (a, b) and (b, a) count as repeats of one pair. Each is handed back the way round that it was
@@ -45,5 +41,8 @@ list, played pairs included. After a substitution, every rule goes by the list a
 - Saying that a negative number of rounds has been played is refused, like any other that's too low.
 - Resuming takes its rounds and its number played as `Size`, so it has no reason for a negative one.
 - A substitute may have open pairs of its own. Where it would have two in a round, one of them moves.
+- When pairs have to move for a late pair or a substitution, they needn't be the fewest.
+- Speed on large lists isn't bought with more rounds or moves on lists of everyday size, which is
+  taken to be up to 10,000 open pairs.
 - A substitution can leave too many open rounds, by making the list two-sided or its repeats fewer.
   The last rounds are then removed, no more of them than rules 3 and 4 call for.

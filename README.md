@@ -22,10 +22,11 @@ fn main() {
 }
 ```
 
-demo/main.stet is a longer example. A node can be any key, such as a name or an id. Pairs are
-numbered from 0 in the order that they're given, and so are rounds. A pair that's listed twice meets
-twice. The same calls always give the same schedule, in the same version of this package. Giving
-`of` a pair isn't the same as adding it later, so to get a schedule back, resume it (see below).
+demo/main.stet is a longer example. A node can be any key, such as a name or an id, or an optional
+one with `none` for a bye. Pairs are numbered from 0 in the order that they're given, and so are
+rounds. A pair that's listed twice meets twice. The same calls always give the same schedule, in the
+same version of this package. Giving `of` a pair isn't the same as adding it later, so to get a
+schedule back, resume it (see below).
 
 | Call | What it does |
 |-|-|
@@ -119,29 +120,42 @@ A pair goes in a round where both its nodes are free. If none turns up, two roun
 an alternating path, which always works on a two-sided graph. If the path closes an odd cycle, the
 Misra-Gries method takes over, and if that fails too, a round is added. So a graph that isn't
 two-sided may take the extra round even when some schedule could do without it, and a late pair or a
-substitution may move more pairs than it strictly has to.
+substitution may move more pairs than it strictly has to. If a list has over 10,000 pairs, and its
+order makes the paths very long, the rest of it is placed in a scattered order. That's much quicker,
+but likelier to take the extra round.
 
 With many repeats, the third bound is loose, and the number of rounds depends on the order of the
-list. Most lists that were tried came within 2% of the fewest possible, and the worst took about 10%
+list. Most lists that were tried came within 2% of the fewest possible, and the worst took about 16%
 more. Adding the pairs one at a time can take more rounds than giving them to `of`. So can a
 substitution, by up to a third where it closed an odd ring of repeated pairs.
 
 ## Speed
 
-On one core, `of` took 0.2 to 6 seconds and under 400 MB for a million pairs, with or without
-repeats, depending on their shape (slow/million.stet). Resuming a million pairs took under a second,
-and so did marking all their rounds as played, one at a time (test/event.stet). A substitution
-among a million pairs took under a second, or about 6 seconds where repeats needed 250,000 extra
-rounds (test/substitute.stet).
+These times are for one core.
 
-Two things can be much slower, as their time grows with the square of the size:
+| Job | Time | Script |
+|-|-|-|
+| `of`, for a million pairs of many shapes, in under 400 MB | 0.2 to 5 s | slow/million.stet |
+| `of`, for a grid of a million pairs in a bad order | 1.5 to 3 s | test/lattices.stet |
+| `of`, for a home and away league of 1,000 (12 s for 2,000) | 3 s | test/leagues.stet |
+| Resuming a million pairs, or marking each of their rounds as played | under 1 s | test/event.stet |
+| One substitution among a million pairs | up to 2 s | test/substitute.stet |
+| One that closes a triangle, among six nodes and 250,000 pairs | 0.3 s | test/repeats.stet |
+| Replacing all 200,001 nodes of a ring, one by one | 0.4 s | test/turnover.stet |
 
-- **Adding most of the pairs late.** Each `add` looks at every open round, and took up to 0.1
-  seconds among a million pairs. Adding 100,000 pairs of one node took about a minute, while `of`
-  takes a fraction of a second for them.
+These are slower, and their time can grow with the square of the size:
+
+- **Many late pairs or substitutions, when there are very many rounds.** Each call looks at every
+  round, and an `add` took up to 0.1 seconds among a million pairs. Adding 100,000 pairs of one node
+  took about a minute, and so did replacing its 100,000 partners one by one. `of` takes a fraction
+  of a second for them.
 - **Some lists that aren't two-sided and have thousands of repeats,** where odd rings of pairs leave
-  almost no room to spare. The worst that was found took 35 seconds for 200,000 pairs, and
-  the worst substitution took 3 minutes among a million.
+  almost no room to spare. Of 1,000 drawn lists of 240,000 pairs among a few nodes, about 7 took
+  over 5 seconds. The worst `of` that was found took 15 to 25 seconds for 200,000 pairs. The worst
+  substitution took 3 seconds among 240,000, and 20 among a million.
+- **Substitutions that keep cutting long odd rings,** where there's an extra round, and every odd
+  ring has both played and open pairs. Each then looks at all the pairs. For a ring with two ways
+  round each link, 25,000 of them took 27 seconds among 100,000 pairs.
 
 ## What's proved
 
@@ -184,15 +198,15 @@ And each call does what it says:
 
 ### Where the proofs stop
 
-- They're checked for Int nodes, and also for Text nodes except in `resume`, `mark_played`,
-  `substitute` and `is_two_sided`. Every kind of node runs the same code.
+- They're checked for Int, Text, `Int?` and `Text?` nodes (test/nodes.stet). Every kind of node runs
+  the same code.
 - They assume that Stet's standard library is right.
 - They don't limit time or memory, and a program that runs out of memory still stops.
 - `stet add` still counts calls of `panic`, unproved guards and loops that may not end, because it
   doesn't read the claims that rule those out. The guards stay in the built code. For the same
   reason, a program with its own `must not panic` or `must terminate` line is refused. To have the
   same proved for your own nodes, put `claim never panics` and `claim terminates` on your function
-  that makes the calls, as slow/importer.sh does for five kinds of node.
+  that makes the calls, as slow/importer.sh does for seven kinds of node.
 
 ### What's only tested
 
@@ -205,6 +219,11 @@ And each call does what it says:
 - That lists with repeats come near the fewest possible rounds, for drawn rings and round robins.
 - That `of` takes no more than 10 seconds for 200,000 pairs, for drawn lists of busy servers,
   repeats and crowded groups (test/pace.stet). The times under Speed are measured by hand.
+- That the same limit is kept for lines, rings and grids (test/lattices.stet), for a million pairs
+  among nodes that nearly all meet (test/leagues.stet), for substitutions that close an odd ring of
+  repeats (test/repeats.stet), and for replacing every node in turn (test/turnover.stet).
+- That drawn lists of everyday size take no more rounds and moves, in total, than was recorded.
+- That a program which imports the package can be released (slow/importer.sh).
 - That resuming a million pairs and playing all their rounds takes no more than 20 seconds, for five
   shapes (test/event.stet), and that a huge round number is refused at once.
 - That a substitution among a million pairs takes no more than 40 seconds, for six shapes
