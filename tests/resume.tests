@@ -1,5 +1,5 @@
 import random
-import rounds { BadRecords, Move, Schedule }
+import rounds { Addition, BadRecords, Move, Schedule }
 import ./graphs { round_robin }
 import ./rules {
   SmallNode, assignment, expect_late_pair_fits, expect_rules, first_fault, records_of, resumed,
@@ -38,6 +38,13 @@ test "a new round is filled from the open ones alone" {
   expect rounds[0].map(meeting => meeting.pair) == [0, 1, 2, 3]
   expect rounds[1..].map(round => round.size).sorted() == [2, 3]
   expect addition.moves.size > 0 and addition.moves.all(move => move.from == 1 and move.to == 2)
+}
+
+test "a late pair in a copy leaves the original as it was" {
+  original = resume("AB 0, CD 0", played: 0)
+  var changed = copy original
+  expect changed.add("A", "C") == Addition { pair: 2, round: 1, moves: [] }
+  expect original.pair_count() == 2 and original.round_count() == 1
 }
 
 test "a list isn't two-sided even if its triangle has been played, so it may have an extra round" {

@@ -1,4 +1,4 @@
-import rounds { Meeting, Schedule, SelfPair }
+import rounds { BadPlayedCount, Meeting, Schedule, SelfPair }
 import ./graphs { all_across, petersen, repeated, round_robin, shuffled }
 import ./rules { SmallNode, expect_rules, without_self_pairs }
 
@@ -10,6 +10,13 @@ test "meetings come back with their names, the way round that they were given" {
 }
 
 test "no pairs take no rounds" { expect Schedule<Int>.of([]).rounds().is_empty() }
+
+test "no pairs are two-sided, and have no load, no leaver and no round to play" {
+  var schedule = Schedule<Text>.of([])
+  expect schedule.is_two_sided() and schedule.busiest_load() == 0 and schedule.open_load() == 0
+  expect schedule.substitute("A", "B") fails :no_open_pair
+  expect schedule.mark_played(1) fails BadPlayedCount { asked: 1, played: 0, round_count: 0 }
+}
 
 test "a pair that's listed twice meets twice" {
   expect Schedule<Int>.of([(1, 2), (2, 1), (1, 2)]).rounds().map(round => round.size) == [1, 1, 1]
@@ -93,4 +100,10 @@ test "a node can be a record" {
     (Server { rack: "a", slot: 1 }, Server { rack: "a", slot: 2 }, Server { rack: "b", slot: 1 })
   schedule = Schedule<Server>.of([(a, b), (b, c)])
   expect schedule.round_count() == 2 and schedule.meeting(1).second == c
+}
+
+test "none is one node like any other" {
+  var schedule = Schedule<Int?>.of([(1, none), (2, none)])
+  expect schedule.round_count() == 2
+  expect schedule.add(none, none) fails SelfPair { pair: 2 }
 }

@@ -51,6 +51,12 @@ test "a substitute may have played pairs of its own" {
   expect schedule.busiest_load() == 2 and schedule.open_load() == 1
 }
 
+test "none can be a substitute" {
+  var schedule = Schedule<Int?>.resume([(1, 2, 0), (3, 4, 0), (1, 3, 1), (2, 4, 1)], 1)
+  expect schedule.substitute(4, none) == Substitution { pairs: [3], moves: [] }
+  expect records_of(schedule) == [(1, 2, 0), (3, 4, 0), (1, 3, 1), (2, none, 1)]
+}
+
 test "a leaver with no open pair is refused, unless the substitute is the same node" {
   var schedule = resume("AB0 AC1", played: 1)
   idle = each("B", "Q")
@@ -61,6 +67,13 @@ test "a leaver with no open pair is refused, unless the substitute is the same n
   expect schedule.rounds() == resume("AB0 AC1", played: 1).rounds()
   expect schedule.round_count() == 2 and schedule.played_count() == 1
   expect schedule.busiest_load() == 2 and schedule.open_load() == 1 and schedule.is_two_sided()
+}
+
+test "a leaver whose pairs are all played can hand over a late one" {
+  var schedule = resume("AB0 AC1", played: 2)
+  expect schedule.substitute("A", "Z") fails :no_open_pair
+  expect schedule.add("A", "D") == Addition { pair: 2, round: 2, moves: [] }
+  expect schedule.substitute("A", "Z") == Substitution { pairs: [2], moves: [] }
 }
 
 test "a substitute who has yet to meet the leaver is refused, with their first open pair" {
@@ -89,6 +102,13 @@ test "a round is added when the substitute has more open pairs than there are ro
   var schedule = resume("AB0 CD0", played: 0)
   expect schedule.substitute("A", "C").moves == [Move { pair: 0, from: 0, to: 1 }]
   expect schedule.round_count() == 2 and schedule.open_load() == 2
+}
+
+test "a round is added when the substitute closes a triangle" {
+  var schedule = resume("AB0 BC1 CD0", played: 0)
+  expect schedule.substitute("A", "D")
+    == Substitution { pairs: [0], moves: [Move { pair: 0, from: 0, to: 2 }] }
+  expect not schedule.is_two_sided() and schedule.round_count() == 3 and schedule.open_load() == 2
 }
 
 test "the extra round goes when the list becomes two-sided" {
