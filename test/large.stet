@@ -1,8 +1,9 @@
 // Schedules large graphs of awkward shapes, adds late pairs, checks the rules and prints the times.
 import random
 import rounds { Schedule }
-
-pub type Pairs = List<(Int, Int)>
+import ../test_support/graphs {
+  Pairs, all_across, ring, round_robin, shuffled, torus, two_triangles,
+}
 
 pub data Broken { graph: Text, rule: Text }
 
@@ -17,48 +18,8 @@ fn regular_two_sided(side_size: Size, load: Size) -> Pairs {
   pairs
 }
 
-fn all_across(left: Size, right: Size) -> Pairs {
-  List.filled_by(left * right, i => (i / right, left + i % right))
-}
-
-pub fn round_robin(size: Size, times: Size = 1) -> Pairs {
-  var pairs = Pairs()
-  for a in 0..size {
-    for b in a + 1..size { pairs.grow_by(times, (a, b)) }
-  }
-
-  pairs
-}
-
-// A grid that wraps around. With an odd width it has odd cycles.
-pub fn torus(width: Size) -> Pairs {
-  var pairs = Pairs()
-  for y in 0..width {
-    for x in 0..width {
-      pairs.push((y * width + x, y * width + (x + 1) % width))
-      pairs.push((y * width + x, (y + 1) % width * width + x))
-    }
-  }
-
-  pairs
-}
-
-pub fn ring(size: Size) -> Pairs { List.filled_by(size, i => (i, (i + 1) % size)) }
-
 // A ring, and a hub that meets all of it.
 fn wheel(size: Size) -> Pairs { ring(size) + List.filled_by(size, i => (i, size)) }
-
-// Two triangles that share no node.
-pub fn two_triangles(times: Size) -> Pairs {
-  triangle = round_robin(3, times)
-  triangle + triangle.map(((a, b)) => (a + 3, b + 3))
-}
-
-pub fn shuffled(take pairs: Pairs, seed: Int = 2) -> Pairs {
-  var rng = random.new(seed)
-  rng.shuffle(edit pairs)
-  pairs
-}
 
 // Returns a rule that the schedule breaks, if there is one.
 pub fn broken_rule(schedule: Schedule<Int>, pairs: Pairs, extra_rounds: Size) -> Str? {

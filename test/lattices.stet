@@ -1,19 +1,12 @@
 // Schedules lines, rings and grids, whose few rounds are huge, and fails if one takes too long.
 // Each should take a second or two, while swapping a long chain for each pair takes minutes.
 import random
-import ./large { Pairs }
+import ../test_support/graphs { Pairs, line, ring }
 import ./pace { run }
-
-// Each node meets the one that's `step` along, if there is one.
-fn along_line(size: Size, step: Size) -> Pairs { List.filled_by(size - step, i => (i, i + step)) }
-
-fn around_ring(size: Size, step: Size) -> Pairs {
-  List.filled_by(size, i => (i, (i + step) % size))
-}
 
 // All the links down, and then all those across.
 fn grid(size: Size, width: Size) -> Pairs {
-  along_line(size, width) + along_line(size, 1).filter(pair => pair.1 % width != 0)
+  line(size, width) + line(size, 1).filter(pair => pair.1 % width != 0)
 }
 
 // A part for each of a few steps. A step of 1 and an even one keep it from being two-sided.
@@ -23,7 +16,7 @@ fn drawn_steps(edit rng: random.Rng) -> Pairs {
   rng.shuffle(edit steps)
   size = 50_000 + rng.below(100)
   is_ring = rng.chance(0.5)
-  steps.flat_map(step => if is_ring { around_ring(size, step) } else { along_line(size, step) })
+  steps.flat_map(step => if is_ring { ring(size, step) } else { line(size, step) })
 }
 
 fn main() {
@@ -33,7 +26,7 @@ fn main() {
     run("steps, seed {seed}", drawn_steps(edit rng), 1)
   }
 
-  run("line", along_line(100_000, 2) + along_line(100_000, 1), 1)
-  run("ring", around_ring(100_000, 2) + around_ring(100_000, 1), 1)
+  run("line", line(100_000, 2) + line(100_000, 1), 1)
+  run("ring", ring(100_000, 2) + ring(100_000, 1), 1)
   run("grid", grid(500_000, 10), 0)
 }

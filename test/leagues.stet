@@ -1,7 +1,7 @@
 // Schedules about a million pairs among nodes that nearly all meet, and fails if it takes too long.
 // Each should take a few seconds, while looking for room a round at a time takes up to 20.
 import random
-import ./large { Pairs, round_robin, shuffled }
+import ../test_support/graphs { Pairs, round_robin, shuffled }
 import ./pace { run }
 
 // Each node in turn sends to each of the others.

@@ -3,7 +3,8 @@
 import random
 import rounds { Schedule }
 import tasks
-import ./large { Broken, Pairs, broken_rule, ring, round_robin, shuffled, two_triangles }
+import ../test_support/graphs { Pairs, ring, round_robin, shuffled, two_triangles }
+import ./large { Broken, broken_rule }
 
 const size = 200_000
 

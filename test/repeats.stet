@@ -3,14 +3,15 @@
 import random
 import rounds { Schedule }
 import tasks
-import ./large { Broken, Pairs, broken_rule, shuffled }
+import ../test_support/graphs { Pairs, repeated, shuffled }
+import ./large { Broken, broken_rule }
 
 // This is CPU time, so a busy machine doesn't use it up.
 const time_limit = 10s
 
 // Lists each kind of pair `times` times in a row, and returns the schedule after the substitution.
 fn run(graph: Str, kinds: Pairs, times: Size, leaver: Int, substitute: Int) -> Schedule<Int> {
-  var pairs = kinds.flat_map(pair => List.filled(times, pair))
+  var pairs = repeated(kinds, times)
   before = Schedule<Int>.of(pairs)
   started = Clock.monotonic()
   limits = tasks.Limits { cpu: :total(time_limit) }

@@ -3,7 +3,8 @@
 import random
 import rounds { Schedule }
 import tasks
-import ./large { Broken, Pairs, ring, torus }
+import ../test_support/graphs { Pairs, ring, torus }
+import ./large { Broken }
 
 // This is CPU time, so a busy machine doesn't use it up.
 const time_limit = 10s

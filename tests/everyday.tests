@@ -2,15 +2,15 @@
 // limits here are totals that the package has reached, so lower them whenever it does better.
 import random
 import rounds { Schedule }
-import ./graphs { repeated, round_robin, shuffled }
+import ../test_support/graphs { flipped_and_shuffled, line, repeated, round_robin }
 
 // Up to 3,000 pairs, among a few nodes with many repeats or among more nodes with few.
 fn drawn_list(seed: Int) -> List<(Int, Int)> {
   var rng = random.new(seed)
-  all = shuffled(round_robin(4 + rng.below(if rng.chance(0.5) { 6 } else { 60 })), seed)
+  all = flipped_and_shuffled(round_robin(4 + rng.below(if rng.chance(0.5) { 6 } else { 60 })), seed)
   kinds = all.first_items(3 + rng.below(all.size))
   pairs = repeated(kinds, 1 + rng.below(3_000 / kinds.size))
-  if rng.chance(0.5) { shuffled(pairs, seed) } else { pairs }
+  if rng.chance(0.5) { flipped_and_shuffled(pairs, seed) } else { pairs }
 }
 
 test "everyday lists take few extra rounds, and their late pairs and substitutions few moves" {
@@ -31,6 +31,5 @@ test "everyday lists take few extra rounds, and their late pairs and substitutio
 
 test "a line of everyday size takes no extra round for being in a slow order" {
   set_time_limit(120s)
-  line = [2, 1].flat_map(step => List.filled_by<(Int, Int)>(5_000 - step, i => (i, i + step)))
-  expect Schedule<Int>.of(line).round_count() == 4
+  expect Schedule<Int>.of(line(5_000, 2) + line(5_000, 1)).round_count() == 4
 }

@@ -1,9 +1,7 @@
 // Lists with repeats take few rounds, and not just no more than Vizing's bound.
 import random
 import rounds { Schedule }
-import ./graphs { repeated, round_robin, shuffled }
-
-fn ring(size: Size) -> List<(Int, Int)> { List.filled_by(size, i => (i, (i + 1) % size)) }
+import ../test_support/graphs { flipped_and_shuffled, repeated, ring, round_robin }
 
 // A round has room for ten of the 2,100 pairs.
 test "a ring of 21 takes no more rounds for having its repeats together" {
@@ -34,9 +32,10 @@ test "repeats among a few nodes take within 2% of the fewest possible rounds, in
     node_count = 4 + rng.below(6)
     kinds = if rng.chance(0.5) { ring(node_count) } else { round_robin(node_count) }
     spread = 1 + rng.below(100)
-    together = shuffled(kinds, seed).flat_map(pair => List.filled(100 - rng.below(spread), pair))
+    together =
+      flipped_and_shuffled(kinds, seed).flat_map(pair => List.filled(100 - rng.below(spread), pair))
     fewest = fewest_possible(together, node_count)
-    for pairs in [together, shuffled(together, seed)] {
+    for pairs in [together, flipped_and_shuffled(together, seed)] {
       expect Schedule<Int>.of(pairs).round_count() <= fewest + fewest.ceil_div(50)
     }
   }

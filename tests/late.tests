@@ -1,6 +1,6 @@
 import random
 import rounds { Addition, Move, Schedule, SelfPair }
-import ./graphs { all_across, repeated, round_robin, shuffled }
+import ../test_support/graphs { all_across, flipped_and_shuffled, repeated, round_robin }
 import ./rules { SmallNode, assignment, expect_late_pair_fits, expect_rules, without_self_pairs }
 
 // Schedules the first few pairs together and adds the rest one at a time.
@@ -41,7 +41,7 @@ test "any late pairs keep the rules" (
 
 test "tight graphs keep the rules as they grow" {
   pairs = each(all_across(7, 7), round_robin(9), round_robin(10), repeated(round_robin(5), 4))
-  expect_late_pairs_fit(shuffled(pairs, each(0..8)), each(0, 30))
+  expect_late_pairs_fit(flipped_and_shuffled(pairs, each(0..8)), each(0, 30))
 }
 
 test "a late pair doesn't shuffle the listings of a repeated pair among themselves" {
@@ -58,7 +58,7 @@ test "random graphs of up to 300 pairs keep the rules as they grow" {
   for seed in 0..300 {
     var rng = random.new(seed)
     node_count = 3 + rng.below(40)
-    choices = shuffled(round_robin(node_count), seed)
+    choices = flipped_and_shuffled(round_robin(node_count), seed)
     kinds = choices.first_items(1 + rng.below(150))
     pairs = kinds + List.filled_by(rng.below(2) * rng.below(150), _ => kinds[rng.below(kinds.size)])
     expect_late_pairs_fit(pairs, max(pairs.size - 5, 0))

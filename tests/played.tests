@@ -1,6 +1,6 @@
 import random
 import rounds { Addition, BadPlayedCount, Schedule, SelfPair }
-import ./graphs { all_across, repeated, round_robin, shuffled }
+import ../test_support/graphs { all_across, flipped_and_shuffled, repeated, round_robin }
 import ./rules {
   SmallNode, assignment, expect_late_pair_fits, expect_rules, resumed, without_self_pairs,
 }
@@ -70,7 +70,11 @@ test "any late pairs keep the rules while rounds are played" (
 test "tight graphs keep the rules as they grow and are played" {
   pairs = each(all_across(7, 7), round_robin(9), round_robin(10), repeated(round_robin(5), 4))
   gap = each(4, 100)
-  expect_event_keeps_rules(shuffled(pairs, each(0..8)), 20, step => Int(step % gap == 0))
+  expect_event_keeps_rules(
+    flipped_and_shuffled(pairs, each(0..8)),
+    20,
+    step => Int(step % gap == 0),
+  )
 }
 
 test "random events of up to 300 pairs keep the rules" {
@@ -78,7 +82,10 @@ test "random events of up to 300 pairs keep the rules" {
   for seed in 0..200 {
     var rng = random.new(seed)
     size = 3 + rng.below(15)
-    kinds = shuffled(if rng.chance(0.5) { all_across(size, size) } else { round_robin(size) }, seed)
+    kinds = flipped_and_shuffled(
+      if rng.chance(0.5) { all_across(size, size) } else { round_robin(size) },
+      seed,
+    )
     pairs = kinds.first_items(150)
       + List.filled_by(rng.below(2) * rng.below(150), _ => kinds[rng.below(kinds.size)])
     expect_event_keeps_rules(pairs, max(pairs.size - 12, 0), _ => rng.below(4) / 2)

@@ -1,7 +1,7 @@
 // Large schedules, recorded by their checksums. They're on both sides of the size at which the
 // shortcuts begin. A change to how rounds are chosen may fairly change these numbers.
 import rounds { Schedule }
-import ./graphs { repeated }
+import ../test_support/graphs { line, repeated }
 import ./rules { assignment }
 
 // The sum of each pair's number times its round.
@@ -14,8 +14,7 @@ fn checksum(schedule: Schedule<Int>) -> Int {
 test "a line in a slow order gets its recorded schedule, just under and just over 10,000 pairs" {
   set_time_limit(120s)
   (node_count, recorded) = each((5_001, (9_999, 4, 74_991_251)), (5_002, (10_001, 5, 103_354_598)))
-  line = [2, 1].flat_map(step => List.filled_by<(Int, Int)>(node_count - step, i => (i, i + step)))
-  schedule = Schedule<Int>.of(line)
+  schedule = Schedule<Int>.of(line(node_count, 2) + line(node_count, 1))
   expect (schedule.pair_count(), schedule.round_count(), checksum(schedule)) == recorded
 }
 

@@ -1,6 +1,6 @@
 // The same calls always give the same schedule.
 import rounds { Addition, Schedule, Substitution }
-import ./graphs { all_across, petersen, repeated, round_robin, shuffled }
+import ../test_support/graphs { all_across, flipped_and_shuffled, petersen, repeated, round_robin }
 import ./rules { SmallNode, without_self_pairs }
 
 // What a caller is told of the late pairs, and then each pair's round.
@@ -30,7 +30,7 @@ test "the same calls give the same schedule and moves, whatever the nodes are ca
 
 test "so do tight graphs, which need chains, fans and extra rounds" {
   pairs = each(all_across(7, 7), round_robin(9), petersen(), repeated(round_robin(5), 6))
-  expect_repeatable(shuffled(pairs, each(0..8)))
+  expect_repeatable(flipped_and_shuffled(pairs, each(0..8)))
 }
 
 // After a round is played, each node of the first copy of a graph gives way to one of the second.
@@ -45,7 +45,10 @@ fn substitutions<Node: Key + Copy + Owned>(
 }
 
 test "so do substitutions" {
-  pairs = shuffled(each(all_across(7, 7), petersen(), repeated(round_robin(5), 6)), each(0..4))
+  pairs = flipped_and_shuffled(
+    each(all_across(7, 7), petersen(), repeated(round_robin(5), 6)),
+    each(0..4),
+  )
   first = substitutions(pairs, node => node)
   expect first.any(done => done is some(substitution) and not substitution.moves.is_empty())
   expect substitutions(pairs, node => node) == first

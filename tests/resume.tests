@@ -1,6 +1,6 @@
 import random
 import rounds { Addition, BadRecords, Move, Schedule }
-import ./graphs { round_robin }
+import ../test_support/graphs { round_robin }
 import ./rules {
   SmallNode, assignment, expect_late_pair_fits, expect_rules, first_fault, records_of, resumed,
 }

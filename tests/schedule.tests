@@ -1,5 +1,7 @@
 import rounds { BadPlayedCount, Meeting, Schedule, SelfPair }
-import ./graphs { all_across, petersen, repeated, round_robin, shuffled }
+import ../test_support/graphs {
+  all_across, flipped_and_shuffled, petersen, repeated, ring, round_robin,
+}
 import ./rules { SmallNode, expect_rules, without_self_pairs }
 
 test "meetings come back with their names, the way round that they were given" {
@@ -43,7 +45,7 @@ test "two sides take as many rounds as the busiest node has pairs, repeats or no
 
 test "every candidate meets every panel with no idle round, in any order" {
   size = each(1..=12)
-  pairs = shuffled(all_across(size, size), each(0..5))
+  pairs = flipped_and_shuffled(all_across(size, size), each(0..5))
   schedule = Schedule<Int>.of(pairs)
   expect schedule.round_count() == size
   expect_rules(schedule, pairs)
@@ -51,14 +53,14 @@ test "every candidate meets every panel with no idle round, in any order" {
 
 test "a round robin takes at most one round more than each node has pairs" {
   size = each(2..=24)
-  pairs = shuffled(round_robin(size), each(0..5))
+  pairs = flipped_and_shuffled(round_robin(size), each(0..5))
   schedule = Schedule<Int>.of(pairs)
   expect schedule.round_count() <= size
   expect_rules(schedule, pairs)
 }
 
 test "the Petersen graph takes four rounds" {
-  pairs = shuffled(petersen(), each(0..20))
+  pairs = flipped_and_shuffled(petersen(), each(0..20))
   schedule = Schedule<Int>.of(pairs)
   expect schedule.round_count() == 4
   expect_rules(schedule, pairs)
@@ -78,7 +80,7 @@ test "every graph on six nodes keeps the rules" {
 }
 
 test "a round robin that's played several times keeps the rules" {
-  pairs = shuffled(repeated(round_robin(each(3..=9)), each(2..=5)), each(0..5))
+  pairs = flipped_and_shuffled(repeated(round_robin(each(3..=9)), each(2..=5)), each(0..5))
   expect_rules(Schedule<Int>.of(pairs), pairs)
 }
 
@@ -88,7 +90,7 @@ test "three nodes that keep meeting take a round for each pair" {
 
 test "a ring is two-sided if its size is even, and otherwise takes a third round" {
   size = each(3..=12)
-  schedule = Schedule<Int>.of(shuffled(List.filled_by(size, i => (i, (i + 1) % size)), each(0..3)))
+  schedule = Schedule<Int>.of(flipped_and_shuffled(ring(size), each(0..3)))
   expect schedule.is_two_sided() == (size % 2 == 0)
   expect schedule.round_count() == 2 + size % 2
 }

@@ -1,5 +1,5 @@
 import rounds { Addition, BadSubstitution, Move, Schedule, Substitution }
-import ./graphs { round_robin }
+import ../test_support/graphs { round_robin }
 import ./rules { assignment, records_of, resumed }
 
 // Each word is a pair and its round, such as "AB0".

@@ -1,7 +1,7 @@
 // Compares substitutions with a plain model, which changes the names in the records by hand.
 import random
 import rounds { BadSubstitution, Move, Schedule, Substitution }
-import ./graphs { all_across, repeated, round_robin, shuffled }
+import ../test_support/graphs { all_across, flipped_and_shuffled, repeated, round_robin }
 import ./rules {
   SmallNode, assignment, expect_late_pair_fits, expect_rules, first_fault, records_of, resumed,
   without_self_pairs,
@@ -99,7 +99,8 @@ test "so do substitutions between tight graphs, as they're played" {
   set_time_limit(120s)
   graph = each(all_across(6, 6), round_robin(9), round_robin(10), repeated(round_robin(5), 4))
   seed = each(0..8)
-  var schedule = Schedule<Int>.of(shuffled(graph + graph.map(((a, b)) => (a + 12, b + 12)), seed))
+  var schedule =
+    Schedule<Int>.of(flipped_and_shuffled(graph + graph.map(((a, b)) => (a + 12, b + 12)), seed))
   var rng = random.new(seed)
   for _ in 0..12 {
     expect_substitution(edit schedule, rng.below(24), rng.below(25))
