@@ -1,7 +1,7 @@
-// Runs the shapes of test/large.stet with a million pairs each, or with 100,000 repeats.
-import ../test/large
+// Schedules the awkward shapes with a million pairs each, or with 100,000 repeats.
+import ../test_support/awkward
 
 fn main() {
-  large.run_all(1_000_000)
-  large.run_repeats(100_000)
+  awkward.run_all(1_000_000)
+  awkward.run_repeats(100_000)
 }

@@ -2,14 +2,13 @@
 // pairs on the way. It fails if that takes too long, as it would if each round played took a search
 // of all the nodes or rounds.
 import rounds { Schedule }
-import tasks
-import ./large { Broken }
+import ../test_support/jobs { Broken, run_within }
 
 type Records = List<(Int, Int, Size)>
 
 const size = 1_000_000
 
-// This is CPU time, so a busy machine doesn't use it up. Each shape should take about a second.
+// Each shape should take about a second.
 const time_limit = 20s
 
 const late_count = 10
@@ -51,10 +50,7 @@ fn play(graph: Str, edit schedule: Schedule<Int>, end: Size) {
 
 fn run(graph: Str, record_of: fn(Size) -> (Int, Int, Size)) {
   records = List.filled_by(size, record_of)
-  limits = tasks.Limits { cpu: :total(time_limit) }
-  tasks.isolated(limits: limits, () => run_event(graph, records)) catch tasks.StopReport(_) {
-    fail Broken { graph, rule: "done within {time_limit}" }
-  }
+  run_within(time_limit, graph, () => run_event(graph, records))
 }
 
 fn main() {

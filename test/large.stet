@@ -1,97 +1,7 @@
-// Schedules large graphs of awkward shapes, adds late pairs, checks the rules and prints the times.
-import random
-import rounds { Schedule }
-import ../test_support/graphs {
-  Pairs, all_across, ring, round_robin, shuffled, torus, two_triangles,
-}
-
-pub data Broken { graph: Text, rule: Text }
-
-// Each node on the left has `load` pairs, and so does each on the right. Some pairs repeat.
-fn regular_two_sided(side_size: Size, load: Size) -> Pairs {
-  var rng = random.new(1), pairs = Pairs(), right = List.filled_by(side_size, i => side_size + i)
-  for _ in 0..load {
-    rng.shuffle(edit right)
-    for left in 0..side_size { pairs.push((left, right[left])) }
-  }
-
-  pairs
-}
-
-// A ring, and a hub that meets all of it.
-fn wheel(size: Size) -> Pairs { ring(size) + List.filled_by(size, i => (i, size)) }
-
-// Returns a rule that the schedule breaks, if there is one.
-pub fn broken_rule(schedule: Schedule<Int>, pairs: Pairs, extra_rounds: Size) -> Str? {
-  var is_seen = List.filled(pairs.size, false), loads = Map<Int, Int>()
-  rounds = schedule.rounds()
-  for meetings in rounds {
-    var busy = Set<Int>()
-    for meeting in meetings {
-      if not (busy.add(meeting.first) and busy.add(meeting.second)) { return "no clashes" }
-      if (meeting.first, meeting.second) != pairs[meeting.pair] { return "the right pairs" }
-      if replace(edit is_seen[meeting.pair], true) { return "no pair twice" }
-      loads.increment(meeting.first)
-      loads.increment(meeting.second)
-    }
-  }
-
-  if is_seen.has(false) { return "no pair left out" }
-  if loads.all((_, load) => load + extra_rounds < rounds.size) { return "few rounds" }
-  if schedule.is_two_sided() != (extra_rounds == 0) { return "knows if it's two-sided" }
-  low = pairs.size / rounds.size
-  if rounds.any(meetings => not low <= meetings.size <= low + 1) { return "even rounds" }
-  none
-}
-
-const late_count = 100
-
-// The graph's last pairs are the late ones, as they're the hardest to fit.
-fn run(graph: Str, pairs: Pairs, extra_rounds: Size) {
-  started = Clock.monotonic()
-  var schedule = Schedule<Int>.of(pairs[..pairs.size - late_count])
-  scheduled = Clock.monotonic()
-  var move_count = 0
-  for (a, b) in pairs.last_items(late_count) { move_count += schedule.add(a, b).moves.size }
-  finished = Clock.monotonic()
-
-  if broken_rule(schedule, pairs, extra_rounds) is some(rule) { fail Broken { graph, rule } }
-  Console.print("{graph}: {pairs.size} pairs, busiest {schedule.busiest_load()}")
-  Console.print("  {schedule.round_count()} rounds in {(scheduled - started).ms()} ms")
-  Console.print("  {late_count} late pairs, {move_count} moves, {(finished - scheduled).ms()} ms")
-}
-
-// Runs each shape with about this many pairs.
-pub fn run_all(size: Size) {
-  width = size.isqrt()
-  players = (2 * size).isqrt()
-  run("sparse and two-sided", shuffled(regular_two_sided(size / 3, 3)), 0)
-  run("all across", all_across(width, width), 0)
-  run("all across, shuffled", shuffled(all_across(width, width)), 0)
-  run("five hubs, shuffled", shuffled(all_across(5, size / 5)), 0)
-  run("round robin", round_robin(players + 1), 1)
-  run("round robin, shuffled", shuffled(round_robin(players)), 1)
-  run("torus", torus((size / 2).isqrt() | 1), 1)
-  run("odd ring, shuffled", shuffled(ring(size | 1)), 1)
-  run("wheel", wheel(size / 2), 1)
-  run("wheel, shuffled", shuffled(wheel(size / 2)), 1)
-}
-
-// Runs each shape in which pairs are listed up to this many times. There are then nearly as many
-// rounds as pairs, so a search of all the rounds is a long one.
-pub fn run_repeats(repeats: Size) {
-  run("five nodes with many repeats", round_robin(5, repeats), repeats)
-  run("five nodes with many repeats, shuffled", shuffled(round_robin(5, repeats)), repeats)
-  fewer = repeats / 20
-  run("21 nodes with fewer repeats", round_robin(21, fewer), fewer)
-  run("21 nodes with fewer repeats, shuffled", shuffled(round_robin(21, fewer)), fewer)
-  run("two triangles", two_triangles(repeats), repeats)
-  for seed in 1..=3 {
-    run("two triangles, shuffle {seed}", shuffled(two_triangles(repeats), seed), repeats)
-  }
-}
+// Schedules the awkward shapes with 200,000 pairs each, or with 2,000 repeats.
+import ../test_support/awkward
 
 fn main() {
-  run_all(200_000)
-  run_repeats(2_000)
+  awkward.run_all(200_000)
+  awkward.run_repeats(2_000)
 }

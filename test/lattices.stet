@@ -1,8 +1,8 @@
 // Schedules lines, rings and grids, whose few rounds are huge, and fails if one takes too long.
 // Each should take a second or two, while swapping a long chain for each pair takes minutes.
 import random
+import ../test_support/checks { schedule_in_time }
 import ../test_support/graphs { Pairs, line, ring }
-import ./pace { run }
 
 // All the links down, and then all those across.
 fn grid(size: Size, width: Size) -> Pairs {
@@ -20,13 +20,16 @@ fn drawn_steps(edit rng: random.Rng) -> Pairs {
 }
 
 fn main() {
-  for width in 2..=22 { run("grid {width} wide", grid(150_000, width), 0) }
-  for seed in 0..20 {
-    var rng = random.new(seed)
-    run("steps, seed {seed}", drawn_steps(edit rng), 1)
+  for width in 2..=22 {
+    schedule_in_time("grid {width} wide", grid(150_000, width), 0)
   }
 
-  run("line", line(100_000, 2) + line(100_000, 1), 1)
-  run("ring", ring(100_000, 2) + ring(100_000, 1), 1)
-  run("grid", grid(500_000, 10), 0)
+  for seed in 0..20 {
+    var rng = random.new(seed)
+    schedule_in_time("steps, seed {seed}", drawn_steps(edit rng), 1)
+  }
+
+  schedule_in_time("line", line(100_000, 2) + line(100_000, 1), 1)
+  schedule_in_time("ring", ring(100_000, 2) + ring(100_000, 1), 1)
+  schedule_in_time("grid", grid(500_000, 10), 0)
 }

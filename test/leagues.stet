@@ -1,8 +1,8 @@
 // Schedules about a million pairs among nodes that nearly all meet, and fails if it takes too long.
 // Each should take a few seconds, while looking for room a round at a time takes up to 20.
 import random
+import ../test_support/checks { schedule_in_time }
 import ../test_support/graphs { Pairs, round_robin, shuffled }
-import ./pace { run }
 
 // Each node in turn sends to each of the others.
 fn league(size: Size) -> Pairs {
@@ -23,8 +23,8 @@ fn drawn_groups(edit rng: random.Rng) -> Pairs {
 fn main() {
   for seed in 0..4 {
     var rng = random.new(seed)
-    run("groups, seed {seed}", drawn_groups(edit rng), 3)
+    schedule_in_time("groups, seed {seed}", drawn_groups(edit rng), 3)
   }
 
-  run("home and away", league(1_000), 2)
+  schedule_in_time("home and away", league(1_000), 2)
 }

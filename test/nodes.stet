@@ -2,7 +2,7 @@
 // types that the project gives it, and an importer's release proves it again for its own. So this
 // has `stet prove` find a proof that fails for one kind, before an importer does.
 import rounds { Addition, Schedule, Substitution }
-import ./large { Broken }
+import ../test_support/jobs { Broken }
 
 fn has_right_answers<Node: Key + Copy + Owned>(a: Node, b: Node, c: Node, d: Node) -> Bool {
   var saved = Schedule<Node>.of([(a, b), (b, c)])

@@ -1,31 +1,10 @@
 // Schedules lists that have tens of thousands of rounds, and fails if one takes too long. Each
 // should take a second or less, while a search of all the rounds for each pair takes a minute.
 import random
-import rounds { Schedule }
-import tasks
+import ../test_support/checks { schedule_in_time }
 import ../test_support/graphs { Pairs, ring, round_robin, shuffled, two_triangles }
-import ./large { Broken, broken_rule }
 
 const size = 200_000
-
-// This is CPU time, so a busy machine doesn't use it up.
-const time_limit = 10s
-
-pub fn run(graph: Str, pairs: Pairs, extra_rounds: Size) {
-  started = Clock.monotonic()
-  limits = tasks.Limits { cpu: :total(time_limit) }
-  schedule = tasks.isolated(
-    limits: limits,
-    () => Schedule<Int>.of(pairs),
-  ) catch tasks.StopReport(_) {
-    fail Broken { graph, rule: "done within {time_limit}" }
-  }
-
-  elapsed = Clock.monotonic() - started
-
-  if broken_rule(schedule, pairs, extra_rounds) is some(rule) { fail Broken { graph, rule } }
-  Console.print("{graph}: {schedule.round_count()} rounds in {elapsed.ms()} ms")
-}
 
 // Each of two servers has a batch of clients, and then they take turns with the rest.
 fn two_batches_then_turns() -> Pairs {
@@ -90,19 +69,31 @@ fn repeats_among_few(edit rng: random.Rng) -> List<Pairs> {
 }
 
 fn main() {
-  run("two batches, then turns", two_batches_then_turns(), 0)
-  run("two triangles", shuffled(two_triangles(size / 6), 3), size / 6)
-  run("21 nodes, with the repeats together", round_robin(21, size / 210), size / 210)
+  schedule_in_time("two batches, then turns", two_batches_then_turns(), 0)
+  schedule_in_time("two triangles", shuffled(two_triangles(size / 6), 3), size / 6)
+  schedule_in_time("21 nodes, with the repeats together", round_robin(21, size / 210), size / 210)
   for seed in 0..10 {
     var rng = random.new(seed)
-    run("servers, seed {seed}", in_batches(edit rng, servers(edit rng)), 0)
-    run("repeats across, seed {seed}", in_batches(edit rng, repeats_across(edit rng)), 0)
+    schedule_in_time("servers, seed {seed}", in_batches(edit rng, servers(edit rng)), 0)
+    schedule_in_time(
+      "repeats across, seed {seed}",
+      in_batches(edit rng, repeats_across(edit rng)),
+      0,
+    )
 
     // The first two servers meet a client that they share, and each other.
     triangle: Pairs = [(0, -1), (1, -1), (0, 1)]
-    run("servers that meet, seed {seed}", in_batches(edit rng, servers(edit rng) + [triangle]), 1)
-    run("crowded groups, seed {seed}", shuffled(crowded_groups(edit rng), seed), size / 6)
-    run(
+    schedule_in_time(
+      "servers that meet, seed {seed}",
+      in_batches(edit rng, servers(edit rng) + [triangle]),
+      1,
+    )
+    schedule_in_time(
+      "crowded groups, seed {seed}",
+      shuffled(crowded_groups(edit rng), seed),
+      size / 6,
+    )
+    schedule_in_time(
       "repeats among few, seed {seed}",
       in_batches(edit rng, repeats_among_few(edit rng)),
       size / 4,

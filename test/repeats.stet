@@ -2,11 +2,10 @@
 // should take a second or so, while a search of all the rounds for each pair takes minutes.
 import random
 import rounds { Schedule }
-import tasks
+import ../test_support/checks { broken_rule }
 import ../test_support/graphs { Pairs, repeated, shuffled }
-import ./large { Broken, broken_rule }
+import ../test_support/jobs { Broken, run_within }
 
-// This is CPU time, so a busy machine doesn't use it up.
 const time_limit = 10s
 
 // Lists each kind of pair `times` times in a row, and returns the schedule after the substitution.
@@ -14,14 +13,11 @@ fn run(graph: Str, kinds: Pairs, times: Size, leaver: Int, substitute: Int) -> S
   var pairs = repeated(kinds, times)
   before = Schedule<Int>.of(pairs)
   started = Clock.monotonic()
-  limits = tasks.Limits { cpu: :total(time_limit) }
-  (schedule, substitution) = tasks.isolated(limits: limits, () => {
+  (schedule, substitution) = run_within(time_limit, graph, () => {
     var after = copy before
     done = after.substitute(leaver, substitute)
     (after, done)
-  }) catch tasks.StopReport(_) {
-    fail Broken { graph, rule: "done within {time_limit}" }
-  }
+  })
 
   elapsed = Clock.monotonic() - started
 

@@ -1,14 +1,13 @@
 // Makes one substitution among a million pairs, in several shapes. It fails if that takes too long,
 // as it would if each pair that loses its round took a search of all the others.
 import rounds { Move, Schedule }
-import tasks
-import ./large { Broken }
+import ../test_support/jobs { Broken, run_within }
 
 type Records = List<(Int, Int, Size)>
 
 const size = 1_000_000
 
-// This is CPU time, so a busy machine doesn't use it up. Each shape should take a few seconds.
+// Each shape should take a few seconds.
 const time_limit = 40s
 
 const leaver = -1
@@ -43,13 +42,7 @@ fn run_substitution(graph: Str, records: Records, played: Size, round_count: Siz
 
 // The leaver is always first in its pairs. `round_count` is how many rounds there should be after.
 fn run(graph: Str, records: Records, played: Size, round_count: Size) {
-  limits = tasks.Limits { cpu: :total(time_limit) }
-  tasks.isolated(
-    limits: limits,
-    () => run_substitution(graph, records, played, round_count),
-  ) catch tasks.StopReport(_) {
-    fail Broken { graph, rule: "done within {time_limit}" }
-  }
+  run_within(time_limit, graph, () => run_substitution(graph, records, played, round_count))
 }
 
 // Each of these pairs is listed `times` times, in as many rounds from its first.

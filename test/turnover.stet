@@ -2,11 +2,9 @@
 // long. It should take a second or so, while looking at all the pairs for each node takes minutes.
 import random
 import rounds { Schedule }
-import tasks
 import ../test_support/graphs { Pairs, ring, torus }
-import ./large { Broken }
+import ../test_support/jobs { Broken, run_within }
 
-// This is CPU time, so a busy machine doesn't use it up.
 const time_limit = 10s
 
 fn replace_odd_ring() {
@@ -60,11 +58,7 @@ fn replace_all(pairs: Pairs, played: Size, leavers: [Int]) {
 
 fn run<E: Copy>(graph: Str, replace_nodes: fn() fails E) {
   started = Clock.monotonic()
-  limits = tasks.Limits { cpu: :total(time_limit) }
-  tasks.isolated(limits: limits, () => replace_nodes()) catch tasks.StopReport(_) {
-    fail Broken { graph, rule: "done within {time_limit}" }
-  }
-
+  run_within(time_limit, graph, () => replace_nodes())
   Console.print("{graph}: {(Clock.monotonic() - started).ms()} ms")
 }
 
