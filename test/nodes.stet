@@ -3,17 +3,14 @@
 // has `stet prove` find a proof that fails for one kind, before an importer does.
 import rounds { Addition, Schedule, Substitution }
 import ../test_support/jobs { Broken }
+import ../test_support/readout { records_of }
 
 fn has_right_answers<Node: Key + Copy + Owned>(a: Node, b: Node, c: Node, d: Node) -> Bool {
   var saved = Schedule<Node>.of([(a, b), (b, c)])
   addition = saved.add(a, c)
   saved.mark_played(1)
-  records = List.filled_by(saved.pair_count(), pair => {
-    meeting = saved.meeting(pair)
-    (meeting.first, meeting.second, saved.round_of(pair))
-  })
 
-  var schedule = Schedule<Node>.resume(records, saved.played_count())
+  var schedule = Schedule<Node>.resume(records_of(saved), saved.played_count())
   substitution = schedule.substitute(c, d)
   addition == Addition { pair: 2, round: 2, moves: [] }
     and substitution == Substitution { pairs: [1, 2], moves: [] }

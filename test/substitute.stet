@@ -1,7 +1,8 @@
 // Makes one substitution among a million pairs, in several shapes. It fails if that takes too long,
 // as it would if each pair that loses its round took a search of all the others.
-import rounds { Move, Schedule }
+import rounds { Schedule }
 import ../test_support/jobs { Broken, run_within }
+import ../test_support/readout { assignment, moves_between }
 
 type Records = List<(Int, Int, Size)>
 
@@ -19,15 +20,15 @@ fn run_substitution(graph: Str, records: Records, played: Size, round_count: Siz
   substitution = schedule.substitute(leaver, substitute)
   elapsed = Clock.monotonic() - started
 
-  var after = Records(), pairs = List<Size>(), moves = List<Move>()
+  var after = Records(), pairs = List<Size>()
   for pair, (a, b, from) in records {
     to = schedule.round_of(pair)
-    if to != from { moves.push(Move { pair, from, to }) }
     changes_hands = a == leaver and from >= played
     if changes_hands { pairs.push(pair) }
     after.push((if changes_hands { substitute } else { a }, b, to))
   }
 
+  moves = moves_between(records.map(record => record.2), assignment(schedule))
   if substitution.pairs != pairs or substitution.moves != moves {
     fail Broken { graph, rule: "reports what changed" }
   }

@@ -4,6 +4,7 @@ import random
 import rounds { Schedule }
 import ../test_support/graphs { Pairs, ring, torus }
 import ../test_support/jobs { Broken, run_within }
+import ../test_support/readout { records_of }
 
 const time_limit = 10s
 
@@ -48,12 +49,7 @@ fn replace_all(pairs: Pairs, played: Size, leavers: [Int]) {
   }
 
   // Records only resume if they keep every rule.
-  records = List.filled_by(pairs.size, pair => {
-    meeting = schedule.meeting(pair)
-    (meeting.first, meeting.second, schedule.round_of(pair))
-  })
-
-  _ = Schedule<Int>.resume(records, played)
+  _ = Schedule<Int>.resume(records_of(schedule), played)
 }
 
 fn run<E: Copy>(graph: Str, replace_nodes: fn() fails E) {

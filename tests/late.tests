@@ -1,7 +1,8 @@
 import random
 import rounds { Addition, Move, Schedule, SelfPair }
 import ../test_support/graphs { all_across, flipped_and_shuffled, repeated, round_robin }
-import ./rules { SmallNode, assignment, expect_late_pair_fits, expect_rules, without_self_pairs }
+import ../test_support/readout { assignment }
+import ./rules { SmallNode, expect_late_pair_fits, expect_rules, without_self_pairs }
 
 // Schedules the first few pairs together and adds the rest one at a time.
 fn expect_late_pairs_fit(pairs: [(Int, Int)], early_count: Size) {

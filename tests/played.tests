@@ -1,9 +1,8 @@
 import random
 import rounds { Addition, BadPlayedCount, Schedule, SelfPair }
 import ../test_support/graphs { all_across, flipped_and_shuffled, repeated, round_robin }
-import ./rules {
-  SmallNode, assignment, expect_late_pair_fits, expect_rules, resumed, without_self_pairs,
-}
+import ../test_support/readout { assignment }
+import ./rules { SmallNode, expect_late_pair_fits, expect_rules, resumed, without_self_pairs }
 
 test "a late pair passes over a played round, and the number played only goes up" {
   var schedule = Schedule<Text>.of([("A", "B"), ("A", "C"), ("A", "D")])

@@ -2,7 +2,7 @@
 // shortcuts begin. A change to how rounds are chosen may fairly change these numbers.
 import rounds { Schedule }
 import ../test_support/graphs { line, repeated }
-import ./rules { assignment }
+import ../test_support/readout { assignment }
 
 // The sum of each pair's number times its round.
 fn checksum(schedule: Schedule<Int>) -> Int {

@@ -1,6 +1,7 @@
 // The same calls always give the same schedule.
 import rounds { Addition, Schedule, Substitution }
 import ../test_support/graphs { all_across, flipped_and_shuffled, petersen, repeated, round_robin }
+import ../test_support/readout { assignment }
 import ./rules { SmallNode, without_self_pairs }
 
 // What a caller is told of the late pairs, and then each pair's round.
@@ -11,7 +12,7 @@ fn history<Node: Key + Copy + Owned>(pairs: [(Node, Node)]) -> History {
   early_count = pairs.size - pairs.size / 3
   var schedule = Schedule<Node>.of(pairs[..early_count])
   additions = pairs[early_count..].map(((first, second)) => schedule.add(first, second))
-  History { additions, rounds: List.filled_by(pairs.size, pair => schedule.round_of(pair)) }
+  History { additions, rounds: assignment(schedule) }
 }
 
 // Other names have other hashes and another order, so this would notice a choice made by either.

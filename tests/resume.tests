@@ -1,9 +1,8 @@
 import random
-import rounds { Addition, BadRecords, Move, Schedule }
+import rounds { Addition, BadRecords, Schedule }
 import ../test_support/graphs { round_robin }
-import ./rules {
-  SmallNode, assignment, expect_late_pair_fits, expect_rules, first_fault, records_of, resumed,
-}
+import ../test_support/readout { assignment, moves_between, records_of }
+import ./rules { SmallNode, expect_late_pair_fits, expect_rules, first_fault, resumed }
 
 // Reads records as the ticket writes them: "AB 2" is the pair of A and B, in round 2.
 fn resume(records: Str, played: Size) -> Schedule<Text> {
@@ -26,9 +25,8 @@ test "a late pair swaps open pairs, though a played round has room for it" {
   expect schedule.round_count() == 3 and after[0] == 0 and not after[1..].has(0)
   expect after[3] == after[4] and addition.round == after[5] and after[5] == 3 - after[3]
 
-  changed = List.filled_by<Size>(5, pair => pair).filter(pair => after[pair] != before[pair])
-  expect addition.moves == changed.map(pair => Move { pair, from: before[pair], to: after[pair] })
-  expect changed.has(3) != changed.has(4)
+  expect addition.moves == moves_between(before, after)
+  expect (after[3] != before[3]) != (after[4] != before[4])
 }
 
 test "a new round is filled from the open ones alone" {

@@ -1,5 +1,6 @@
 // The rules in NOTES.md, worked out from the list of pairs alone, as a user could.
-import rounds { Addition, BadRecords, Move, Schedule }
+import rounds { Addition, BadRecords, Schedule }
+import ../test_support/readout { assignment, moves_between, records_of }
 
 // There are few nodes, so that generated pairs often share one.
 pub type SmallNode = Int where 0 <= it < 9
@@ -114,13 +115,6 @@ pub fn first_fault(records: [(Int, Int, Size)], played: Size) -> BadRecords? {
   if open_sizes.size > allowed { :too_many_open_rounds } else { none }
 }
 
-pub fn records_of<Node: Key + Copy + Owned>(schedule: Schedule<Node>) -> List<(Node, Node, Size)> {
-  List.filled_by(schedule.pair_count(), pair => {
-    meeting = schedule.meeting(pair)
-    (meeting.first, meeting.second, schedule.round_of(pair))
-  })
-}
-
 // Resumes a schedule from what can be read out of it, and checks that every query agrees.
 pub fn resumed(schedule: Schedule<Int>) -> Schedule<Int> {
   again = Schedule<Int>.resume(records_of(schedule), schedule.played_count())
@@ -131,10 +125,6 @@ pub fn resumed(schedule: Schedule<Int>) -> Schedule<Int> {
   expect again.open_load() == schedule.open_load()
   expect again.is_two_sided() == schedule.is_two_sided()
   again
-}
-
-pub fn assignment<Node: Key + Copy + Owned>(schedule: Schedule<Node>) -> List<Size> {
-  List.filled_by(schedule.pair_count(), pair => schedule.round_of(pair))
 }
 
 // Adds the last of the pairs to a schedule of the others. It checks the rules, and compares the
@@ -148,11 +138,7 @@ pub fn expect_late_pair_fits(edit schedule: Schedule<Int>, pairs: [(Int, Int)]) 
   easy_round = smallest_open_round_with_room(schedule, first, second)
   addition = schedule.add(first, second)
   after = assignment(schedule)
-
-  var moves = List<Move>()
-  for pair, from in before {
-    if after[pair] != from { moves.push(Move { pair, from, to: after[pair] }) }
-  }
+  moves = moves_between(before, after)
 
   expect addition == Addition { pair: late, round: after[late], moves }
   if easy_round is some(round) { expect addition.round == round and moves.is_empty() }

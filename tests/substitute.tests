@@ -1,6 +1,7 @@
 import rounds { Addition, BadSubstitution, Move, Schedule, Substitution }
 import ../test_support/graphs { round_robin }
-import ./rules { assignment, records_of, resumed }
+import ../test_support/readout { assignment, records_of }
+import ./rules { resumed }
 
 // Each word is a pair and its round, such as "AB0".
 fn records(words: Str) -> List<(Text, Text, Size)> {

@@ -1,10 +1,10 @@
 // Compares substitutions with a plain model, which changes the names in the records by hand.
 import random
-import rounds { BadSubstitution, Move, Schedule, Substitution }
+import rounds { BadSubstitution, Schedule, Substitution }
 import ../test_support/graphs { all_across, flipped_and_shuffled, repeated, round_robin }
+import ../test_support/readout { assignment, moves_between, records_of }
 import ./rules {
-  SmallNode, assignment, expect_late_pair_fits, expect_rules, first_fault, records_of, resumed,
-  without_self_pairs,
+  SmallNode, expect_late_pair_fits, expect_rules, first_fault, resumed, without_self_pairs,
 }
 
 fn pairs_of(records: [(Int, Int, Size)]) -> List<(Int, Int)> { records.map(((a, b, _)) => (a, b)) }
@@ -33,11 +33,7 @@ fn expect_substitution(edit schedule: Schedule<Int>, leaver: Int, substitute: In
     return
   }
 
-  var moves = List<Move>()
-  for pair, to in assignment(schedule) {
-    if to != before[pair].2 { moves.push(Move { pair, from: before[pair].2, to }) }
-  }
-
+  moves = moves_between(before.map(record => record.2), assignment(schedule))
   expect refusal is none and substitution == Substitution { pairs, moves }
   expect moves.all(move => move.from >= played and move.to >= played)
   expect moves.is_empty() == (first_fault(renamed, played) is none)
