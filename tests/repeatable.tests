@@ -29,7 +29,7 @@ test "the same calls give the same schedule and moves, whatever the nodes are ca
   expect_repeatable(without_self_pairs(drawn))
 }
 
-test "so do tight graphs, which need chains, fans and extra rounds" {
+test "tight graphs, which need chains, fans and extra rounds, get the same schedule each time" {
   pairs = each(all_across(7, 7), round_robin(9), petersen(), repeated(round_robin(5), 6))
   expect_repeatable(flipped_and_shuffled(pairs, each(0..8)))
 }
@@ -45,7 +45,7 @@ fn substitutions<Node: Key + Copy + Owned>(
   List.filled_by(5, node => schedule.substitute(name(node), name(20 + node / 2)) catch _ { none })
 }
 
-test "so do substitutions" {
+test "the same substitutions give the same moves, whatever the nodes are called" {
   pairs = flipped_and_shuffled(
     each(all_across(7, 7), petersen(), repeated(round_robin(5), 6)),
     each(0..4),

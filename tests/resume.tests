@@ -2,21 +2,11 @@ import random
 import rounds { Addition, BadRecords, Schedule }
 import ../test_support/graphs { round_robin }
 import ../test_support/readout { assignment, moves_between, records_of }
+import ./notation { resume }
 import ./rules { SmallNode, expect_late_pair_fits, expect_rules, first_fault, resumed }
 
-// Reads records as the ticket writes them: "AB 2" is the pair of A and B, in round 2.
-fn resume(records: Str, played: Size) -> Schedule<Text> {
-  parsed = records.split(',').filter(record => not record.is_blank()).map(record => {
-    written = record.trim()
-    round: Size = written[3..].to_int() else panic("a record ends with its round")
-    (copy written[..1], copy written[1..2], round)
-  })
-
-  Schedule<Text>.resume(parsed, played)
-}
-
 test "a late pair swaps open pairs, though a played round has room for it" {
-  var schedule = resume("CZ 0, CU 1, CV 2, AX 1, BY 2", played: 1)
+  var schedule = resume("CZ0 CU1 CV2 AX1 BY2", played: 1)
   before = assignment(schedule)
   expect before == [0, 1, 2, 1, 2]
 
@@ -30,7 +20,7 @@ test "a late pair swaps open pairs, though a played round has room for it" {
 }
 
 test "a new round is filled from the open ones alone" {
-  var schedule = resume("AB 0, CD 0, EF 0, GH 0, AD 1, CB 1, EH 1, GF 1", played: 1)
+  var schedule = resume("AB0 CD0 EF0 GH0 AD1 CB1 EH1 GF1", played: 1)
   addition = schedule.add("A", "F")
   rounds = schedule.rounds()
   expect rounds[0].map(meeting => meeting.pair) == [0, 1, 2, 3]
@@ -39,45 +29,45 @@ test "a new round is filled from the open ones alone" {
 }
 
 test "a late pair in a copy leaves the original as it was" {
-  original = resume("AB 0, CD 0", played: 0)
+  original = resume("AB0 CD0", played: 0)
   var changed = copy original
   expect changed.add("A", "C") == Addition { pair: 2, round: 1, moves: [] }
   expect original.pair_count() == 2 and original.round_count() == 1
 }
 
 test "a list isn't two-sided even if its triangle has been played, so it may have an extra round" {
-  records = "AB 0, BC 1, CA 2, DE 3"
+  records = "AB0 BC1 CA2 DE3"
   expect resume(records, played: 0) fails :too_many_open_rounds
   schedule = resume(records, played: 2)
   expect schedule.open_load() == 1 and not schedule.is_two_sided() and schedule.round_count() == 4
 }
 
 test "a repeat allows another extra round, even if it has been played" {
-  expect resume("AB 0, BC 1, CA 2, DE 3, FG 4", played: 2) fails :too_many_open_rounds
-  expect resume("BA 0, AB 1, BC 2, CA 3, DE 4, FG 5", played: 3).round_count() == 6
+  expect resume("AB0 BC1 CA2 DE3 FG4", played: 2) fails :too_many_open_rounds
+  expect resume("BA0 AB1 BC2 CA3 DE4 FG5", played: 3).round_count() == 6
 }
 
 test "a two-sided list may have no extra open round" {
-  expect resume("AB 0, CD 1", played: 0) fails :too_many_open_rounds
-  expect assignment(resume("AB 0, CD 1", played: each(1, 2))) == [0, 1]
+  expect resume("AB0 CD1", played: 0) fails :too_many_open_rounds
+  expect assignment(resume("AB0 CD1", played: each(1, 2))) == [0, 1]
 }
 
 test "a self-pair is refused ahead of an earlier clash" {
-  expect resume("AB 0, AC 0, DD 0", played: 0) fails :self_pair(2)
+  expect resume("AB0 AC0 DD0", played: 0) fails :self_pair(2)
 }
 
 test "a clash names the first earlier pair, whichever node it shares" {
-  expect resume("AB 0, CD 0, {each("DA", "AD")} 0", played: 0) fails :clash(2, 0)
+  expect resume("AB0 CD0 {each("DA", "AD")}0", played: 0) fails :clash(2, 0)
 }
 
 test "a huge round is refused at once, for a clash in it or else for an empty one before it" {
   huge = each(1_000_000_000_000, Size.largest())
-  expect resume("AB 0, AC {huge}", played: 0) fails :empty_round(1)
-  expect resume("AB {huge}, AC {huge}", played: 0) fails :clash(1, 0)
+  expect resume("AB0 AC{huge}", played: 0) fails :empty_round(1)
+  expect resume("AB{huge} AC{huge}", played: 0) fails :clash(1, 0)
 }
 
 test "only the open rounds have to be even" {
-  records = "AB 0, CD 0, EF 0, AD 1"
+  records = "AB0 CD0 EF0 AD1"
   expect resume(records, played: 0) fails :uneven
   expect assignment(resume(records, played: 1)) == [0, 0, 0, 1]
   expect resume(records, played: 3) fails :too_many_played

@@ -85,7 +85,7 @@ pub fn expect_rules(schedule: Schedule<Int>, pairs: [(Int, Int)], played: Size =
   if schedule.is_two_sided() { expect open.size == open_load }
 }
 
-// The first rule that these records break, in the ticket's order.
+// The first rule that these records break, in the order that README.md gives.
 pub fn first_fault(records: [(Int, Int, Size)], played: Size) -> BadRecords? {
   for pair, (a, b, _) in records {
     if a == b { return :self_pair(pair) }

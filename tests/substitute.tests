@@ -1,16 +1,8 @@
 import rounds { Addition, BadSubstitution, Move, Schedule, Substitution }
 import ../test_support/graphs { round_robin }
 import ../test_support/readout { assignment, records_of }
+import ./notation { records, resume }
 import ./rules { resumed }
-
-// Each word is a pair and its round, such as "AB0".
-fn records(words: Str) -> List<(Text, Text, Size)> {
-  words.words().map(word => (copy word[..1], copy word[1..2], Size(word[2] - '0')))
-}
-
-fn resume(words: Str, played: Size) -> Schedule<Text> {
-  Schedule<Text>.resume(records(words), played)
-}
 
 fn after_z_takes_over() -> Schedule<Text> {
   var schedule = resume("AB0 AC1 DA2", played: 1)
@@ -83,7 +75,7 @@ test "a substitute who has yet to meet the leaver is refused, with their first o
   expect records_of(schedule) == records("AB0 AC1 BA3 AB2")
 }
 
-test "one who has already met the leaver isn't" {
+test "a substitute who has already met the leaver isn't refused" {
   var schedule = resume("AB0 AC1", played: 1)
   expect schedule.substitute("A", "B") == Substitution { pairs: [1], moves: [] }
   expect records_of(schedule) == records("AB0 BC1")
@@ -118,7 +110,7 @@ test "the extra round goes when the list becomes two-sided" {
   expect schedule.is_two_sided() and schedule.round_count() == 3
 }
 
-test "so it does when a substitute opens a ring that has a played pair" {
+test "the extra round goes when a substitute opens a ring that has a played pair" {
   var schedule = resume("AB0 CD0 BC1 DE2 EA3", played: 1)
   expect schedule.substitute("A", "Z")
     == Substitution { pairs: [4], moves: [Move { pair: 4, from: 3, to: 1 }] }

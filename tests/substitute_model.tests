@@ -61,7 +61,7 @@ test "any steps keep the rules" (early: List<(SmallNode, SmallNode)>, steps: Lis
 }
 
 // Handmade records can have all the extra rounds that are allowed, which `of` seldom leaves.
-test "so does every substitution in small handmade schedules" {
+test "every substitution in small handmade schedules keeps the rules" {
   set_time_limit(120s)
 
   // Once a node has left and come back many times, a schedule remembers why it has extra rounds.
@@ -91,7 +91,7 @@ test "so does every substitution in small handmade schedules" {
 }
 
 // Two tight graphs share no node, so that a substitute from the other one is nearly always busy.
-test "so do substitutions between tight graphs, as they're played" {
+test "substitutions between tight graphs keep the rules as they're played" {
   set_time_limit(120s)
   graph = each(all_across(6, 6), round_robin(9), round_robin(10), repeated(round_robin(5), 4))
   seed = each(0..8)
