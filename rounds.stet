@@ -688,7 +688,9 @@ pub spec fn Schedule.easy_round(self, first: Node, second: Node) -> Int? {
 
 spec fn Schedule.is_easy(self, round: Int, first: Node, second: Node) -> Bool {
   round >= @board.played
-    and (every other in @board.played..@board.rounds.size { @size(round) <= @size(other) })
+    and (every other in @board.played..@board.rounds.size {
+      @round_size(round) <= @round_size(other)
+    })
     and @is_free(first, round)
     and @is_free(second, round)
 }
@@ -699,7 +701,9 @@ spec fn Schedule.is_free(self, node: Node, round: Int) -> Bool {
   }
 }
 
-spec fn Schedule.size(self, round: Int) -> Int { @assignment().count(other => other == round) }
+spec fn Schedule.round_size(self, round: Int) -> Int {
+  @assignment().count(other => other == round)
+}
 
 // Whether each pair has exactly one node on the left.
 pub spec fn is_split_by<Node: Key + Copy + Owned>(pairs: [(Node, Node)], left: [Node]) -> Bool {

@@ -40,7 +40,7 @@ proof fn easy_round_is_the_boards<Node: Key + Copy + Owned>(
   }
 
   prove every round in 0..before.board.rounds.size {
-    before.size(round) == before.board.size(round)
+    before.round_size(round) == before.board.round_size(round)
   } by {
     settled_size_is_right(before.board, round)
   }
@@ -167,7 +167,7 @@ proof fn evenness_by_name(board: Board) {
   claim are_open_rounds_even(board.settled, board.played) == board.is_level()
 
   prove every round in 0..board.rounds.size {
-    board.settled.count(other => other == round) == board.size(round)
+    board.settled.count(other => other == round) == board.round_size(round)
   }
 }
 

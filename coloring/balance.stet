@@ -21,7 +21,7 @@ pub fn even_out(edit board: Board) {
   proof sizes_add_up(board, low)
 
   // If no round is over the average rounded down, none can be under it either.
-  prove every round in board.played..board.rounds.size { board.size(round) >= low }
+  prove every round in board.played..board.rounds.size { board.round_size(round) >= low }
   level(edit board, low + 1, low + 1)
   proof sizes_add_up(board, low + 1)
 }
@@ -32,23 +32,23 @@ fn level(edit board: Board, ceiling: Size, floor: Size) {
   proved require floor <= ceiling
   claim board.has_placed(old board, []) and board.rounds.size == old board.rounds.size
   claim if (old board).is_level() { identical(board, old board) }
-  claim (every round in board.played..board.rounds.size { board.size(round) <= ceiling })
-    or every round in board.played..board.rounds.size { board.size(round) >= floor }
+  claim (every round in board.played..board.rounds.size { board.round_size(round) <= ceiling })
+    or every round in board.played..board.rounds.size { board.round_size(round) >= floor }
   claim every round in board.played..board.rounds.size {
-    board.size(round) >= min((old board).size(round), ceiling)
+    board.round_size(round) >= min((old board).round_size(round), ceiling)
   }
 
   var large = board.played, small = board.played
   while large < board.rounds.size and small < board.rounds.size {
-    decreases (2 * board.rounds.size - large - small, board.size(large))
+    decreases (2 * board.rounds.size - large - small, board.round_size(large))
     invariant every round in board.played..board.rounds.size {
-      (round >= large or board.size(round) <= ceiling)
-        and (round >= small or board.size(round) >= floor)
-        and board.size(round) >= min((old board).size(round), ceiling)
+      (round >= large or board.round_size(round) <= ceiling)
+        and (round >= small or board.round_size(round) >= floor)
+        and board.round_size(round) >= min((old board).round_size(round), ceiling)
     }
 
-    excess = board.size(large) - ceiling
-    room = floor - board.size(small)
+    excess = board.round_size(large) - ceiling
+    room = floor - board.round_size(small)
     if excess <= 0 {
       large += 1
     } else if room <= 0 {
@@ -63,17 +63,17 @@ fn level(edit board: Board, ceiling: Size, floor: Size) {
 // pair more in the first. There's such a chain for as long as that round is the larger.
 fn transfer(edit board: Board, large: Round, small: Round, count: Size) {
   proved require board.is_open(large) and board.is_open(small) and large != small
-  proved require board.size(large) - count >= board.size(small) + count
+  proved require board.round_size(large) - count >= board.round_size(small) + count
   claim has_shifted(old board, board, large, small)
-  claim board.size(large) == (old board).size(large) - count
+  claim board.round_size(large) == (old board).round_size(large) - count
 
-  goal = board.size(large) - count
+  goal = board.round_size(large) - count
 
   // Short chains go first, as they move fewer pairs, and most often single pairs are enough.
   var at: Size = 0
-  while at < board.rounds[large].size and board.size(large) > goal {
+  while at < board.rounds[large].size and board.round_size(large) > goal {
     decreases board.rounds[large].size - at
-    invariant has_shifted(old board, board, large, small) and board.size(large) >= goal
+    invariant has_shifted(old board, board, large, small) and board.round_size(large) >= goal
 
     // If a pair moves, its nodes leave the round, and one that's yet to be seen takes this
     // position.
@@ -81,15 +81,15 @@ fn transfer(edit board: Board, large: Round, small: Round, count: Size) {
     if not swap_if_uneven(edit board, node, large, small, 1) { at += 1 }
   }
 
-  if board.size(large) == goal { return }
+  if board.round_size(large) == goal { return }
 
   // A swap leaves every other chain as it was, so the ends of the longer ones only have to be found
   // once.
   ends = ends_in(board, large, small)
   var longest: Size = 1
-  while board.size(large) > goal {
-    decreases (board.size(large), board.node_count() - longest)
-    invariant has_shifted(old board, board, large, small) and board.size(large) >= goal
+  while board.round_size(large) > goal {
+    decreases (board.round_size(large), board.node_count() - longest)
+    invariant has_shifted(old board, board, large, small) and board.round_size(large) >= goal
     invariant has_all_ends(board, ends, large, small) and longest >= 1
 
     // A chain can't have more of the large round's pairs than there are nodes.
@@ -109,21 +109,22 @@ fn swap_chains(
 ) {
   proved require board.is_open(large) and board.is_open(small)
   proved require has_all_ends(board, ends, large, small)
-  proved require board.size(large) > goal and board.size(large) > board.size(small)
+  proved require board.round_size(large) > goal
+    and board.round_size(large) > board.round_size(small)
   claim has_shifted(old board, board, large, small) and has_all_ends(board, ends, large, small)
-  claim goal <= board.size(large) <= (old board).size(large)
+  claim goal <= board.round_size(large) <= (old board).round_size(large)
 
   // A limit of the number of nodes lets any chain through, so then at least one is swapped.
-  claim if longest >= board.node_count() { board.size(large) < (old board).size(large) }
+  claim if longest >= board.node_count() { board.round_size(large) < (old board).round_size(large) }
 
   proof has_an_uneven_chain(board, large, small)
   spec sure = ends.find_where(node => is_uneven(board, node, large, small)) else 0
   prove sure < ends.size and is_uneven(board, ends[sure], large, small)
   for at, node in ends {
-    invariant board.size(large) < (old board).size(large)
+    invariant board.round_size(large) < (old board).round_size(large)
       or (identical(board, old board) and (at <= sure or longest < board.node_count()))
 
-    if board.size(large) == goal { return }
+    if board.round_size(large) == goal { return }
     _ = swap_if_uneven(edit board, node, large, small, longest)
   }
 }
@@ -142,7 +143,7 @@ fn swap_if_uneven(
       and length(old board, start, large, small) < 2 * longest)
   claim result or identical(board, old board)
   claim has_shifted(old board, board, large, small)
-  claim board.size(large) == (old board).size(large) - Int(result)
+  claim board.round_size(large) == (old board).round_size(large) - Int(result)
   claim every node: NodeId {
     if is_end(board, node, large, small) { is_end(old board, node, large, small) }
   }
@@ -211,19 +212,19 @@ spec fn has_shifted(before: Board, after: Board, a: Round, b: Round) -> Bool {
     and after.keeps_rounds_except(before, a, b)
     and a < before.rounds.size
     and b < before.rounds.size
-    and after.size(a) + after.size(b) == before.size(a) + before.size(b)
+    and after.round_size(a) + after.round_size(b) == before.round_size(a) + before.round_size(b)
 }
 
 // The open rounds can't all be on one side of the average.
 proof fn sizes_add_up(board: Board, size: Int) {
   require board.is_complete()
-  claim if (every round in board.played..board.rounds.size { board.size(round) >= size }) {
+  claim if (every round in board.played..board.rounds.size { board.round_size(round) >= size }) {
     board.open_pair_count() >= size * board.open_round_count()
   }
 
-  claim if (every round in board.played..board.rounds.size { board.size(round) <= size })
+  claim if (every round in board.played..board.rounds.size { board.round_size(round) <= size })
       and board.open_pair_count() >= size * board.open_round_count() {
-    every round in board.played..board.rounds.size { board.size(round) == size }
+    every round in board.played..board.rounds.size { board.round_size(round) == size }
   }
 
   open_pairs_add_up(board)

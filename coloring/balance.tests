@@ -1,7 +1,7 @@
 import ./samples { board_after_a_round, board_of }
 
 fn sizes(board: Board) -> List<Size> {
-  List.filled_by(board.rounds.size, round => board.size(round))
+  List.filled_by(board.rounds.size, round => board.round_size(round))
 }
 
 test "one full round is shared among empty ones" {

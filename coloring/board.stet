@@ -4,7 +4,7 @@
 // can't book a node twice, or change a round that has been played. A pair's nodes can only change
 // while it has no round.
 
-part board_counts, board_facts
+part board_counts, board_facts, board_search
 
 import ./marks { Marks }
 import ./repeats { has_listings }
@@ -109,7 +109,7 @@ pub type Board {
 pub fn Board.new() -> Board { Board {} }
 
 // How many pairs a round has.
-pub fn Board.size(self, round: Round) -> Size {
+pub fn Board.round_size(self, round: Round) -> Size {
   proved require round < @rounds.size
 
   @rounds[round].size / 2
@@ -186,69 +186,6 @@ pub fn Board.partner(self, node: NodeId, round: Round) -> NodeId? {
   @pairs[try @pair_at(node, round)].other(node)
 }
 
-// Returns the first open round from `start` on in which a node is free, or else the first of all
-// the open ones. It's for a node that has a waiting pair.
-pub fn Board.spare_round(self, node: NodeId, start: Round = 0) -> Round {
-  proved require any id, pair in @pairs { pair.has(node) and @is_waiting(id) }
-  claim @is_open(result) and @is_free(node, result)
-
-  // An importer's proof that this can't panic needs the lemma (slow/importer.sh).
-  proof has_a_spare_round(self, node)
-  @first_free(node, max(start, @played))
-    else @first_free(node, @played)
-    else panic("there's an open round for each of a node's open pairs")
-}
-
-// Returns the first round from `start` on in which a node is free.
-pub inline fn Board.first_free(self, node: NodeId, start: Round) -> Round? {
-  claim if result is some(round) { start <= round < @rounds.size and @is_free(node, round) }
-  claim every round in start..(result else @rounds.size) { not @is_free(node, round) }
-
-  // A fan goes through long runs of free rounds, and takes a third longer without this.
-  if start < @rounds.size and @is_free(node, start) { return start }
-  @first_room(node, node, start, @rounds.size)
-}
-
-// Returns the first round in a range in which both nodes are free. They may be the same node.
-pub fn Board.first_room(self, a: NodeId, b: NodeId, start: Round, end: Round) -> Round? {
-  proved require end <= @rounds.size
-  claim if result is some(round) {
-    start <= round < end and @is_free(a, round) and @is_free(b, round)
-  }
-
-  claim every round in start..(result else end) { not (@is_free(a, round) and @is_free(b, round)) }
-
-  var round = start
-  while round < end {
-    decreases end - round
-    invariant every passed in start..round { not (@is_free(a, passed) and @is_free(b, passed)) }
-
-    marked = @busy.run(a, b, round)
-    if marked == 0 and @is_free(a, round) and @is_free(b, round) { return round }
-    round = min(round + max(marked, 1), end)
-  }
-
-  none
-}
-
-// Returns the first round that has room for a pair, out of this many open ones. They begin at
-// `start`, and the first open round follows the last.
-pub fn Board.round_with_room(self, id: PairId, start: Round, count: Size) -> Round? {
-  proved require id < @pairs.size and @played <= start <= @rounds.size
-  claim if result is some(round) {
-    @is_open(round) and @fits(id, round)
-  } else if count >= @open_round_count() {
-    every round in @played..@rounds.size { not @fits(id, round) }
-  }
-
-  claim if count > 0 and start < @rounds.size and @fits(id, start) { result == start }
-
-  Pair { first, second } = @pairs[id]
-  end = start + min(count, @open_round_count())
-  @first_room(first, second, start, min(end, @rounds.size))
-    else @first_room(first, second, @played, max(end - @open_round_count(), @played))
-}
-
 // Whether both of a pair's nodes are free in a round.
 pub fn Board.fits(self, id: PairId, round: Round) -> Bool {
   proved require id < @pairs.size and round < @rounds.size
@@ -306,7 +243,7 @@ pub fn Board.add_round(edit self) -> Round {
 
 // Removes the last round, which has to be empty and extra.
 pub fn Board.remove_round(edit self) {
-  proved require @extra_round_count() > 0 and @size(@rounds.size - 1) == 0
+  proved require @extra_round_count() > 0 and @round_size(@rounds.size - 1) == 0
   claim @rounds.size == old @rounds.size - 1
 
   _ = @rounds.pop()
@@ -315,7 +252,8 @@ pub fn Board.remove_round(edit self) {
 pub fn Board.place(edit self, id: PairId, round: Round) {
   proved require @is_waiting(id) and @is_open(round) and @fits(id, round)
   claim @round_of == (old @round_of).with_item_at(id, round)
-  claim @keeps_rounds_except(old self, round, round) and @size(round) == (old self).size(round) + 1
+  claim @keeps_rounds_except(old self, round, round)
+    and @round_size(round) == (old self).round_size(round) + 1
   claim every node: NodeId {
     @is_free(node, round) == ((old self).is_free(node, round) and not @pairs[id].has(node))
   }
@@ -339,7 +277,7 @@ pub fn Board.lift(edit self, id: PairId) -> Round {
   proved require id < @pairs.size and @round_of[id] is some(round) and @is_open(round)
   claim (old @round_of)[id] == result and @round_of == (old @round_of).with_item_at(id, none)
   claim @is_open(result) and @keeps_rounds_except(old self, result, result)
-  claim @size(result) == (old self).size(result) - 1
+  claim @round_size(result) == (old self).round_size(result) - 1
   claim every node: NodeId {
     @is_free(node, result) == ((old self).is_free(node, result) or @pairs[id].has(node))
   }
@@ -401,7 +339,7 @@ pub fn Board.play_up_to(edit self, end: Round) {
 }
 
 fn Board.play_next(edit self) {
-  proved require @is_settled() and @played < @rounds.size and @size(@played) > 0
+  proved require @is_settled() and @played < @rounds.size and @round_size(@played) > 0
   claim @played == old @played + 1
   claim if (old self).has_few_rounds() { @has_few_rounds() }
 

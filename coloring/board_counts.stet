@@ -144,7 +144,7 @@ pub proof fn open_pairs_add_up(board: Board) {
   claim placed <= board.open_pair_count()
   claim (placed == board.open_pair_count()) == board.is_complete()
   claim placed + board.round_of.count(round => round is none) == board.open_pair_count()
-  claim if (every round in board.played..board.rounds.size { board.size(round) > 0 }) {
+  claim if (every round in board.played..board.rounds.size { board.round_size(round) > 0 }) {
     board.open_round_count() <= placed
   }
 }

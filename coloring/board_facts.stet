@@ -45,13 +45,13 @@ pub spec fn Board.keeps_rounds_except(self, before: Board, a: Round, b: Round) -
 }
 
 pub spec fn Board.has_no_empty_round(self) -> Bool {
-  every round in 0..@rounds.size { @size(round) > 0 }
+  every round in 0..@rounds.size { @round_size(round) > 0 }
 }
 
 // Whether no open round has two pairs more than another.
 pub spec fn Board.is_level(self) -> Bool {
   every a in @played..@rounds.size {
-    every b in @played..@rounds.size { @size(a) <= @size(b) + 1 }
+    every b in @played..@rounds.size { @round_size(a) <= @round_size(b) + 1 }
   }
 }
 
@@ -60,7 +60,7 @@ pub spec fn Board.is_easy(self, pair: Pair, round: Int) -> Bool {
   @is_open(round)
     and @is_free(pair.first, round)
     and @is_free(pair.second, round)
-    and every other in @played..@rounds.size { @size(round) <= @size(other) }
+    and every other in @played..@rounds.size { @round_size(round) <= @round_size(other) }
 }
 
 pub spec fn Board.is_first_easy(self, id: Int, round: Int) -> Bool {
@@ -171,5 +171,5 @@ pub proof fn open_load_is_right(board: Board) {
 
 pub proof fn settled_size_is_right(board: Board, round: Round) {
   require board.is_settled(), round < board.rounds.size
-  claim board.settled.count(other => other == round) == board.size(round)
+  claim board.settled.count(other => other == round) == board.round_size(round)
 }

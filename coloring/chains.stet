@@ -15,8 +15,10 @@ pub fn swap_chain(edit board: Board, start: NodeId, busy: Round, free: Round) ->
   claim board.keeps_rounds_except(old board, busy, free)
 
   // A chain that ends in the round where it began has one pair more in that round.
-  claim board.size(busy) == (old board).size(busy) - Int((old board).is_free(result, free))
-  claim board.size(free) == (old board).size(free) + Int((old board).is_free(result, free))
+  claim board.round_size(busy)
+    == (old board).round_size(busy) - Int((old board).is_free(result, free))
+  claim board.round_size(free)
+    == (old board).round_size(free) + Int((old board).is_free(result, free))
   claim (old board).is_free(result, free) == (length(old board, start, busy, free) % 2 == 1)
   claim terminates
 
@@ -39,8 +41,8 @@ pub fn swap_chain(edit board: Board, start: NodeId, busy: Round, free: Round) ->
     invariant walk(old board, start, busy, free, steps) == node
       and (old board).round_of[held] == from
     invariant board.keeps_rounds_except(old board, busy, free)
-    invariant board.size(busy) == (old board).size(busy) - 1
-      and board.size(free) == (old board).size(free)
+    invariant board.round_size(busy) == (old board).round_size(busy) - 1
+      and board.round_size(free) == (old board).round_size(free)
     invariant board.is_waiting(held)
       and is_either((old board).round_of[held], busy, free)
       and not (old board).is_free(board.pairs[held].other(node), from)

@@ -11,8 +11,9 @@ test "the shorter chain is the one that's swapped" {
   var board = board_of([[(0, 1), (2, 3)], [(1, 2), (4, 5)]])
   pair = each(Pair { first: 0, second: 4 }, Pair { first: 4, second: 0 })
   late = board.add_pair(pair)
-  expect make_room(edit board, late, board.spare_round(pair.first), board.spare_round(pair.second))
-    == 1
+  first_spare = board.first_free_round_wrapping(pair.first)
+  second_spare = board.first_free_round_wrapping(pair.second)
+  expect make_room(edit board, late, first_spare, second_spare) == 1
   expect board.round_of == [0, 0, 1, 0, none]
 }
 

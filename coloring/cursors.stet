@@ -37,7 +37,7 @@ pub fn place_quickly(edit board: Board, id: PairId, start: Round, edit cursors: 
   if round_count <= reach { return false }
   is_large = board.is_large()
   nearby = if is_large { rounds_per_look * reach } else { reach }
-  if board.round_with_room(id, start, nearby) is some(round) {
+  if board.first_shared_round_wrapping(id, start, nearby) is some(round) {
     board.place(id, round)
     return true
   }
@@ -93,7 +93,7 @@ fn advance(board: Board, node: NodeId, edit cursor: Round) -> (Round, Size) {
   claim board.is_open(result.0) and board.is_free(node, result.0)
 
   start = board.played + cursor % board.open_round_count()
-  spare = board.spare_round(node, start)
+  spare = board.first_free_round_wrapping(node, start)
   cursor = spare - board.played + 1
   (spare, (spare - start).floor_mod(board.open_round_count()))
 }

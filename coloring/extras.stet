@@ -37,7 +37,7 @@ pub fn trim(edit board: Board) {
 
     last = board.rounds.size - 1
     while not board.rounds[last].is_empty() {
-      decreases board.size(last)
+      decreases board.round_size(last)
 
       proof booking_is_right(board, board.rounds[last].key_at(0), last)
       _ = board.lift(board.rounds[last].value_at(0))

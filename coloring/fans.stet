@@ -80,7 +80,7 @@ pub fn place_by_sampled_fan(edit board: Board, id: PairId, stops: [Round]) -> Bo
       }
 
       if stop < next { continue }
-      round = board.first_free(fan[at].tip, stop) else break
+      round = board.first_free_round(fan[at].tip, stop) else break
       next = round + 1
       pair = board.pair_at(center, round) else {
         rotate(edit board, fan, at, round)
@@ -90,7 +90,8 @@ pub fn place_by_sampled_fan(edit board: Board, id: PairId, stops: [Round]) -> Bo
       if offered_by.get(round) is some(earlier) {
         // Two tips are free in this round. A swap frees it at the center too, and can take it from
         // only one of them, as a chain has only one other end.
-        end = chains.swap_chain(edit board, center, round, board.spare_round(center))
+        spare = board.first_free_round_wrapping(center)
+        end = chains.swap_chain(edit board, center, round, spare)
         rotate(edit board, fan, if end == fan[earlier].tip { at } else { earlier }, round)
         return true
       }

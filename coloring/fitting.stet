@@ -135,11 +135,12 @@ pub fn fit_late(edit board: Board, id: PairId) {
     invariant if best is some(other) { board.played <= other < round and board.fits(id, other) }
     invariant every earlier in board.played..round {
       if board.fits(id, earlier) {
-        best is some(other) and board.size(other) + Int(earlier < other) <= board.size(earlier)
+        best is some(other)
+          and board.round_size(other) + Int(earlier < other) <= board.round_size(earlier)
       }
     }
 
-    is_smaller = best is not some(other) or board.size(round) < board.size(other)
+    is_smaller = best is not some(other) or board.round_size(round) < board.round_size(other)
     if is_smaller and board.fits(id, round) { best = round }
   }
 
@@ -214,9 +215,14 @@ fn room_without_fan(edit board: Board, id: PairId, start: Round) -> Round? {
     result == start and identical(board, old board)
   }
 
-  if board.round_with_room(id, start, board.open_round_count()) is some(round) { return round }
+  if board.first_shared_round_wrapping(id, start, board.open_round_count()) is some(round) {
+    return round
+  }
+
   pair = board.pairs[id]
-  chains.make_room(edit board, id, board.spare_round(pair.first), board.spare_round(pair.second))
+  first_spare = board.first_free_round_wrapping(pair.first)
+  second_spare = board.first_free_round_wrapping(pair.second)
+  chains.make_room(edit board, id, first_spare, second_spare)
 }
 
 // Whether the only change is that this pair has gone in this round.
@@ -225,7 +231,7 @@ spec fn has_only_placed(before: Board, after: Board, id: PairId, round: Round) -
     and round < before.rounds.size
     and after.round_of == before.round_of.with_item_at(id, round)
     and after.keeps_rounds_except(before, round, round)
-    and after.size(round) == before.size(round) + 1
+    and after.round_size(round) == before.round_size(round) + 1
 }
 
 // If no open round has room for a waiting pair, none is empty, so the open pairs outnumber them.
@@ -240,7 +246,7 @@ proof fn has_a_pair_for_each_round(board: Board, id: PairId) {
 // If no open round is empty, there are enough open pairs to give each waiting one a new round.
 proof fn has_a_pair_for_each_waiting(board: Board, ids: [PairId]) {
   require board.are_waiting(ids)
-  require every round in board.played..board.rounds.size { board.size(round) > 0 }
+  require every round in board.played..board.rounds.size { board.round_size(round) > 0 }
   claim board.open_round_count() + ids.size <= board.open_pair_count()
 
   open_pairs_add_up(board)

@@ -130,7 +130,7 @@ fn place_all(edit board: Board, rounds: [Round]) {
 fn is_level(board: Board) -> Bool {
   claim result == board.is_level()
 
-  sizes = List.filled_by(board.open_round_count(), at => board.size(board.played + at))
+  sizes = List.filled_by(board.open_round_count(), at => board.round_size(board.played + at))
   smallest = sizes.min() else return true
   sizes.all(size => size <= smallest + 1)
 }

@@ -81,7 +81,7 @@ pub spec fn is_uneven(board: Board, start: NodeId, large: Round, small: Round) -
 // even, each of the first kind would lead to one of the second, and no two to the same one.
 pub proof fn has_an_uneven_chain(board: Board, large: Round, small: Round) {
   require large < board.rounds.size, small < board.rounds.size
-  require board.size(large) > board.size(small)
+  require board.round_size(large) > board.round_size(small)
   claim any node in board.rounds[large].keys() { is_uneven(board, node, large, small) }
 
   nodes = board.rounds[large].keys()
