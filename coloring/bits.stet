@@ -1,11 +1,14 @@
 // Rows of bits. They start clear, and a row only takes memory as far as its last bit that was set.
 
+// How many bits a u64 has.
+pub const word_size = 64
+
 pub type Bits { rows: List<List<u64>> = [] }
 
 pub fn Bits.new() -> Bits { Bits {} }
 
 pub spec fn Bits.has(self, row: Size, at: Int) -> Bool {
-  0 <= at <= Size.max_items() and has_bit(@word(row, at / 64), at % 64)
+  0 <= at <= Size.max_items() and has_bit(@word(row, at / word_size), at % word_size)
 }
 
 pub fn Bits.add(edit self, row: Size, at: Size) {
@@ -18,8 +21,8 @@ pub fn Bits.add(edit self, row: Size, at: Size) {
   }
 
   @rows.grow_to(row + 1, [])
-  @rows[row].grow_to(at / 64 + 1, 0)
-  @rows[row][at / 64] = with_bit(@rows[row][at / 64], at % 64, true)
+  @rows[row].grow_to(at / word_size + 1, 0)
+  @rows[row][at / word_size] = with_bit(@rows[row][at / word_size], at % word_size, true)
 }
 
 pub fn Bits.remove(edit self, row: Size, at: Size) {
@@ -30,18 +33,18 @@ pub fn Bits.remove(edit self, row: Size, at: Size) {
     }
   }
 
-  if row < @rows.size and at / 64 < @rows[row].size {
-    @rows[row][at / 64] = with_bit(@rows[row][at / 64], at % 64, false)
+  if row < @rows.size and at / word_size < @rows[row].size {
+    @rows[row][at / word_size] = with_bit(@rows[row][at / word_size], at % word_size, false)
   }
 }
 
-// Counts the bits from this one on that are set in either row, up to the next multiple of 64.
+// Counts the bits from this one on that are set in either row, up to the end of its word.
 pub fn Bits.run(self, a: Size, b: Size, start: Size) -> Size {
   proved require start < Size.max_items()
-  claim result <= 64 - start % 64
+  claim result <= word_size - start % word_size
   claim every at in start..start + result { @has(a, at) or @has(b, at) }
 
-  run_in(@word(a, start / 64), @word(b, start / 64), start % 64)
+  run_in(@word(a, start / word_size), @word(b, start / word_size), start % word_size)
 }
 
 fn Bits.word(self, row: Size, index: Size) -> u64 {
@@ -49,7 +52,7 @@ fn Bits.word(self, row: Size, index: Size) -> u64 {
   words.get(index) else 0
 }
 
-type Position = Int where 0 <= it < 64
+type Position = Int where 0 <= it < word_size
 
 fn with_bit(word: u64, at: Position, is_set: Bool) -> u64 {
   claim every other: Position {
@@ -60,7 +63,7 @@ fn with_bit(word: u64, at: Position, is_set: Bool) -> u64 {
 }
 
 fn run_in(a: u64, b: u64, start: Position) -> Size {
-  claim result <= 64 - start
+  claim result <= word_size - start
   claim every at: Position {
     if start <= at < start + result { has_bit(a, at) or has_bit(b, at) }
   }

@@ -6,6 +6,7 @@
 
 part board_counts, board_facts, board_search
 
+import ./hints { Hints }
 import ./marks { Marks }
 import ./repeats { has_listings }
 import ./tally { Tally }
@@ -45,8 +46,6 @@ pub type Board {
   // For each round, the pair that each busy node is in. A table of nodes by rounds would take
   // quadratic memory when one node meets all the others.
   pub readonly rounds: List<Map<NodeId, PairId>> = [],
-  // Most of the rounds in which the busier nodes are booked, which a search for room can skip.
-  busy: Marks = Marks.new(),
   // Each pair's round as of the last `settle`. Pairs that were added since then aren't here.
   pub readonly settled: List<Round> = [],
   // The settled pairs that have been lifted since, so that finding the moves needn't visit the
@@ -58,10 +57,8 @@ pub type Board {
   pub readonly played_pair_count: Size = 0,
   // How many open pairs each node is in.
   pub readonly open_loads: Tally = Tally.new(),
-  // How many times a pair has been put in a round, as a measure of work. It wraps around.
-  pub readonly placement_count: u64 = 0,
-  // Where the last few went, in no order. It's only a hint, as these may no longer be open.
-  pub readonly recent_rounds: [Round; 8] = [0; 8],
+  // Aids to searching, which `place` and `lift` keep up to date.
+  pub readonly hints: Hints = Hints.new(),
 }
   claim @round_of.size == @pairs.size and @settled.size <= @pairs.size
   claim are_numbered(@pairs, @loads.counts.size)
@@ -87,7 +84,7 @@ pub type Board {
   // So a round has two bookings for each of its pairs.
   claim every round, bookings in @rounds { bookings.size == 2 * @round_of.count_of(round) }
   claim @rounds.sum(bookings => bookings.size / 2) == @round_of.count(round => round is not none)
-  claim are_booked(@busy, @rounds)
+  claim are_booked(@hints.busy, @rounds)
   claim every id in @lifted { id < @settled.size }
   // A settled pair that hasn't been lifted is where it was.
   claim every id, round in @settled { @lifted.has(id) or @round_of[id] == round }
@@ -258,19 +255,15 @@ pub fn Board.place(edit self, id: PairId, round: Round) {
     @is_free(node, round) == ((old self).is_free(node, round) and not @pairs[id].has(node))
   }
 
-  @rounds[round][@pairs[id].first] = id
-  @rounds[round][@pairs[id].second] = id
-  @round_of[id] = round
-  @recent_rounds[Int(@placement_count % 8)] = round
-  @placement_count = @placement_count +% 1
-
   Pair { first, second } = @pairs[id]
-  if is_worth_marking(@loads.counts[first], round) { @busy.add(first, round) }
-  if is_worth_marking(@loads.counts[second], round) { @busy.add(second, round) }
-}
+  @rounds[round][first] = id
+  @rounds[round][second] = id
+  @round_of[id] = round
 
-// A node's marks may take a word for each of its pairs. One with few pairs can't hold up a search.
-fn is_worth_marking(load: Size, round: Round) -> Bool { load > 16 + round / 64 }
+  @hints.note_placement(round)
+  @hints.note_busy(first, round, @loads.counts[first])
+  @hints.note_busy(second, round, @loads.counts[second])
+}
 
 // Takes a pair out of its round, and returns that round.
 pub fn Board.lift(edit self, id: PairId) -> Round {
@@ -285,8 +278,8 @@ pub fn Board.lift(edit self, id: PairId) -> Round {
   round = @placed_round(id)
   @rounds[round].swap_remove(@pairs[id].first)
   @rounds[round].swap_remove(@pairs[id].second)
-  @busy.remove(@pairs[id].first, round)
-  @busy.remove(@pairs[id].second, round)
+  @hints.note_free(@pairs[id].first, round)
+  @hints.note_free(@pairs[id].second, round)
   @round_of[id] = none
   if id < @settled.size { @lifted.add(id) }
   round

@@ -42,7 +42,7 @@ fn Board.first_shared_round(self, a: NodeId, b: NodeId, start: Round, end: Round
     decreases end - round
     invariant every passed in start..round { not (@is_free(a, passed) and @is_free(b, passed)) }
 
-    marked = @busy.run(a, b, round)
+    marked = @hints.busy.run(a, b, round)
     if marked == 0 and @is_free(a, round) and @is_free(b, round) { return round }
     round = min(round + max(marked, 1), end)
   }

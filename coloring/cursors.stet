@@ -6,13 +6,15 @@
 import ./board { Board, NodeId, PairId, Round, free_rounds_add_up }
 import ./chains
 import ./fans
+import ./hints { RecentRounds }
+import ./marks { block_size }
 import ./turns { scramble }
 
 // This many looks cost about as much as swapping a short chain.
 const min_reach = 64
 
 // The board's marks let one look pass this many rounds that have no room.
-const rounds_per_look = 64
+const rounds_per_look = block_size
 
 // A sampled fan is tried once the chains have cost this many looks for each round in its sample.
 const looks_per_sample = 16
@@ -43,7 +45,7 @@ pub fn place_quickly(edit board: Board, id: PairId, start: Round, edit cursors: 
   }
 
   // On a two-sided graph the first try works. Elsewhere, other rounds have other chains.
-  recent = board.recent_rounds
+  recent = board.hints.recent_rounds
   var work = 0, sample_size: Size = 8
   while work < round_count {
     decreases round_count - work
@@ -73,7 +75,7 @@ pub fn place_quickly(edit board: Board, id: PairId, start: Round, edit cursors: 
 // Returns rounds for a fan to look in, in order. There are `size` spread over the open ones, which
 // differ from pair to pair. More follow the recent rounds, since rounds that are alike come in
 // runs.
-fn sample(board: Board, id: PairId, recent: [Round; 8], size: Size) -> List<Round> {
+fn sample(board: Board, id: PairId, recent: RecentRounds, size: Size) -> List<Round> {
   proved require 0 < size <= board.open_round_count() / looks_per_sample
 
   stride = board.open_round_count() / size

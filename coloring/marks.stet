@@ -1,14 +1,17 @@
 // Marks on some of each node's rounds, kept as bits so that a search can pass thousands at a time.
-import ./bits { Bits }
+import ./bits { Bits, word_size }
+
+// How many rounds are in a block. Their marks fill one word, so one look passes them all.
+pub const block_size = word_size
 
 pub type Marks {
   rounds: Bits = Bits.new(),
-  // The blocks of 64 rounds that are all marked.
+  // The blocks that are all marked.
   blocks: Bits = Bits.new(),
 }
   claim every node: Size {
     every round in 0..Size.max_items() {
-      if @blocks.has(node, round / 64) { @rounds.has(node, round) }
+      if @blocks.has(node, round / block_size) { @rounds.has(node, round) }
     }
   }
 
@@ -26,7 +29,9 @@ pub fn Marks.add(edit self, node: Size, round: Size) {
   }
 
   @rounds.add(node, round)
-  if @rounds.run(node, node, round / 64 * 64) == 64 { @blocks.add(node, round / 64) }
+  if @rounds.run(node, node, round / block_size * block_size) == block_size {
+    @blocks.add(node, round / block_size)
+  }
 }
 
 pub fn Marks.remove(edit self, node: Size, round: Size) {
@@ -38,7 +43,7 @@ pub fn Marks.remove(edit self, node: Size, round: Size) {
   }
 
   @rounds.remove(node, round)
-  @blocks.remove(node, round / 64)
+  @blocks.remove(node, round / block_size)
 }
 
 // Counts some of the rounds from this one on that either node has marked, with no gap among them.
@@ -48,6 +53,6 @@ pub fn Marks.run(self, a: Size, b: Size, start: Size) -> Size {
     @has(a, round) or @has(b, round)
   }
 
-  blocks = @blocks.run(a, b, start / 64)
-  if blocks > 0 { 64 * blocks - start % 64 } else { @rounds.run(a, b, start) }
+  blocks = @blocks.run(a, b, start / block_size)
+  if blocks > 0 { block_size * blocks - start % block_size } else { @rounds.run(a, b, start) }
 }

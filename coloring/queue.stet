@@ -20,7 +20,7 @@ pub type Queue {
 pub fn Queue.of(board: Board, ids: [PairId], patience: Size = max_moves) -> Queue {
   claim if board.are_waiting(ids) { board.are_waiting(result.ids) }
 
-  Queue { ids: ids.reversed(), scatter_at: board.placement_count +% u64(ids.size + patience) }
+  Queue { ids: ids.reversed(), scatter_at: board.hints.placement_count +% u64(ids.size + patience) }
 }
 
 pub fn Queue.next(edit self, board: Board) -> PairId? {
@@ -34,7 +34,7 @@ pub fn Queue.next(edit self, board: Board) -> PairId? {
     board.is_complete()
   }
 
-  if @scatter_at is some(count) and board.placement_count >= count and board.is_large() {
+  if @scatter_at is some(count) and board.hints.placement_count >= count and board.is_large() {
     @ids = @ids.sorted_by(scramble)
     @scatter_at = none
   }
