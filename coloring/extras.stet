@@ -1,9 +1,9 @@
 // Extra rounds, which are the open ones beyond the open load. A two-sided list may have none, and
 // any other as many as one pair has listings.
-import ./board { Board, NodeId, Pair, booking_is_right, splits }
-import ./repeats { has_listings, listings }
+import ./board { Board, Pair, booking_is_right, splits }
+import ./repeat_counts { RepeatCounts }
+import ./repeats { has_listings }
 import ./sides
-import ./turns { either_way }
 
 // Returns how many extra rounds the list may have, up to the number that's wanted.
 pub fn allowed(board: Board, wanted: Size) -> Size {
@@ -11,7 +11,7 @@ pub fn allowed(board: Board, wanted: Size) -> Size {
   claim (result == wanted) == may_have(board.pairs, wanted)
 
   if wanted == 0 or sides.is_two_sided(board.pairs, board.node_count()) { return 0 }
-  most_listings(board.pairs, wanted)
+  RepeatCounts.of(board.pairs, limit: wanted).most
 }
 
 // Adds this many empty rounds, or as many of them as the list may have.
@@ -45,34 +45,6 @@ pub fn trim(edit board: Board) {
 
     board.remove_round()
   }
-}
-
-// The most times that one pair is listed, either way round. It stops counting at the limit.
-fn most_listings(pairs: [Pair], limit: Size) -> Size {
-  proved require limit > 0
-  claim result <= limit and has_listings(pairs, result)
-  claim (result == limit) == has_listings(pairs, limit)
-
-  var counts = Map<(NodeId, NodeId), Size>(), most: Size = 0
-  for at, pair in pairs {
-    invariant every a: NodeId {
-      every b: NodeId {
-        if a <= b { (counts.get((a, b)) else 0) == listings(pairs[..at], a, b) }
-      }
-    }
-
-    invariant every key: (NodeId, NodeId) { (counts.get(key) else 0) <= most }
-    invariant most < limit and has_listings(pairs, most)
-
-    edit count = counts.get_or_insert(either_way(pair), 0)
-    count += 1
-    prove count == listings(pairs[..at + 1], pair.first, pair.second)
-
-    most = max(most, count)
-    if most == limit { break }
-  }
-
-  most
 }
 
 pub spec fn may_have(pairs: [Pair], extra: Int) -> Bool {

@@ -4,10 +4,11 @@
 import ./board { Board, NodeId, Pair, PairId, booking_is_right, splits }
 import ./extras { may_have }
 import ./handover { has_replaced }
+import ./repeat_counts { RepeatCounts, either_way }
 import ./repeats { joins, listings }
 import ./rings
 import ./sides
-import ./turns { either_way, scramble }
+import ./turns { scramble }
 
 // Finding grounds takes about as long as going through all the pairs this many times.
 const misses_per_search = 32
@@ -82,16 +83,9 @@ fn Grounds.of(board: Board) -> Grounds {
 
 // The nodes of the first pair to be listed this many times.
 fn first_repeated(pairs: [Pair], times: Size) -> (NodeId, NodeId)? {
-  var counts = Map<(NodeId, NodeId), Size>()
-  for at, pair in pairs {
-    invariant every _, count in counts { count <= at }
-
-    edit count = counts.get_or_insert(either_way(pair), 0)
-    count += 1
-    if count >= times { return either_way(pair) }
-  }
-
-  none
+  if times == 0 { return none }
+  counts = RepeatCounts.of(pairs, limit: times)
+  if counts.most == times { either_way(pairs[counts.earlier.size - 1]) } else { none }
 }
 
 // The rest isn't compiled.
