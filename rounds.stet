@@ -20,11 +20,11 @@ part rounds_proofs, rounds_verdict
 import ./coloring/balance
 import ./coloring/board as boards {
   Board, NodeId, Pair, are_moves, are_numbered, booking_is_right, busiest_load_is_right,
-  free_rounds_add_up, is_ascending, keeps_played, later_loads_add_up, load_of, open_load_is_right,
-  open_pairs_add_up, settled_size_is_right, splits,
+  free_rounds_add_up, has_replaced, is_ascending, keeps_played, later_loads_add_up, load_of,
+  open_load_is_right, open_pairs_add_up, settled_size_is_right, splits,
 }
 import ./coloring/fitting
-import ./coloring/grounds { Grounds, grounds_outlast_a_hand_over, grounds_outlast_a_late_pair }
+import ./coloring/grounds { Grounds, grounds_outlast_a_late_pair }
 import ./coloring/handover
 import ./coloring/repeats { has_listings, listings }
 import ./coloring/restoring {
@@ -269,9 +269,7 @@ pub fn Schedule.substitute(edit self, leaver: Node, substitute: Node) -> Substit
   prove every id in pairs { not @board.pairs[id].has(substitute_id) }
 
   proof open_pairs_add_up(@board)
-  @grounds.forget_if_split(@board, leaver_id)
-  handover.hand_over(edit @board, pairs, leaver_id, substitute_id)
-  proof grounds_outlast_a_hand_over(@grounds, old @board, @board, pairs, leaver_id, substitute_id)
+  handover.hand_over(edit @board, edit @grounds, pairs, leaver_id, substitute_id)
   proof hand_over_by_name(old self, @nodes, @board, pairs, leaver_id, substitute_id)
   Substitution { pairs, moves: handover.mend(edit @board, edit @grounds) }
 }

@@ -256,7 +256,7 @@ proof fn hand_over_by_name<Node: Key + Copy + Owned>(
       and not before.board.pairs[id].has(substitute)
   }
 
-  require handover.has_replaced(before.board, board, ids, leaver, substitute)
+  require has_replaced(before.board, board, ids, leaver, substitute)
   require board.settled == before.board.settled, board.played == before.board.played
   require if handover.is_free_for(before.board, ids, substitute) {
     board.round_of == before.board.round_of and board.rounds.size == before.board.rounds.size
@@ -297,7 +297,7 @@ proof fn replacing_by_name<Node: Key + Copy + Owned>(
   require old_nodes.keys().is_prefix_of(nodes.keys()), max(leaver, substitute) < nodes.size
   require are_numbered(before.pairs, old_nodes.size)
   require every id in ids { before.pairs.get(id) is some(pair) and pair.has(leaver) }
-  require handover.has_replaced(before, after, ids, leaver, substitute)
+  require has_replaced(before, after, ids, leaver, substitute)
   claim are_numbered(after.pairs, nodes.size)
   claim are_handed_over(
     named(before.pairs, old_nodes),
@@ -316,7 +316,7 @@ proof fn substitute_was_free(
   leaver: NodeId,
   substitute: NodeId,
 ) {
-  require before.is_settled(), handover.has_replaced(before, after, ids, leaver, substitute)
+  require before.is_settled(), has_replaced(before, after, ids, leaver, substitute)
   require every id in ids {
     before.is_in_from(before.played, leaver, id) and not before.pairs[id].has(substitute)
   }

@@ -81,6 +81,22 @@ pub spec fn Board.has_added(self, before: Board) -> Bool {
         }
 }
 
+// Whether the substitute has taken the leaver's place in these pairs, and no other has changed.
+pub spec fn has_replaced(
+  before: Board,
+  after: Board,
+  ids: [PairId],
+  leaver: NodeId,
+  substitute: NodeId,
+) -> Bool {
+  after.pairs.size == before.pairs.size and every id, pair in before.pairs {
+    after.pairs[id].first
+        == (if ids.has(id) and pair.first == leaver { substitute } else { pair.first })
+      and after.pairs[id].second
+        == (if ids.has(id) and pair.second == leaver { substitute } else { pair.second })
+  }
+}
+
 // The bounds of König's and Vizing's theorems, for the open rounds.
 pub spec fn Board.has_few_rounds(self) -> Bool {
   (every is_left: List<Bool> {

@@ -1,17 +1,28 @@
-// Extra rounds, which are the open ones beyond the open load. A two-sided list may have none, and
-// any other as many as one pair has listings.
+// Decides how many extra rounds a list may have, which are the open ones beyond the open load. A
+// two-sided list may have none, and any other as many as one pair has listings.
+//
+// Working that out can take a look at every pair, so `trim` first asks the schedule's `Grounds`.
+// They only save time, and never change an answer.
 import ./board { Board, Pair, booking_is_right, splits }
+import ./grounds { Grounds, grounds_are_enough }
 import ./repeat_counts { RepeatCounts }
 import ./repeats { has_listings }
 import ./sides
 
 // Returns how many extra rounds the list may have, up to the number that's wanted.
-pub fn allowed(board: Board, wanted: Size) -> Size {
+fn allowed(board: Board, wanted: Size) -> Size {
   claim result <= wanted and may_have(board.pairs, result)
   claim (result == wanted) == may_have(board.pairs, wanted)
 
   if wanted == 0 or sides.is_two_sided(board.pairs, board.node_count()) { return 0 }
   RepeatCounts.of(board.pairs, limit: wanted).most
+}
+
+// Whether the list may have all the extra rounds that it has.
+pub fn are_allowed(board: Board) -> Bool {
+  claim result == board.has_few_rounds()
+
+  allowed(board, board.extra_round_count()) == board.extra_round_count()
 }
 
 // Adds this many empty rounds, or as many of them as the list may have.
@@ -26,12 +37,26 @@ pub fn add(edit board: Board, count: Size) {
 }
 
 // Removes the last rounds, for as long as there are too many. Their pairs are left waiting.
-pub fn trim(edit board: Board) {
+pub fn trim(edit board: Board, edit grounds: Grounds) {
+  proved require grounds.hold_for(board.pairs)
   claim board.pairs == old board.pairs and board.rounds.size <= old board.rounds.size
-  claim board.has_few_rounds()
+  claim board.has_few_rounds() and grounds.hold_for(board.pairs)
   claim if (old board).has_few_rounds() { identical(board, old board) }
 
-  end = board.played + board.open_load() + allowed(board, board.extra_round_count())
+  proof grounds_are_enough(grounds, board.pairs, board.extra_round_count())
+  if board.extra_round_count() <= grounds.extras_allowed() { return }
+  keep_only(edit board, allowed(board, board.extra_round_count()))
+  grounds.count_miss_or_search(board)
+}
+
+// Removes all but this many of the extra rounds.
+fn keep_only(edit board: Board, count: Size) {
+  proved require count <= board.extra_round_count()
+  claim board.pairs == old board.pairs and board.rounds.size <= old board.rounds.size
+  claim board.extra_round_count() == count
+  claim if count == (old board).extra_round_count() { identical(board, old board) }
+
+  end = board.played + board.open_load() + count
   while board.rounds.size > end {
     decreases board.rounds.size
 
@@ -47,7 +72,7 @@ pub fn trim(edit board: Board) {
   }
 }
 
-pub spec fn may_have(pairs: [Pair], extra: Int) -> Bool {
+spec fn may_have(pairs: [Pair], extra: Int) -> Bool {
   (every is_left: List<Bool> {
     if splits(pairs, is_left) { extra == 0 }
   }) and has_listings(pairs, extra)

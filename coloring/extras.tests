@@ -9,15 +9,17 @@ test "a two-sided list may have no extra round, and any other one for each listi
 
 test "a two-sided list is trimmed to its open load, and the last rounds' pairs wait" {
   var board = board_after_a_round([[(0, 1)], [(0, 1)], [(2, 3), (4, 5)], [(6, 7)]])
-  trim(edit board)
+  var grounds = Grounds.new()
+  trim(edit board, edit grounds)
   expect board.rounds.size == 2 and board.round_of == [0, 1, none, none, none]
 }
 
 test "any other list keeps the extra rounds that it may have" {
   var board = board_of([[(0, 1)], [(1, 2)], [(2, 0)], [(3, 4)]])
-  trim(edit board)
+  var grounds = Grounds.new()
+  trim(edit board, edit grounds)
   expect board.rounds.size == 3 and board.round_of == [0, 1, 2, none]
-  trim(edit board)
+  trim(edit board, edit grounds)
   expect board.rounds.size == 3
 }
 

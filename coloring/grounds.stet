@@ -1,11 +1,9 @@
 // A few pairs that show why a list may have extra rounds, so that a substitution needn't go through
 // all the others to find out. They still show it after one node takes over from another, unless the
 // leaver keeps some of them and hands over others.
-import ./board { Board, NodeId, Pair, PairId, booking_is_right, splits }
-import ./extras { may_have }
-import ./handover { has_replaced }
+import ./board { Board, NodeId, Pair, PairId, has_replaced, splits }
 import ./repeat_counts { RepeatCounts, either_way }
-import ./repeats { joins, listings }
+import ./repeats { has_listings, joins, listings }
 import ./rings
 import ./sides
 import ./turns { scramble }
@@ -29,13 +27,14 @@ pub fn Grounds.new() -> Grounds {
 }
 
 // How many extra rounds these are grounds for.
-pub fn Grounds.extra_round_count(self) -> Size { @repeats.size }
+pub fn Grounds.extras_allowed(self) -> Size { @repeats.size }
 
-// Notes that these were too few for a board's extra rounds. If that keeps happening, it finds more.
-pub fn Grounds.miss(edit self, board: Board) {
+// Call this when these were too few for a board's extra rounds. It usually just counts the miss,
+// but once the misses have cost as much as a search, it searches the whole list for new grounds.
+pub fn Grounds.count_miss_or_search(edit self, board: Board) {
   claim if (old self).hold_for(board.pairs) { @hold_for(board.pairs) }
 
-  if @misses < misses_per_search { @misses += 1 } else { self = Grounds.of(board) }
+  if @misses < misses_per_search { @misses += 1 } else { self = Grounds.search(board) }
 }
 
 // Forgets these grounds if a node that's about to leave is in both played and open pairs of them.
@@ -62,7 +61,7 @@ fn Grounds.has(self, id: PairId) -> Bool { @ring.has(id) or @repeats.has(id) }
 // Finds grounds that are likely to last. The pairs are scattered, or else whoever goes through the
 // nodes in order would split the first grounds, and then the next, and so on. Pairs that are all
 // open or all played can't be split, so the commoner kind goes first.
-fn Grounds.of(board: Board) -> Grounds {
+fn Grounds.search(board: Board) -> Grounds {
   claim result.hold_for(board.pairs)
 
   is_mostly_open = board.open_pair_count() > board.played_pair_count
@@ -125,8 +124,8 @@ spec fn Grounds.have_none_of(self, board: Board, node: NodeId, start: Int, end: 
 }
 
 pub proof fn grounds_are_enough(grounds: Grounds, pairs: [Pair], extra: Int) {
-  claim if grounds.hold_for(pairs) and 0 <= extra <= grounds.extra_round_count() {
-    may_have(pairs, extra)
+  claim if grounds.hold_for(pairs) and 0 < extra <= grounds.extras_allowed() {
+    has_listings(pairs, extra) and every is_left: List<Bool> { not splits(pairs, is_left) }
   }
 
   if grounds.hold_for(pairs) and grounds.repeats.size > 0 {

@@ -42,7 +42,7 @@ pub fn restore(edit board: Board, rounds: [Round], played: Size) fails BadRecord
   place_all(edit board, rounds)
   board.play_up_to(played)
   if not is_level(board) { fail :uneven }
-  if not has_few_rounds(board) { fail :too_many_open_rounds }
+  if not extras.are_allowed(board) { fail :too_many_open_rounds }
 }
 
 // The last round is the highest that's named.
@@ -133,12 +133,6 @@ fn is_level(board: Board) -> Bool {
   sizes = List.filled_by(board.open_round_count(), at => board.round_size(board.played + at))
   smallest = sizes.min() else return true
   sizes.all(size => size <= smallest + 1)
-}
-
-fn has_few_rounds(board: Board) -> Bool {
-  claim result == board.has_few_rounds()
-
-  extras.allowed(board, board.extra_round_count()) == board.extra_round_count()
 }
 
 // Whether this is the first reason to refuse the records, or none, given the board that's left.
