@@ -8,7 +8,7 @@ import ./chains
 import ./fans
 import ./hints { RecentRounds }
 import ./marks { block_size }
-import ./turns { scramble }
+import ./scramble { scramble }
 
 // This many looks cost about as much as swapping a short chain.
 const min_reach = 64

@@ -5,8 +5,7 @@ import ./crowding
 import ./cursors { place_quickly }
 import ./extras
 import ./fans
-import ./queue { Queue }
-import ./turns { in_turns }
+import ./order { Queue, in_turns }
 
 // Looking in this many rounds takes a fraction of a second.
 const max_looks = 10_000_000

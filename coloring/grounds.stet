@@ -5,8 +5,8 @@ import ./board { Board, NodeId, Pair, PairId, has_replaced, splits }
 import ./repeat_counts { RepeatCounts, either_way }
 import ./repeats { has_listings, joins, listings }
 import ./rings
+import ./scramble { scramble }
 import ./sides
-import ./turns { scramble }
 
 // Finding grounds takes about as long as going through all the pairs this many times.
 const misses_per_search = 32
