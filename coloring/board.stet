@@ -121,10 +121,6 @@ pub fn Board.open_round_count(self) -> Size { @rounds.size - @played }
 
 pub fn Board.open_pair_count(self) -> Size { @pairs.size - @played_pair_count }
 
-// Whether it's worth taking shortcuts that can cost a round, or leave a schedule in which late
-// pairs move more. A smaller board is quick enough without them.
-pub fn Board.is_large(self) -> Bool { @open_pair_count() > 10_000 }
-
 // The most open pairs that any node is in.
 pub fn Board.open_load(self) -> Size { @open_loads.highest }
 

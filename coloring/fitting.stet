@@ -1,39 +1,13 @@
 // Finds open rounds for waiting pairs.
-import ./board { Board, PairId, Round, open_load_is_right, open_pairs_add_up, splits }
-import ./chains
+import ./attempts { place_quickly, place_thoroughly }
+import ./board { Board, PairId, Round, open_load_is_right, open_pairs_add_up }
 import ./crowding
-import ./cursors { place_quickly }
+import ./cursors { Cursors }
 import ./extras
-import ./fans
 import ./order { Queue, in_turns }
 
 // Looking in this many rounds takes a fraction of a second.
 const max_looks = 10_000_000
-
-// Places a waiting pair, and adds a round only if nothing else works. The search for a round
-// that already has room begins at `start`.
-fn fit(edit board: Board, id: PairId, start: Round) {
-  proved require board.is_waiting(id) and board.played <= start <= board.rounds.size
-  claim board.has_placed(old board, [id])
-  claim board.open_round_count() <= max((old board).open_round_count(), board.open_pair_count())
-  claim if (old board).has_few_rounds() { board.has_few_rounds() }
-  claim if start < old board.rounds.size and (old board).fits(id, start) {
-    has_only_placed(old board, board, id, start)
-  }
-
-  claim if board.rounds.size > old board.rounds.size {
-    board.rounds.size == old board.rounds.size + 1
-      and every round in board.played..old board.rounds.size { not (old board).fits(id, round) }
-  }
-
-  if room_without_fan(edit board, id, start) is some(round) {
-    board.place(id, round)
-  } else if not fans.place_by_fan(edit board, id) {
-    proof has_a_pair_for_each_round(old board, id)
-    round = board.add_round()
-    board.place(id, round)
-  }
-}
 
 // Places all the pairs of a board on which none has a round yet.
 pub fn fit_all(edit board: Board) {
@@ -48,7 +22,7 @@ pub fn fit_all(edit board: Board) {
 
   // Each search starts where the last one ended, which fills the rounds evenly.
   var start: Round = 0, opened = 0
-  var cursors: List<Round> = List.filled(board.node_count(), 0)
+  var cursors = Cursors.new(board)
   var queue = Queue.of(board, order)
   while queue.next(board) is some(id) {
     decreases queue.ids.size
@@ -59,7 +33,10 @@ pub fn fit_all(edit board: Board) {
     invariant if (old board).has_few_rounds() { board.has_few_rounds() }
 
     rounds_before = board.rounds.size
-    if not place_quickly(edit board, id, start, edit cursors) { fit(edit board, id, start) }
+    if not place_quickly(edit board, id, start, edit cursors) {
+      _ = place_thoroughly(edit board, id, start)
+    }
+
     start = board.placed_round(id) + 1
     if board.rounds.size == rounds_before { continue }
 
@@ -83,19 +60,17 @@ fn fit_as_listed(edit board: Board) -> Bool {
   claim every id in 0..board.pairs.size { board.is_waiting(id) != result }
 
   var start: Round = 0
-  var cursors: List<Round> = List.filled(board.node_count(), 0)
+  var cursors = Cursors.new(board)
   var queue = Queue.of(board, List.filled_by<PairId>(board.pairs.size, id => id))
   while queue.next(board) is some(id) {
     decreases queue.ids.size
     invariant board.are_waiting(queue.ids)
 
     if not place_quickly(edit board, id, start, edit cursors) {
-      round = room_without_fan(edit board, id, start) else {
+      if not place_thoroughly(edit board, id, start, may_give_up: true) {
         lift_all(edit board)
         return false
       }
-
-      board.place(id, round)
     }
 
     start = board.placed_round(id) + 1
@@ -143,7 +118,7 @@ pub fn fit_late(edit board: Board, id: PairId) {
     if is_smaller and board.fits(id, round) { best = round }
   }
 
-  fit(edit board, id, best else board.played)
+  _ = place_thoroughly(edit board, id, best else board.played)
 }
 
 // Places pairs that have lost their rounds. It treats them as late pairs, which moves few others,
@@ -175,7 +150,7 @@ fn fit_many(edit board: Board, ids: [PairId]) {
 
   first_added = board.rounds.size
   var start = board.played
-  var cursors: List<Round> = List.filled(board.node_count(), 0)
+  var cursors = Cursors.new(board)
   var queue = Queue.of(board, ids)
   while queue.next(board) is some(id) {
     decreases queue.ids.size
@@ -184,7 +159,7 @@ fn fit_many(edit board: Board, ids: [PairId]) {
     if not place_quickly(edit board, id, start, edit cursors) {
       spec before = board
       rounds_before = board.rounds.size
-      fit(edit board, id, start)
+      _ = place_thoroughly(edit board, id, start)
 
       // Repeated pairs may need thousands more rounds, and adding those one at a time would take a
       // failed search of all the others for each. So the more have been added, the more come at
@@ -197,49 +172,6 @@ fn fit_many(edit board: Board, ids: [PairId]) {
 
     start = board.placed_round(id) + 1
   }
-}
-
-// Searches all the open rounds for room, and then tries to make some by swapping a chain.
-fn room_without_fan(edit board: Board, id: PairId, start: Round) -> Round? {
-  proved require board.is_waiting(id) and board.played <= start <= board.rounds.size
-  claim board.has_placed(old board, []) and board.rounds.size == old board.rounds.size
-  claim if result is some(round) {
-    board.is_open(round) and board.fits(id, round)
-  } else {
-    (every round in board.played..board.rounds.size { not (old board).fits(id, round) })
-      and every is_left: List<Bool> { not splits(board.pairs, is_left) }
-  }
-
-  claim if start < board.rounds.size and (old board).fits(id, start) {
-    result == start and identical(board, old board)
-  }
-
-  if board.first_shared_round_wrapping(id, start, board.open_round_count()) is some(round) {
-    return round
-  }
-
-  pair = board.pairs[id]
-  first_spare = board.first_free_round_wrapping(pair.first)
-  second_spare = board.first_free_round_wrapping(pair.second)
-  chains.make_room(edit board, id, first_spare, second_spare)
-}
-
-// Whether the only change is that this pair has gone in this round.
-spec fn has_only_placed(before: Board, after: Board, id: PairId, round: Round) -> Bool {
-  id < before.pairs.size
-    and round < before.rounds.size
-    and after.round_of == before.round_of.with_item_at(id, round)
-    and after.keeps_rounds_except(before, round, round)
-    and after.round_size(round) == before.round_size(round) + 1
-}
-
-// If no open round has room for a waiting pair, none is empty, so the open pairs outnumber them.
-proof fn has_a_pair_for_each_round(board: Board, id: PairId) {
-  require board.is_waiting(id),
-    every round in board.played..board.rounds.size { not board.fits(id, round) }
-  claim board.open_round_count() < board.open_pair_count()
-
-  open_pairs_add_up(board)
 }
 
 // If no open round is empty, there are enough open pairs to give each waiting one a new round.

@@ -1,5 +1,6 @@
 // The order in which waiting pairs are placed. A new list's repeats may be made to take turns, and
 // a queue then keeps to the order that it's given for as long as that goes well.
+import ./attempts { Scale }
 import ./board { Board, Pair, PairId }
 import ./repeat_counts { RepeatCounts }
 import ./scramble { scramble }
@@ -54,7 +55,9 @@ pub fn Queue.next(edit self, board: Board) -> PairId? {
     board.is_complete()
   }
 
-  if @scatter_at is some(count) and board.hints.placement_count >= count and board.is_large() {
+  if @scatter_at is some(count)
+      and board.hints.placement_count >= count
+      and Scale.of(board).scatters {
     @ids = @ids.sorted_by(scramble)
     @scatter_at = none
   }
