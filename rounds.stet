@@ -123,7 +123,7 @@ pub fn Schedule.of(pairs: [(Node, Node)]) -> Schedule<Node> fails SelfPair uses 
 
   var nodes = Set<Node>()
   var board = enter_all(edit nodes, pairs)
-  fitting.fit_all(edit board)
+  fitting.fit_new_list(edit board)
   balance.even_out(edit board)
   _ = board.settle()
   Schedule { nodes, board }
@@ -500,7 +500,7 @@ fn settle_late(edit board: Board, pair: Size) -> List<Move> {
     }
   }
 
-  fitting.fit_late(edit board, pair)
+  fitting.fit_late_pair(edit board, pair)
   balance.even_out(edit board)
   moves = board.settle()
 

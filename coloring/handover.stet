@@ -68,7 +68,7 @@ pub fn mend(edit board: Board, edit grounds: Grounds) -> List<Move> {
 
   // The list may have become two-sided, or have fewer repeats, and so be allowed fewer rounds.
   extras.trim(edit board, edit grounds)
-  fitting.fit_again(edit board, board.waiting_pairs())
+  fitting.fit_displaced_pairs(edit board, board.waiting_pairs())
   proof open_load_is_within_pairs(board)
   balance.even_out(edit board)
   spec mended = board

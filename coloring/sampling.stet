@@ -10,8 +10,7 @@ const looks_per_sample = 16
 // The first sample is due after about two short chains, so a pair that one chain places takes none.
 const first_size = 8
 
-// Each sample is this many times the last, so all the earlier ones together are under a third of
-// it.
+// Each sample is this many times the last, so the earlier ones add less than a third to its cost.
 const size_factor = 4
 
 // The run from each recent round is a sample's size divided by this. With eight such runs, two
