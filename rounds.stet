@@ -17,7 +17,6 @@ must be proved
 
 part rounds_proofs, rounds_verdict
 
-import ./coloring/balance
 import ./coloring/board as boards {
   Board, NodeId, Pair, are_moves, are_numbered, booking_is_right, busiest_load_is_right,
   free_rounds_add_up, has_replaced, is_ascending, keeps_played, later_loads_add_up, load_of,
@@ -31,6 +30,7 @@ import ./coloring/restoring {
   has_no_clash_before, has_no_gap_before, has_records, is_boards_verdict, is_clash, is_first_gap,
   rounds_named,
 }
+import ./coloring/settling
 import ./coloring/sides
 
 // A round for each pair. A node can be any key, such as a name or an id.
@@ -124,8 +124,7 @@ pub fn Schedule.of(pairs: [(Node, Node)]) -> Schedule<Node> fails SelfPair uses 
   var nodes = Set<Node>()
   var board = enter_all(edit nodes, pairs)
   fitting.fit_new_list(edit board)
-  balance.even_out(edit board)
-  _ = board.settle()
+  _ = settling.even_out_and_settle(edit board)
   Schedule { nodes, board }
 }
 
@@ -207,7 +206,7 @@ pub fn Schedule.add(edit self, first: Node, second: Node) -> Addition fails Self
   proof open_pairs_add_up(@board)
   pair = enter(edit @nodes, edit @board, first, second)
   proof easy_round_is_the_boards(old self, @nodes, @board, first, second)
-  moves = settle_late(edit @board, pair)
+  moves = settling.settle_late(edit @board, pair)
   proof grounds_outlast_a_late_pair(@grounds, old @board.pairs, @board.pairs)
 
   // An importer's proof that `add` returns fails for some nodes if this calls `round_of`.
@@ -480,38 +479,6 @@ fn Schedule.open_pairs_of(self, node: Node) -> List<Size> {
   claim is_ascending(result) and every id: Size { result.has(id) == @is_open_pair_of(node, id) }
 
   @board.open_pairs_of(@nodes.position(node) else return [])
-}
-
-// Places the one pair that's waiting, evens out the open rounds, and returns the moves. It's apart
-// from `add` so that an importer, who proves `add` again for each type of node, has little left to
-// prove.
-fn settle_late(edit board: Board, pair: Size) -> List<Move> {
-  proved require pair == board.settled.size and board.pairs.size == pair + 1
-  proved require board.is_waiting(pair)
-  proved require every id, round in board.settled { board.round_of[id] == round }
-  claim board.pairs == old board.pairs and board.is_settled() and board.is_level()
-  claim if (old board).open_round_count() <= board.open_pair_count() { board.has_no_empty_round() }
-  claim if (old board).has_few_rounds() { board.has_few_rounds() }
-  claim are_moves(result, old board.settled, board.settled)
-  claim keeps_played(old board.settled, board.settled, board.played)
-  claim every round: Size {
-    if (old board).is_first_easy(pair, round) and (old board).is_level() {
-      board.settled[pair] == round and result.is_empty()
-    }
-  }
-
-  fitting.fit_late_pair(edit board, pair)
-  balance.even_out(edit board)
-  moves = board.settle()
-
-  // In an easy round's case, a first move would go nowhere, and no such move is reported.
-  prove every round: Size {
-    if (old board).is_first_easy(pair, round) and (old board).is_level() and moves.size > 0 {
-      moves[0].from == moves[0].to
-    }
-  }
-
-  moves
 }
 
 // Numbers the pairs' nodes, and returns a board on which all the pairs wait to be placed.

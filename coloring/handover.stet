@@ -1,5 +1,4 @@
 // Gives one node's open pairs to another, and then mends the open rounds.
-import ./balance
 import ./board {
   Board, Move, NodeId, PairId, are_moves, has_replaced, is_ascending, keeps_played,
   open_load_is_booked, open_load_is_right, open_load_is_within_pairs,
@@ -7,6 +6,7 @@ import ./board {
 import ./extras
 import ./fitting
 import ./grounds { Grounds, grounds_outlast_a_hand_over }
+import ./settling
 
 // Puts the substitute in the leaver's place in `ids`, which are all the leaver's open pairs. One
 // stays in its round if the substitute is free then, and otherwise it's left waiting.
@@ -70,16 +70,7 @@ pub fn mend(edit board: Board, edit grounds: Grounds) -> List<Move> {
   extras.trim(edit board, edit grounds)
   fitting.fit_displaced_pairs(edit board, board.waiting_pairs())
   proof open_load_is_within_pairs(board)
-  balance.even_out(edit board)
-  spec mended = board
-  moves = board.settle()
-
-  // With nothing to mend, a first move would go nowhere, and no such move is reported.
-  prove if identical(mended, old board) and mended.is_settled() and moves.size > 0 {
-    moves[0].from == moves[0].to
-  }
-
-  moves
+  settling.even_out_and_settle(edit board)
 }
 
 // Whether a node is free in the rounds that these pairs were settled in.
