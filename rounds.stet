@@ -4,6 +4,9 @@
 // Pairs are numbered from 0 in the order that they were given, and rounds are numbered from 0 too.
 // The first few rounds may have been played. The others are open, and so are their pairs.
 //
+// This file has the public types and calls. The words that their claims use are defined in
+// rounds_terms.stet.
+//
 // The calls that choose rounds say `uses nothing`, so that no clock or random number can make the
 // same calls give another schedule.
 //
@@ -15,7 +18,7 @@ pub module
 
 must be proved
 
-part rounds_proofs, rounds_verdict
+part rounds_nodes, rounds_proofs, rounds_terms
 
 import ./coloring/board as boards {
   Board, NodeId, Pair, are_moves, are_numbered, booking_is_right, busiest_load_is_right,
@@ -448,244 +451,4 @@ pub fn Schedule.rounds(self) -> List<List<Meeting<Node>>> {
   prove every round, meetings in rounds { meetings.size == @board.rounds[round].size / 2 }
 
   rounds
-}
-
-// Returns the leaver's open pairs, if the substitute can take them over.
-fn Schedule.pairs_to_hand_over(self, leaver: Node, substitute: Node) -> List<Size>
-    fails BadSubstitution {
-  claim if succeeds { @is_refusal(none, leaver, substitute) }
-  claim if fails reason { @is_refusal(reason, leaver, substitute) }
-  claim if succeeds {
-    is_ascending(result) and every id: Size { result.has(id) == @is_open_pair_of(leaver, id) }
-  }
-
-  if leaver == substitute { fail :same_node }
-  pairs = @open_pairs_of(leaver)
-  if pairs.is_empty() { fail :no_open_pair }
-  prove @is_open_pair_of(leaver, pairs[0])
-
-  own = Set.of(@open_pairs_of(substitute))
-  for at, pair in pairs {
-    invariant every earlier in pairs[..at] { not own.has(earlier) }
-
-    if own.has(pair) { fail :meets_leaver(pair) }
-  }
-
-  pairs
-}
-
-// Returns a node's open pairs, in order.
-fn Schedule.open_pairs_of(self, node: Node) -> List<Size> {
-  claim is_ascending(result) and every id: Size { result.has(id) == @is_open_pair_of(node, id) }
-
-  @board.open_pairs_of(@nodes.position(node) else return [])
-}
-
-// Numbers the pairs' nodes, and returns a board on which all the pairs wait to be placed.
-fn enter_all<Node: Key + Copy + Owned>(edit nodes: Set<Node>, pairs: [(Node, Node)]) -> Board
-    fails SelfPair {
-  claim fails == pairs.any(pair => pair.0 == pair.1)
-  claim if fails refused { pairs.find_where(pair => pair.0 == pair.1) == refused.pair }
-  claim if succeeds {
-    are_numbered(result.pairs, nodes.size) and named(result.pairs, nodes) == pairs
-  }
-
-  claim if succeeds { result.is_new() and result.rounds.size <= result.pairs.size }
-
-  var board = Board.new()
-  for at, (first, second) in pairs {
-    invariant are_numbered(board.pairs, nodes.size) and named(board.pairs, nodes) == pairs[..at]
-    invariant board.is_new() and board.rounds.size <= board.pairs.size
-    invariant every pair in pairs[..at] { pair.0 != pair.1 }
-
-    _ = enter(edit nodes, edit board, first, second)
-  }
-
-  board
-}
-
-// Adds a pair to the board, where it waits to be placed.
-fn enter<Node: Key + Copy + Owned>(
-  edit nodes: Set<Node>,
-  edit board: Board,
-  first: Node,
-  second: Node,
-) -> Size fails SelfPair {
-  proved require are_numbered(board.pairs, nodes.size)
-  claim are_numbered(board.pairs, nodes.size)
-  claim if succeeds {
-    named(board.pairs, nodes) == named(old board.pairs, old nodes) + [(first, second)]
-  }
-
-  claim (old nodes).keys().is_prefix_of(nodes.keys())
-  claim if succeeds {
-    result == old board.pairs.size and board.has_added(old board)
-  }
-
-  if first == second { fail SelfPair { pair: board.pairs.size } }
-
-  first_id = number(edit nodes, first)
-  second_id = number(edit nodes, second)
-  board.add_pair(Pair { first: first_id, second: second_id })
-}
-
-// Returns a node's number, and gives it the next one if it's new.
-fn number<Node: Key + Copy + Owned>(edit nodes: Set<Node>, node: Node) -> NodeId {
-  claim result < nodes.size and nodes.keys()[result] == node
-  claim (old nodes).keys().is_prefix_of(nodes.keys())
-
-  if nodes.position(node) is some(id) { return id }
-  nodes.add(node)
-  nodes.size - 1
-}
-
-// The claims above are written in terms of these definitions, which are never compiled. Don't make
-// a tuple of nodes inside an `every` or an `any`, as the prover can't follow that for optional
-// nodes.
-
-// All the pairs that have been given, in order, with the nodes that they have now.
-pub spec fn Schedule.listed(self) -> [(Node, Node)] { named(@board.pairs, @nodes) }
-
-// Each pair's round.
-pub spec fn Schedule.assignment(self) -> [Size] { @board.settled }
-
-// Whether these rounds hold each of the first `count` pairs once, in its own round and in order,
-// and nothing else.
-spec fn Schedule.are_rounds_up_to(self, rounds: [List<Meeting<Node>>], count: Int) -> Bool {
-  (every round, meetings in rounds {
-    every at, meeting in meetings {
-      meeting.pair < count
-        and (meeting.first, meeting.second) == @listed()[meeting.pair]
-        and @assignment()[meeting.pair] == round
-        and every earlier in 0..at { meetings[earlier].pair < meeting.pair }
-    }
-  })
-    and every pair in 0..count {
-      any meeting in rounds[@assignment()[pair]] { meeting.pair == pair }
-    }
-}
-
-// Whether the pair with this number is open, and has this node.
-pub spec fn Schedule.is_open_pair_of(self, node: Node, id: Int) -> Bool {
-  @listed().get(id) is some(pair)
-    and (pair.0 == node or pair.1 == node)
-    and @assignment().get(id) is some(round)
-    and round >= @board.played
-}
-
-// Whether this is the first reason to refuse a substitution, or none if there isn't any.
-pub spec fn Schedule.is_refusal(
-  self,
-  reason: BadSubstitution?,
-  leaver: Node,
-  substitute: Node,
-) -> Bool {
-  if leaver == substitute {
-    reason is some(:same_node)
-  } else if not any id: Size { @is_open_pair_of(leaver, id) } {
-    reason is some(:no_open_pair)
-  } else if any id: Size {
-    @is_open_pair_of(leaver, id) and @is_open_pair_of(substitute, id)
-  } {
-    reason is some(:meets_leaver(pair))
-      and @is_open_pair_of(leaver, pair)
-      and @is_open_pair_of(substitute, pair)
-      and every id in 0..pair {
-        not (@is_open_pair_of(leaver, id) and @is_open_pair_of(substitute, id))
-      }
-  } else {
-    reason is none
-  }
-}
-
-// Whether the substitute has taken the leaver's place in these pairs, and no other has changed.
-pub spec fn are_handed_over<Node: Key + Copy + Owned>(
-  before: [(Node, Node)],
-  after: [(Node, Node)],
-  ids: [Size],
-  leaver: Node,
-  substitute: Node,
-) -> Bool {
-  after.size == before.size and every id, pair in before {
-    if not ids.has(id) {
-      after[id] == pair
-    } else if pair.0 == leaver {
-      after[id] == (substitute, pair.1)
-    } else {
-      after[id] == (pair.0, substitute)
-    }
-  }
-}
-
-// How many pairs a node is in.
-pub spec fn Schedule.load(self, node: Node) -> Int { load_in(@listed(), node) }
-
-spec fn load_in<Node: Key + Copy + Owned>(pairs: [(Node, Node)], node: Node) -> Int {
-  pairs.count(pair => pair.0 == node or pair.1 == node)
-}
-
-// How many pairs a node is in, from this round on.
-pub spec fn load_from<Node: Key + Copy + Owned>(
-  pairs: [(Node, Node)],
-  rounds: [Size],
-  start: Int,
-  node: Node,
-) -> Int {
-  range_list(0, pairs.size).count(id => {
-    pairs.get(id) is some(pair)
-      and (pair.0 == node or pair.1 == node)
-      and rounds.get(id) is some(round)
-      and round >= start
-  })
-}
-
-// How many times a pair is listed, either way round.
-pub spec fn Schedule.times_listed(self, pair: (Node, Node)) -> Int { times_in(@listed(), pair) }
-
-spec fn times_in<Node: Key + Copy + Owned>(pairs: [(Node, Node)], pair: (Node, Node)) -> Int {
-  pairs.count(other => other == pair or other == (pair.1, pair.0))
-}
-
-// The first of the smallest open rounds in which neither of these nodes has a pair.
-pub spec fn Schedule.easy_round(self, first: Node, second: Node) -> Int? {
-  range_list(0, @board.rounds.size).find_where(round => @is_easy(round, first, second))
-}
-
-spec fn Schedule.is_easy(self, round: Int, first: Node, second: Node) -> Bool {
-  round >= @board.played
-    and (every other in @board.played..@board.rounds.size {
-      @round_size(round) <= @round_size(other)
-    })
-    and @is_free(first, round)
-    and @is_free(second, round)
-}
-
-spec fn Schedule.is_free(self, node: Node, round: Int) -> Bool {
-  every id, pair in @listed() {
-    if @assignment().get(id) == round { pair.0 != node and pair.1 != node }
-  }
-}
-
-spec fn Schedule.round_size(self, round: Int) -> Int {
-  @assignment().count(other => other == round)
-}
-
-// Whether each pair has exactly one node on the left.
-pub spec fn is_split_by<Node: Key + Copy + Owned>(pairs: [(Node, Node)], left: [Node]) -> Bool {
-  every pair in pairs { left.has(pair.0) != left.has(pair.1) }
-}
-
-// Whether no pair is listed twice, either way round.
-spec fn are_different<Node: Key + Copy + Owned>(pairs: [(Node, Node)]) -> Bool {
-  every later, (a, b) in pairs {
-    every earlier in 0..later { pairs[earlier] != (a, b) and pairs[earlier] != (b, a) }
-  }
-}
-
-spec fn are_apart<Node: Key + Copy + Owned>(a: (Node, Node), b: (Node, Node)) -> Bool {
-  a.0 != b.0 and a.0 != b.1 and a.1 != b.0 and a.1 != b.1
-}
-
-spec fn named<Node: Key + Copy + Owned>(pairs: [Pair], nodes: Set<Node>) -> [(Node, Node)] {
-  pairs.map(pair => (nodes.keys()[pair.first], nodes.keys()[pair.second]))
 }
