@@ -1,5 +1,5 @@
 // A lower bound on the number of rounds, for when a few nodes meet each other many times.
-import ./board { Board, NodeId, Pair, busiest_load_is_right, load_of }
+import ./board { Board, NodeId, Pair, load_of }
 import ./repeats { few_join_a_group, has_listings, joins_any }
 
 // A round can't hold more of a group's own pairs than half the group's size, rounded down. So three

@@ -1,4 +1,3 @@
-import ./board { Pair }
 import ./samples { board_after_a_round }
 
 test "only the open pairs change hands, and the loads follow them" {

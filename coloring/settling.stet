@@ -30,7 +30,7 @@ pub fn even_out_and_settle(edit board: Board) -> List<Move> {
 // Places the one pair that's waiting, evens out the open rounds, and returns the moves. It's apart
 // from `Schedule.add` so that an importer, who proves that again for each type of node, has little
 // left to prove.
-pub fn settle_late(edit board: Board, pair: Size) -> List<Move> {
+pub fn settle_late(edit board: Board, pair: PairId) -> List<Move> {
   proved require pair == board.settled.size and board.pairs.size == pair + 1
   proved require board.is_waiting(pair)
   proved require every id, round in board.settled { board.round_of[id] == round }

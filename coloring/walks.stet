@@ -2,7 +2,7 @@
 //
 // A walk leaves its start by that node's pair in the round `busy`, goes on by a pair in the round
 // `free`, and so on in turn. It's a chain if the start has no pair in `free`.
-import ./board { Board, NodeId, Round, booking_is_right }
+import ./board { Board, NodeId, Round }
 
 pub spec fn starts_chain(board: Board, start: NodeId, busy: Round, free: Round) -> Bool {
   busy < board.rounds.size and free < board.rounds.size and board.is_free(start, free)
