@@ -28,7 +28,7 @@ pub data Shortage {
 }
 
 pub fn Growth.add_rounds(self, edit board: Board, shortage: Shortage) {
-  proved require shortage.pair < board.pairs.size
+  proved require shortage.pair < board.pairs.size and board.extra_round_count() > 0
   proved require board.open_round_count() + shortage.pairs_waiting <= board.open_pair_count()
   proved require if self is :for_crowding { board.played == 0 }
   claim board.has_placed(old board, []) and board.rounds.size >= old board.rounds.size
