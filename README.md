@@ -1,32 +1,61 @@
 # rounds
 
-Turns a list of pairwise jobs, such as file transfers, interviews or matches, into few, evenly
-filled rounds, in which nobody has two jobs at once. In graph terms, it colors edges.
+This package turns a list of jobs that each take two parties, such as file transfers, interviews or
+matches, into a few evenly filled rounds. Nobody has two jobs in the same round. It can also fit in
+a late pair, keep the rounds that have been played as they are, and hand one party's remaining jobs
+to a substitute. In graph terms, it colors edges, so the parties are called *nodes*.
 
-Add it to a project with `stet add PATH/TO/THIS/FOLDER local/rounds`, and then:
+## Scheduling a list and adding a late pair
+
+Add the package to your project with `stet add PATH/TO/THIS/FOLDER local/rounds`. Then put this in
+src/main.stet, and run it with `stet run`:
 
 ```stet
 import local/rounds { Schedule }
 
+fn print_rounds(schedule: Schedule<Text>) {
+  for round, meetings in schedule.rounds() {
+    names = meetings.map(meeting => "{meeting.first} meets {meeting.second}")
+    Console.print("Round {round}: {names.join(", ")}")
+  }
+}
+
 fn main() {
   var schedule = Schedule<Text>.of([("Ann", "Bo"), ("Cy", "Di"), ("Bo", "Eve"), ("Fay", "Gus")])
+  print_rounds(schedule)
 
-  addition = schedule.add("Ann", "Cy")  // A late pair.
+  addition = schedule.add("Ann", "Cy")
+  Console.print("The late pair is number {addition.pair}, and goes in round {addition.round}.")
   for move in addition.moves {
-    Console.print("pair {move.pair} moves from round {move.from} to {move.to}")
+    Console.print("Pair {move.pair} moves from round {move.from} to round {move.to}.")
   }
 
-  for round, meetings in schedule.rounds() {
-    for meeting in meetings { Console.print("{round}: {meeting.first} meets {meeting.second}") }
-  }
+  print_rounds(schedule)
 }
 ```
 
-demo/main.stet is a longer example. A node can be any key, such as a name or an id, or an optional
-one with `none` for a bye. Pairs are numbered from 0 in the order that they're given, and so are
-rounds. A pair that's listed twice meets twice. The same calls always give the same schedule, in the
-same version of this package. Giving `of` a pair isn't the same as adding it later, so to get a
-schedule back, resume it (see below).
+It prints:
+
+```text
+Round 0: Ann meets Bo, Fay meets Gus
+Round 1: Cy meets Di, Bo meets Eve
+The late pair is number 4, and goes in round 1.
+Pair 1 moves from round 1 to round 0.
+Round 0: Ann meets Bo, Cy meets Di, Fay meets Gus
+Round 1: Bo meets Eve, Ann meets Cy
+```
+
+`Schedule.of` gives each pair a round, and `add` fits in one more. Ann and Cy weren't free in the
+same round, so `add` moved Cy's other meeting, and reported that.
+
+Pairs are numbered from 0 in the order that they're given, and rounds are numbered from 0 too. A
+pair that's listed twice meets twice. A node can be any key, such as a name or an id, or an optional
+one with `none` for a bye. `none` is one node like any other, so a round has at most one bye.
+
+The same calls always give the same schedule, in the same version of this package. Giving `of` a
+pair isn't the same as adding it later, so to get a schedule back, resume it (see below).
+
+## The calls
 
 | Call | What it does |
 |-|-|
@@ -38,10 +67,10 @@ schedule back, resume it (see below).
 | `rounds()` | Returns each round's meetings. |
 | `round_of(pair)`, `meeting(pair)` | Return a pair's round and its nodes. They panic if there's no pair with that number. |
 | `pair_count()`, `round_count()` | Count the pairs and the rounds, played or not. |
-| `played_count()` | How many rounds have been played. |
-| `busiest_load()` | How many pairs the busiest node is in. No schedule can have fewer rounds. |
-| `open_load()` | The most open pairs that any node is in, or 0. |
-| `is_two_sided()` | Says whether the nodes fall into two groups that only meet each other. |
+| `played_count()` | Says how many rounds have been played. |
+| `busiest_load()` | Says how many pairs the busiest node is in. No schedule can have fewer rounds. |
+| `open_load()` | Returns the most open pairs that any node is in, or 0. |
+| `is_two_sided()` | Says whether the nodes fall into two groups that only meet each other, as candidates and interviewers do. |
 
 ## Once the event has begun
 
@@ -86,7 +115,7 @@ for move in substitution.moves { Console.print("pair {move.pair} moves to round 
 
 The substitute takes the leaver's place, first or second, in each of the leaver's open pairs. Played
 pairs still say who really met. Every query then goes by the list as it now stands, and the leaver
-may come back in a late pair or as a substitute.
+may come back in a late pair or as a substitute. A substitute may have open pairs of its own.
 
 Pairs keep their numbers, and nothing moves if the rules hold with every pair where it was.
 Otherwise open pairs move, including some that didn't change hands, and rounds may be added or
@@ -110,28 +139,34 @@ Until a round is played, they're all open, and `open_load()` is `busiest_load()`
 | All the pairs, played or not | Open rounds |
 |-|-|
 | Two-sided, with or without repeats | Exactly `open_load()` |
-| Any others without repeats | At most one more |
+| Any others without repeats | At most `open_load()` plus one |
 | Any others | At most `open_load()` plus the most times that one pair is listed |
 
 The open rounds' sizes differ by at most one, and no round is empty. All of this also holds after
 each late pair and substitution, and as rounds are played.
 
 A pair goes in a round where both its nodes are free. If none turns up, two rounds are swapped along
-an alternating path, which always works on a two-sided graph. If the path closes an odd cycle, the
-Misra-Gries method takes over, and if that fails too, a round is added. So a graph that isn't
-two-sided may take the extra round even when some schedule could do without it, and a late pair or a
-substitution may move more pairs than it strictly has to. If a list has over 10,000 pairs, and its
-order makes the paths very long, the rest of it is placed in a scattered order. That's much quicker,
-but likelier to take the extra round.
+an alternating path, which always works on a two-sided list. If the path closes an odd cycle, the
+Misra-Gries method takes over, and if that fails too, a round is added.
 
-With many repeats, the third bound is loose, and the number of rounds depends on the order of the
-list. Most lists that were tried came within 2% of the fewest possible, and the worst took about 16%
-more. Adding the pairs one at a time can take more rounds than giving them to `of`. So can a
-substitution, by up to a third where it closed an odd ring of repeated pairs.
+## Limits
+
+**A late pair or a substitution can move most pairs where moving one would do.** For example, if you
+schedule (1, 3), (3, 6), (1, 5), (2, 6), (2, 4) and (1, 6), and then add (2, 5), five of the six
+pairs move. It would have been enough to move (2, 4).
+
+**A list that isn't two-sided may take the extra round even when some schedule could do without
+it.** If a list has over 10,000 pairs, and its order makes the paths very long, the rest of it is
+placed in a scattered order. That's much quicker, but likelier to take the extra round.
+
+**With many repeats, the number of rounds depends on the order of the list,** and the third bound
+above is loose. Most lists that were tried came within 2% of the fewest possible, and the worst took
+about 16% more. Adding the pairs one at a time can take more rounds than giving them to `of`. So can
+a substitution, by up to a third where it closed an odd ring of repeated pairs.
 
 ## Speed
 
-These times are for one core.
+These times were measured by hand, on one core.
 
 | Job | Time | Script |
 |-|-|-|
@@ -208,29 +243,49 @@ And each call does what it says:
   same proved for your own nodes, put `claim never panics` and `claim terminates` on your function
   that makes the calls, as slow/importer.sh does for seven kinds of node.
 
-### What's only tested
+## What's only tested
 
-- That the same calls give the same schedule. The compiler checks that `of`, `add` and `substitute`
-  use no clock, random numbers or other outside input. Tests compare repeated calls, the same calls
-  with the nodes renamed, and two recorded schedules.
-- How few pairs a late pair moves when no smallest open round has room, which only has examples.
-- How few pairs a substitution moves when some have to, and that it removes no more rounds than it
-  must, which only have examples too.
-- That lists with repeats come near the fewest possible rounds, for drawn rings and round robins.
-- That `of` takes no more than 10 seconds for 200,000 pairs, for drawn lists of busy servers,
-  repeats and crowded groups (test/pace.stet). The times under Speed are measured by hand.
-- That the same limit is kept for lines, rings and grids (test/lattices.stet), for a million pairs
-  among nodes that nearly all meet (test/leagues.stet), for substitutions that close an odd ring of
-  repeats (test/repeats.stet), and for replacing every node in turn (test/turnover.stet).
-- That drawn lists of everyday size take no more rounds and moves, in total, than was recorded.
-- That a program which imports the package can be released (slow/importer.sh).
-- That resuming a million pairs and playing all their rounds takes no more than 20 seconds, for five
-  shapes (test/event.stet), and that a huge round number is refused at once.
-- That a substitution among a million pairs takes no more than 40 seconds, for six shapes
-  (test/substitute.stet).
-- The wording of the failures' messages.
+**The same calls give the same schedule.** The compiler checks that `of`, `add` and `substitute` use
+no clock, random numbers or other outside input. Tests repeat calls, make them again with the nodes
+renamed, and compare small and large schedules with recorded ones.
 
-The tests also work out the rules from the list of pairs alone, without the proofs' definitions, for
-every graph on six nodes, for generated ones, and for large ones of awkward shapes. They compare
-`resume`'s verdicts and `substitute`'s answers with a plain model's. The scripts in slow/ take
-minutes, so CI doesn't run them.
+**Schedules are usually better than the proved bounds.** Drawn rings and round robins with repeats
+have to come within 2% of the fewest possible rounds. Drawn lists of up to 3,000 pairs may take no
+more rounds and moves, in total, than was recorded. There are only examples of how few pairs move
+when some have to, and of a substitution removing no more rounds than it must.
+
+**Large jobs finish in good time.** The scripts in test/ try many awkward shapes, and fail if one
+takes more processor time than this:
+
+| Job | Limit | Scripts |
+|-|-|-|
+| `of`, for lists of up to about a million pairs | 10 s | pace, lattices, leagues |
+| A substitution that closes an odd ring of repeats, among up to 250,000 pairs | 10 s | repeats |
+| Replacing every node in turn, among up to 200,001 pairs | 10 s | turnover |
+| Resuming a million pairs, and playing all their rounds | 20 s | event |
+| One substitution among a million pairs | 40 s | substitute |
+
+A test also checks that records with a huge round number are refused at once.
+
+**The package works as it's described here.** Tests check the wording of each failure's message, and
+that the first example prints what's shown. slow/importer.sh checks that a program which imports the
+package can be released.
+
+The proved rules are tested as well, without the proofs' definitions. The tests work them out from
+the list of pairs alone, for every graph on six nodes, for generated graphs, and for large ones of
+awkward shapes. They compare the answers of `resume` and `substitute` with a plain model's.
+
+## Where things are
+
+| Place | What's there |
+|-|-|
+| rounds.stet | It has the public types and calls. The rounds_*.stet files have their helpers, the definitions for their claims, and their lemmas. |
+| coloring/ | These modules choose the rounds, and their own tests are beside them. Start with fitting.stet and attempts.stet. |
+| demo/ | This is another example. |
+| tests/ | These test the public calls, and `stet test` runs them. |
+| test/ | These scripts run as whole programs, mostly to time large lists. `stet test --scripts` runs them too. |
+| test_support/ | These are the graphs and helpers for tests/, test/ and slow/. |
+| slow/ | These scripts take minutes, so CI doesn't run them. |
+
+There's both a tests/ and a test/ because those are Stet's own names for the two jobs. It looks for
+scripts only in test/.

@@ -17,6 +17,11 @@ test "a late pair moves another out of its way, and says so" {
     == Addition { pair: 4, round: 1, moves: [Move { pair: 1, from: 1, to: 0 }] }
 }
 
+test "README.md's example of a late pair that moves most others moves five of six" {
+  var schedule = Schedule<Int>.of([(1, 3), (3, 6), (1, 5), (2, 6), (2, 4), (1, 6)])
+  expect schedule.add(2, 5).moves.size == 5
+}
+
 test "a new round is filled from the others" {
   var schedule = Schedule<Int>.of([(1, 2), (3, 4), (5, 6), (7, 8), (9, 10)])
   addition = schedule.add(1, 3)

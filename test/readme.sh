@@ -1,0 +1,20 @@
+#!/bin/sh
+# Runs README.md's first example in a new project, and compares what it prints with what's shown.
+set -eu
+
+package=$(cd "$(dirname "$0")/.." && pwd)
+project=$(mktemp -d)
+trap 'rm -rf "$project"' EXIT
+
+# Prints README.md's first block in this language.
+first_block() {
+  awk -v fence="\`\`\`$1" 'inside && /^```/ { exit } inside { print } $0 == fence { inside = 1 }' \
+    "$package/README.md"
+}
+
+cd "$project"
+stet new . tool empty
+stet add "$package" local/rounds
+first_block stet > src/main.stet
+stet run > printed.txt
+first_block text | diff - printed.txt
