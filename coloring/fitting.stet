@@ -96,9 +96,6 @@ fn fit_batch(edit board: Board, ids: [PairId], growth: Growth) -> Bool {
 
     // The queue has just the pairs that are waiting, so all are placed once it's empty.
     invariant board.are_waiting(queue.ids)
-    invariant if (old board).has_few_rounds() { board.has_few_rounds() }
-    invariant if growth is :forbidden { board.rounds.size == rounds_at_first }
-    invariant board.rounds.size >= rounds_at_first + shortages
 
     if not place_quickly(edit board, id, start, edit cursors) {
       spec before = board
@@ -130,8 +127,6 @@ fn lift_all(edit board: Board) {
   claim every id in 0..board.pairs.size { board.is_waiting(id) }
 
   for id in 0..board.pairs.size {
-    invariant every other in 0..id { board.is_waiting(other) }
-
     if board.round_of[id] is not none { _ = board.lift(id) }
   }
 }

@@ -135,6 +135,8 @@ pub proof fn grounds_are_enough(grounds: Grounds, pairs: [Pair], extra: Int) {
     alike = all.filter(id => joins(pairs[id], pair.first, pair.second))
     prove every id in ids { alike.has(id) } by { prove all[id] == id }
     pigeonhole(ids, id => Int(id), alike)
+
+    // The repeats are different listings of one pair, so it has at least that many.
     prove alike.size == listings(pairs, pair.first, pair.second)
   }
 }
