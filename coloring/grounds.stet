@@ -75,16 +75,12 @@ fn Grounds.search(board: Board) -> Grounds {
   if sides.is_two_sided(ring.map(id => board.pairs[id]), board.node_count()) { return Grounds {} }
   proof ring_is_odd(board, ring)
 
-  nodes = first_repeated(scattered, board.extra_round_count()) else return Grounds {}
+  wanted = board.extra_round_count()
+  if wanted == 0 { return Grounds {} }
+  repeated = RepeatCounts.of(scattered, limit: wanted).at_limit else return Grounds {}
+  nodes = either_way(repeated)
   repeats = order.filter(id => either_way(board.pairs[id]) == nodes)
   Grounds { ring: Set.of(ring), repeats: Set.of(repeats) }
-}
-
-// The nodes of the first pair to be listed this many times.
-fn first_repeated(pairs: [Pair], times: Size) -> (NodeId, NodeId)? {
-  if times == 0 { return none }
-  counts = RepeatCounts.of(pairs, limit: times)
-  if counts.most == times { either_way(pairs[counts.earlier.size - 1]) } else { none }
 }
 
 // The rest isn't compiled.

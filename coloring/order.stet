@@ -19,7 +19,7 @@ pub fn in_turns(pairs: [Pair]) -> List<PairId> {
   claim every id in 0..pairs.size { result.has(id) }
 
   // Each listing gets the middle of its equal share of the way from 0 to 1.
-  counts = RepeatCounts.of(pairs)
+  counts = RepeatCounts.of(pairs, keeps_earlier: true)
   ids: List<PairId> = List.filled_by(pairs.size, id => id)
   turns = ids.map(id => (F64(counts.earlier[id]) + 0.5) / F64(counts.total(pairs[id])))
   ids.sorted_by(id => turns[id])

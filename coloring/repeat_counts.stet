@@ -3,20 +3,25 @@ import ./board { NodeId, Pair }
 import ./repeats { has_listings, listings }
 
 pub type RepeatCounts {
-  // For each listing that was counted, how many listings of the same pair came before it.
-  pub readonly earlier: List<Size>,
   // The most listings that were counted for any pair.
   pub readonly most: Size,
+  // The listing at which counting stopped, if one reached the limit.
+  pub readonly at_limit: Pair?,
+  // For each listing, how many of the same pair came before it. It's empty unless it was asked for.
+  pub readonly earlier: List<Size>,
   totals: Map<(NodeId, NodeId), Size>,
 }
 
 // Counts the listings in order, and stops as soon as one pair has reached the limit.
-pub fn RepeatCounts.of(pairs: [Pair], limit: Size = Size.largest()) -> RepeatCounts {
+pub fn RepeatCounts.of(
+  pairs: [Pair],
+  limit: Size = Size.largest(),
+  keeps_earlier: Bool = false,
+) -> RepeatCounts {
   proved require limit > 0
   claim result.most <= limit and has_listings(pairs, result.most)
   claim (result.most == limit) == has_listings(pairs, limit)
-  claim result.most <= result.earlier.size <= pairs.size
-  claim result.most == limit or result.earlier.size == pairs.size
+  claim if keeps_earlier and limit > pairs.size { result.earlier.size == pairs.size }
 
   var totals = Map<(NodeId, NodeId), Size>(), earlier = List<Size>(), most: Size = 0
   for at, pair in pairs {
@@ -28,18 +33,20 @@ pub fn RepeatCounts.of(pairs: [Pair], limit: Size = Size.largest()) -> RepeatCou
 
     invariant every key: (NodeId, NodeId) { (totals.get(key) else 0) <= most }
     invariant most < limit and has_listings(pairs, most)
-    invariant most <= at and earlier.size == at
+    invariant most <= at and if keeps_earlier { earlier.size == at }
 
     edit total = totals.get_or_insert(either_way(pair), 0)
-    earlier.push(total)
+    if keeps_earlier { earlier.push(total) }
     total += 1
     prove total == listings(pairs[..at + 1], pair.first, pair.second)
 
     most = max(most, total)
-    if most == limit { break }
+    if most == limit {
+      return RepeatCounts { most, at_limit: pair, earlier, totals }
+    }
   }
 
-  RepeatCounts { earlier, most, totals }
+  RepeatCounts { most, at_limit: none, earlier, totals }
 }
 
 // How many listings were counted for this pair.
